@@ -1,0 +1,11 @@
+<style>
+  :root { color-scheme: light dark; font: 16px/1.5 system-ui, sans-serif }
+  body { max-width: 64rem; margin: 0 auto; padding: 1rem }
+  nav { display: flex; gap: 1.5rem; padding-bottom: .75rem; border-bottom: 1px solid #8886 }
+  table { width: 100%; border-collapse: collapse; margin-bottom: 1rem }
+  th, td { padding: .4rem .75rem .4rem 0; border-bottom: 1px solid #8884; text-align: left; vertical-align: top }
+  code, output { font-family: ui-monospace, monospace; overflow-wrap: anywhere }
+  label { display: block; max-width: 28rem; margin-bottom: .75rem }
+  input, textarea { display: block; box-sizing: border-box; width: 100% }
+  input, textarea, button { font: inherit }
+</style>
