@@ -1,6 +1,9 @@
 // The tables. At startup the server runs any step that it hasn't run before. To change a table, add
 // a step at the end, and never edit one that has run.
 import server/db
+import server/idempotency_sql
+import server/members_sql
+import server/session_sql
 
 pub type Migrations {}
 
@@ -11,5 +14,8 @@ pub Migrations is db.Schema {
       "create_service",
       "create table service (id bigserial primary key, name text not null unique)",
     ),
+    idempotency_sql.create_table,
+    members_sql.create_table,
+    session_sql.create_table,
   ]
 }

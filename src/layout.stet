@@ -1,4 +1,5 @@
 // What the console's pages have in common.
+import error
 import markup
 import server/http { Response }
 import server/owned
@@ -9,18 +10,47 @@ const style: Html = embed "style.html"
 // Reads a list's `after` and `limit` from the query string.
 pub type Paging = owned.Wanted<50>
 
-pub fn console_page(title: Str, body: Html) -> Response {
-  page.html(200, """
+fn whole_page(status: u16, title: Str, links: Html, body: Html) -> Response {
+  page.html(status, """
     <!doctype html>
     <html lang="en">
     <meta charset="utf-8">
     <meta name="viewport" content="width=device-width, initial-scale=1">
     <title>{title} · Registry</title>
     {style}
-    <nav><a href="/">Services</a></nav>
+    <nav><a href="/">Services</a>{links}</nav>
     <main><h1>{title}</h1>{body}</main>
     </html>
     """)
+}
+
+pub fn public_page(status: u16, title: Str, body: Html) -> Response {
+  whole_page(status, title, "", body)
+}
+
+pub fn console_page(title: Str, body: Html) -> Response {
+  links: Html = """
+    <form method="post" action="/sign-out"><button>Sign out</button></form>
+    """
+  whole_page(200, title, links, body)
+}
+
+pub const sign_in_form: Html = """
+  <form method="post" action="/sign-in">
+    <label>Name <input name="name" autocomplete="username" required></label>
+    <label>Password <input name="password" type="password" autocomplete="current-password" required></label>
+    <button>Sign in</button>
+  </form>
+  """
+
+pub fn error_page(failure: error.Error) -> Response {
+  if failure.status == 401 {
+    is_wrong = failure.client_code() == "bad_password"
+    note: Html = if is_wrong { "<p role='alert'>That name or password is wrong.</p>" } else { "" }
+    return public_page(401, "Sign in", "{note}{sign_in_form}")
+  }
+
+  public_page(failure.status, "That didn't work", "<p role='alert'>{failure.public_message()}</p>")
 }
 
 pub fn next_page_link(next: Text?) -> Html {

@@ -3,19 +3,27 @@
 import cores
 import settings
 import system
+import server/account
 import server/config
 import server/db { Db }
 import server/http
+import server/members
+import server/session
+import server/session_sql
+import ./access
+import ./accounts
 import ./database
+import ./layout
 import ./services
 
 fn add_routes(edit router: http.Router<Text>) {
+  accounts.add_routes(edit router)
   services.add_routes(edit router)
   router.health("/healthz", () => true)
 }
 
 // HOSTS lists the names that the server answers to, and DATABASE_URL names the database.
-fn main() {
+pub fn main() {
   system.private_file_modes()
   host = settings.host("HOST") else "127.0.0.1"
   port = settings.port("PORT") else 8080
@@ -27,9 +35,18 @@ fn main() {
   var opened = db.open_from_settings(db.all_read_committed())
   opened.migrate<database.Migrations>()
 
-  cores.each(config.core_count(port), _ => {
-    with Db = opened {
-      http.serve(host, port, http_config, _ => :unknown, http.json_errors, add_routes)
-    }
-  })
+  account.reserve_hash_memory()
+  with Db = opened, session.Sessions = session_sql.in_db() {
+    members.add_admin_from_env("ADMIN_NAME", "ADMIN_PASSWORD", access.accounts)
+    cores.each(config.core_count(port), _ => {
+      http.serve(
+        host,
+        port,
+        http_config,
+        access.sign_in,
+        (_, e) => layout.error_page(e),
+        add_routes,
+      )
+    })
+  }
 }

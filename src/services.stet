@@ -1,15 +1,15 @@
 // The console's list of services.
 import markup
 import server/db { Tx }
-import server/http { Anyone, Response }
+import server/http { Response }
 import server/verbs { Verbs }
-import ./access { Service }
+import ./access { Engineer, Service }
 import ./layout { Paging }
 
 pub fn add_routes(edit router: http.Router<Text>) { router.query("GET /", list_services) }
 
-fn list_services(_: Anyone, edit tx: Tx, paging: Paging) -> Response {
-  services = tx.page<Service>(access.services(), "name", paging.page())
+fn list_services(engineer: Engineer, edit tx: Tx, paging: Paging) -> Response {
+  services = tx.page<Service>(access.services(engineer), "name", paging.page())
   layout.console_page(
     "Services",
     """
