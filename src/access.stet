@@ -1,7 +1,10 @@
 // Who is calling, and which rows they may reach. A statement takes each table from one of these
 // functions.
+import error
 import sql { Row }
+import server/api_keys_sql
 import server/auth
+import server/db { Tx }
 import server/http
 import server/members
 import server/members_sql
@@ -16,7 +19,15 @@ pub const accounts = members_sql.Accounts {
 // Someone who is signed in to the console.
 pub type Engineer = http.SignedIn<Text>
 
+// Any service, signed in by one of its keys. The library only lets a key into the routes that list
+// its kind, which api.stet's do, and doesn't let a session into those.
+pub type KeyHolder = http.SignedIn<Text>
+
 pub fn sign_in(request: http.SignInRequest) -> auth.SignIn<Text> {
+  if request.bearer() is not none {
+    return api_keys_sql.by_api_key(request.bearer(), members_sql.account_of)
+  }
+
   members_sql.identify_caller(request, accounts)
 }
 
@@ -29,4 +40,13 @@ Service is tables.Shared {
   fixed = ["name"]
 }
 
-pub fn services(_: Engineer) -> sql.Rows<Service> { Service.rows().read_only() }
+// To api_keys_sql, each service is a device.
+pub fn Service.device_id(self) -> Text { "{@id}" }
+
+pub fn services(_: Engineer) -> sql.Writable<Service, sql.Everyone> { Service.rows() }
+
+// Engineers and services alike may know of every service.
+pub fn find_service(edit tx: Tx, _: http.SignedIn<Text>, name: Str) -> Service {
+  tx.one<Service>("select * from {Service.rows()} where name = {name}")
+    else fail error.new(404, "No service has that name.", code: "no_such_service")
+}

@@ -1,5 +1,6 @@
 // The tables. At startup the server runs any step that it hasn't run before. To change a table, add
 // a step at the end, and never edit one that has run.
+import server/api_keys_sql
 import server/db
 import server/idempotency_sql
 import server/members_sql
@@ -17,5 +18,6 @@ pub Migrations is db.Schema {
     idempotency_sql.create_table,
     members_sql.create_table,
     session_sql.create_table,
+    api_keys_sql.create_table,
   ]
 }

@@ -1,6 +1,7 @@
 // What the console's pages have in common.
 import error
 import markup
+import time
 import server/http { Response }
 import server/owned
 import server/page
@@ -58,4 +59,9 @@ pub fn next_page_link(next: Text?) -> Html {
   """
     <p><a rel="next" href="?after={after}">Next page</a></p>
     """
+}
+
+pub fn when(moment: Moment) -> Html {
+  whole_seconds = Moment.from_seconds(moment.seconds())
+  "<time>{time.format(whole_seconds)}</time>"
 }

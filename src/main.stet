@@ -1,6 +1,7 @@
 // A service registry that orders wrapping 32-bit versions by serial number arithmetic. Any number
 // of copies can share the database. NOTES.md lists the rules that must always hold.
 import cores
+import error
 import settings
 import system
 import server/account
@@ -12,14 +13,23 @@ import server/session
 import server/session_sql
 import ./access
 import ./accounts
+import ./api
 import ./database
 import ./layout
+import ./service_keys
 import ./services
 
 fn add_routes(edit router: http.Router<Text>) {
   accounts.add_routes(edit router)
   services.add_routes(edit router)
+  service_keys.add_routes(edit router)
+  api.add_routes(edit router)
   router.health("/healthz", () => true)
+}
+
+fn respond_to_error(request: http.Request, failure: error.Error) -> http.Response {
+  if request.path.starts_with("/api/") { return http.json_errors(request, failure) }
+  layout.error_page(failure)
 }
 
 // HOSTS lists the names that the server answers to, and DATABASE_URL names the database.
@@ -39,14 +49,7 @@ pub fn main() {
   with Db = opened, session.Sessions = session_sql.in_db() {
     members.add_admin_from_env("ADMIN_NAME", "ADMIN_PASSWORD", access.accounts)
     cores.each(config.core_count(port), _ => {
-      http.serve(
-        host,
-        port,
-        http_config,
-        access.sign_in,
-        (_, e) => layout.error_page(e),
-        add_routes,
-      )
+      http.serve(host, port, http_config, access.sign_in, respond_to_error, add_routes)
     })
   }
 }

@@ -1,7 +1,6 @@
 // Helpers for tests that run the real server beside an empty database, on a simulated network and
 // clock.
 import keys { FakeKeys }
-import sql
 import server/db { Schema }
 import server/scenarios { Reply, TestClient, anonymous, as_user }
 import server/test_db
@@ -35,9 +34,29 @@ pub fn admin() -> TestClient {
   as_user("ada").with_login(try_sign_in("ada", admin_password))
 }
 
-// Changes the scene's database behind the server's back.
-pub fn run_sql(statement: sql.Statement) {
-  with db.Pool = db.new_pool(), db.Db = test_db.of_scene() {
-    db.transaction(tx => { _ = tx.execute(statement) })
-  }
+// Returns the text between the first `opening` and the next `closing`.
+pub fn between(text: Str, opening: Str, closing: Str) -> Text {
+  rest = text.cut_text(opening).1 else panic("the page has no {opening}")
+  copy rest.cut_text(closing).0
+}
+
+pub fn next_page(reply: Reply) -> Text { between(reply.body, `rel="next" href="`, `"`) }
+
+pub fn register(engineer: TestClient, name: Str) -> Reply {
+  submit(engineer, "/services", [("name", name)])
+}
+
+pub fn issue_key(engineer: TestClient, name: Str, password: Str = admin_password) -> Text {
+  shown = submit(engineer, "/services/{name}/keys", [("label", "ci"), ("password", password)])
+  between(shown.body, `<output id="key">`, "<")
+}
+
+pub fn with_key(key: Str) -> TestClient {
+  as_user("service").with_header("authorization", "Bearer {key}")
+}
+
+// Registers a service, and returns a client that has its key.
+pub fn add_service(engineer: TestClient, name: Str) -> TestClient {
+  expect register(engineer, name).status() == 303
+  with_key(issue_key(engineer, name))
 }

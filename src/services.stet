@@ -1,4 +1,5 @@
-// The console's list of services.
+// The console's list of services, where engineers register new ones.
+import error
 import markup
 import server/db { Tx }
 import server/http { Response }
@@ -6,7 +7,10 @@ import server/verbs { Verbs }
 import ./access { Engineer, Service }
 import ./layout { Paging }
 
-pub fn add_routes(edit router: http.Router<Text>) { router.query("GET /", list_services) }
+pub fn add_routes(edit router: http.Router<Text>) {
+  router.query("GET /", list_services)
+  router.change("POST /services", add_service)
+}
 
 fn list_services(engineer: Engineer, edit tx: Tx, paging: Paging) -> Response {
   services = tx.page<Service>(access.services(engineer), "name", paging.page())
@@ -14,12 +18,44 @@ fn list_services(engineer: Engineer, edit tx: Tx, paging: Paging) -> Response {
     "Services",
     """
       <table>
-        <tr><th>Name</th></tr>
+        <tr><th>Name</th><th></th></tr>
         {services.items.map(service_row)}
       </table>
       {layout.next_page_link(services.next)}
+      <h2>Register a service</h2>
+      <form method="post" action="/services">
+        <label>Name <input name="name" required></label>
+        <button>Register</button>
+      </form>
       """,
   )
 }
 
-fn service_row(service: Service) -> Html { "<tr><td>{service.name}</td></tr>" }
+fn service_row(service: Service) -> Html {
+  """
+    <tr><td>{service.name}</td><td><a href="/services/{service.name}/keys">Keys</a></td></tr>
+    """
+}
+
+// A name goes in a path as it is, and has only one spelling.
+fn is_service_name(name: Str) -> Bool {
+  1 <= name.size <= 253
+    and name[0] is 'a'..='z' | '0'..='9'
+    and name.bytes.all(byte => byte is 'a'..='z' | '0'..='9' | '-' | '_' | '.')
+}
+
+type ServiceName = Text
+  where is_service_name(it),
+    "must be up to 253 lower-case letters, digits, '-', '_' or '.', and begin with a letter or a digit"
+
+data NewService is http.Form { name: ServiceName }
+
+fn add_service(engineer: Engineer, edit tx: Tx, new: NewService) -> Response {
+  service = tx.execute_one<Service>("""
+    insert into {access.services(engineer)} (name) values ({new.name})
+    on conflict (name) do nothing returning *
+    """)
+    else fail error.conflict("A service already has that name.", code: "name_taken")
+
+  http.redirect("/services/{service.name}/keys")
+}

@@ -1,0 +1,63 @@
+import keys { KeyChecks }
+import server/scenarios { TestClient, anonymous, count_writes_containing }
+import ./scenes { add_service, admin, issue_key, register, submit, with_key, with_server }
+
+with scenarios, Keys, KeyChecks = scenes.test_keys()
+
+fn first_key_id(engineer: TestClient, name: Str) -> Text {
+  scenes.between(engineer.get("/services/{name}/keys").body, "/keys/", "/revoke")
+}
+
+test "a key is shown once, and is never stored" {
+  with_server(() => {
+    ada = admin()
+    _ = register(ada, "billing")
+    key = issue_key(ada, "billing")
+    expect with_key(key).get("/api/services/billing").status() == 200
+
+    listed = ada.get("/services/billing/keys")
+    expect listed.contains("by ada") and not listed.contains(key)
+    expect count_writes_containing(key) == 0
+  })
+}
+
+test "issuing a key takes the engineer's password and a registered service" {
+  with_server(() => {
+    ada = admin()
+    _ = register(ada, "billing")
+    guess = submit(ada, "/services/billing/keys", [("label", "ci"), ("password", "a guess")])
+    expect guess.status() == 403 and not ada.get("/services/billing/keys").contains("Revoke")
+
+    fields: [(Str, Str)] = [("label", "ci"), ("password", scenes.admin_password)]
+    expect submit(ada, "/services/nothing/keys", fields).status() == 404
+  })
+}
+
+test "revoking a key stops that key alone" {
+  with_server(() => {
+    ada = admin()
+    (first, _) = (add_service(ada, "billing"), register(ada, "search"))
+    id = first_key_id(ada, "billing")
+    second = with_key(issue_key(ada, "billing"))
+
+    _ = submit(ada, "/services/search/keys/{id}/revoke", [])
+    expect first.get("/api/services/billing").status() == 200
+
+    expect submit(ada, "/services/billing/keys/{id}/revoke", []).status() == 303
+    expect first.get("/api/services/billing").status() == 401
+    expect second.get("/api/services/billing").status() == 200
+  })
+}
+
+test "a key doesn't open the console, and a session doesn't open the API" {
+  with_server(() => {
+    ada = admin()
+    billing = add_service(ada, "billing")
+    expect billing.get("/").status() == 401 and register(billing, "other").status() == 401
+
+    for stranger in [ada, anonymous(), with_key("svc_{"a".repeat(43)}")] {
+      refused = stranger.get("/api/services/billing")
+      expect refused.status() == 401 and not refused.text_at("error").is_empty()
+    }
+  })
+}
