@@ -9,6 +9,7 @@ import server/http
 import server/members
 import server/members_sql
 import server/tables
+import ./arbiter { Entry }
 
 // ## Callers
 
@@ -31,6 +32,20 @@ pub fn sign_in(request: http.SignInRequest) -> auth.SignIn<Text> {
   members_sql.identify_caller(request, accounts)
 }
 
+// A service that has signed in by one of its own keys.
+pub type Announcer { pub readonly service: Service }
+
+// This holds the key until the transaction ends, so nothing is saved by a key that's been revoked.
+pub fn admit_announcer(edit tx: Tx, caller: KeyHolder, name: Str) -> Announcer {
+  device_id = api_keys_sql.lock_device(edit tx, caller)
+  service = find_service(edit tx, caller, name)
+  if service.device_id() != device_id {
+    fail error.new(403, "That key belongs to another service.", code: "wrong_service")
+  }
+
+  Announcer { service }
+}
+
 // ## Tables
 
 pub data Service is Row { id: Int, name: Text }
@@ -49,4 +64,17 @@ pub fn services(_: Engineer) -> sql.Writable<Service, sql.Everyone> { Service.ro
 pub fn find_service(edit tx: Tx, _: http.SignedIn<Text>, name: Str) -> Service {
   tx.one<Service>("select * from {Service.rows()} where name = {name}")
     else fail error.new(404, "No service has that name.", code: "no_such_service")
+}
+
+// Only history.stet writes to these two, through db_group.
+pub type History {}
+History is tables.Shared { name = "history" }
+
+pub type CurrentVersions {}
+CurrentVersions is tables.Shared { name = "current_version" }
+
+pub fn latest_entry(edit tx: Tx, service: Service) -> Entry? {
+  tx.one<Entry>(
+    "select * from {History.rows()} where service_id = {service.id} order by number desc limit 1"
+  )
 }

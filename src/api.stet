@@ -1,18 +1,47 @@
 // The JSON routes that services call with their keys.
+import error
 import json { Json }
 import server/db { Tx }
-import server/http
+import server/http { Attempt, Created }
 import server/verbs { Verbs }
-import ./access { KeyHolder }
+import ./access { Announcer, KeyHolder }
+import ./arbiter { Announcement }
+import ./history
+import ./serial { Version }
 
 pub fn add_routes(edit router: http.Router<Text>) {
   router.with(http.Options { caller_kinds: ["device"] }, group => {
     group.query("GET /api/services/:name", look_up)
+    group.change("POST /api/services/:name/announcements", announce)
   })
 }
 
-data Listing is Json { name: Text }
+// `version` is null until the service's history has an entry.
+data Listing { name: Text, version: Version?, endpoints: List<Text> }
+Listing is Json { writes_null = true }
 
 fn look_up(caller: KeyHolder, edit tx: Tx, name: Str) -> Listing {
-  Listing { name: access.find_service(edit tx, caller, name).name }
+  service = access.find_service(edit tx, caller, name)
+  entry = access.latest_entry(edit tx, service)
+  Listing { name, version: entry?.version, endpoints: entry?.endpoints.value else [] }
+}
+
+data Accepted is Json { version: Version }
+
+fn announce(
+  caller: KeyHolder,
+  edit tx: Tx,
+  name: Str,
+  offered: Announcement,
+) -> Attempt<Created<Accepted>> {
+  announcer = access.admit_announcer(edit tx, caller, name)
+  refusal = history.announce(edit tx, announcer, offered)
+    else return :passed(Created(Accepted { version: offered.version }))
+
+  :refused(
+    error.conflict(
+      "Version {offered.version} can't replace {refusal.current.version}. {refusal.reason.explanation}",
+      code: "{refusal.reason}",
+    )
+  )
 }

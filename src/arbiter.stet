@@ -14,7 +14,7 @@ pub type Endpoints = List<Endpoint> where it.size <= 250, "can't be more than 25
 pub data Announcement is Json { version: Version, endpoints: Endpoints }
 
 // A history's entries are numbered from 1, since versions wrap around and can't order them.
-pub data Entry is Row { number: Int, version: Version, endpoints: List<Text> }
+pub data Entry is Row { number: Int, version: Version, endpoints: json.AsText<List<Text>> }
 
 // The number and version of a history's last entry.
 pub data Current is Row { number: Int, version: Version }
@@ -23,8 +23,12 @@ pub data Current is Row { number: Int, version: Version }
 // has an entry, and `added` is none until an update adds one.
 pub data Tail { current: Current? = none, added: Entry? = none }
 
-pub type Reason = duplicate | stale | undecidable
-pub Reason is Json
+pub table Reason | explanation: Literal {
+  duplicate      | "It's the same version."
+  stale          | "It's older: the version on record is less than 2^31 ahead of it."
+  undecidable    | "The two are exactly 2^31 apart, so neither is newer."
+}
+
 pub Reason is Row
 
 pub data Refusal { reason: Reason, current: Current }
@@ -40,7 +44,7 @@ pub fn Tail.announce(edit self, offered: Announcement) -> Refusal? {
   claim if result is none {
     @added is some(entry)
       and entry.version == offered.version
-      and entry.endpoints == offered.endpoints
+      and entry.endpoints.value == offered.endpoints
   }
 
   claim if result is some(refusal) {
@@ -73,5 +77,6 @@ fn reason_to_refuse(current: Version, offered: Version) -> Reason? {
 fn Tail.append(edit self, content: Announcement) {
   number = (@current?.number else 0) + 1
   @current = Current { number, version: content.version }
-  @added = Entry { number, version: content.version, endpoints: content.endpoints }
+  endpoints = json.AsText<List<Text>>(content.endpoints)
+  @added = Entry { number, version: content.version, endpoints }
 }

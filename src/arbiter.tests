@@ -5,7 +5,7 @@ fn offer(version: Version) -> Announcement { Announcement { version, endpoints: 
 test "the first announcement may have any version" (version: u32) {
   var tail = Tail {}
   expect tail.announce(offer(version)) is none
-  expect tail.added == Entry { number: 1, version, endpoints: ["10.0.0.1:80"] }
+  expect tail.added is some(entry) and entry.number == 1 and entry.version == version
 }
 
 test "a version that has wrapped around becomes the current one" {

@@ -2,6 +2,7 @@
 // a step at the end, and never edit one that has run.
 import server/api_keys_sql
 import server/db
+import server/db_group
 import server/idempotency_sql
 import server/members_sql
 import server/session_sql
@@ -19,5 +20,26 @@ pub Migrations is db.Schema {
     members_sql.create_table,
     session_sql.create_table,
     api_keys_sql.create_table,
+    db_group.create_table,
+    db.step(
+      "create_history",
+      """
+        create domain version as bigint check (value between 0 and 4294967295);
+        create table history (
+          id bigserial primary key,
+          service_id bigint not null references service,
+          number bigint not null check (number >= 1),
+          version version not null,
+          endpoints jsonb not null,
+          added_at timestamptz not null default now(),
+          unique (service_id, number));
+        create table current_version (
+          service_id bigint primary key references service,
+          number bigint not null,
+          version version not null,
+          foreign key (service_id, number) references history (service_id, number)
+            deferrable initially deferred)
+        """,
+    ),
   ]
 }

@@ -37,11 +37,14 @@ pub fn main() {
   system.private_file_modes()
   host = settings.host("HOST") else "127.0.0.1"
   port = settings.port("PORT") else 8080
-  http_config = http.Config { max_body: 65_536 }
+
+  // The body's limit leaves room for the most endpoints, even with every character escaped.
+  http_config = http.Config { max_body: 2_000_000 }
 
   // Check the settings first, since a migration can't be undone.
   http_config.validate(host)
 
+  // A service's updates take turns at its lock in history.stet, so they needn't be serializable.
   var opened = db.open_from_settings(db.all_read_committed())
   opened.migrate<database.Migrations>()
 

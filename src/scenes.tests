@@ -1,5 +1,6 @@
 // Helpers for tests that run the real server beside an empty database, on a simulated network and
 // clock.
+import json
 import keys { FakeKeys }
 import server/db { Schema }
 import server/scenarios { Reply, TestClient, anonymous, as_user }
@@ -59,4 +60,16 @@ pub fn with_key(key: Str) -> TestClient {
 pub fn add_service(engineer: TestClient, name: Str) -> TestClient {
   expect register(engineer, name).status() == 303
   with_key(issue_key(engineer, name))
+}
+
+// Announces a version of the service "billing", with an endpoint that's named after the version.
+pub fn offer(client: TestClient, version: Int) -> Reply {
+  body = json.object().put("version", version).put("endpoints", ["host-{version}:80"]).finish()
+  client.post("/api/services/billing/announcements", body)
+}
+
+// Returns the versions in the history, oldest first, for a scene in which one service has any.
+pub fn stored_versions() -> List<Int> {
+  rows = test_db.rows("select version from history order by number")
+  rows.map(row => row[0]?.to_int() else panic("a version is a number"))
 }

@@ -1,0 +1,73 @@
+// Saves the arbiter's decisions. Every write to a service's history goes through `update_tail`.
+import error
+import server/db { Tx }
+import server/db_group
+import ./access { Announcer, Service }
+import ./arbiter { Announcement, Current, Entry, Refusal, Tail }
+import ./serial
+
+// Returns why the announcement is refused, or none if it's now the current one.
+pub fn announce(edit tx: Tx, announcer: Announcer, offered: Announcement) -> Refusal? {
+  update_tail(edit tx, announcer.service, tail => tail.announce(offered))
+}
+
+// Locks the service's current version and history until the transaction ends, and saves what
+// `change` makes of them. A history only grows, so this loads just its current version and a vacant
+// row for the next entry.
+fn update_tail<T: Owned>(
+  edit tx: Tx,
+  service: Service,
+  change: pure fn(edit Tail) -> T fails error.Error,
+) -> T {
+  entry_id = db_group.next_id(edit tx, "history (id)")
+  current_key = db_group.key(["{service.id}"])
+  entry_key = db_group.key(["{service.id}", "{entry_id}"])
+
+  (result, _) = db_group.update_several(
+    edit tx,
+    Tail {},
+    (tail, groups) => {
+      groups.add(current_key, edit tail.current, current_table, _ => true)
+      groups.add(entry_key, edit tail.added, history_table, _ => true)
+    },
+    tail => keep_rules(edit tail, change),
+  )
+
+  result
+}
+
+fn current_table(edit current: Current?, edit tables: db_group.Tables) {
+  tables.row("current_version (service_id)", edit current)
+}
+
+fn history_table(edit entry: Entry?, edit tables: db_group.Tables) {
+  tables.row("history (service_id, id)", edit entry)
+  tables.lock_by(["service_id"])
+}
+
+// These claims are proved for each `change` that the program passes, including any added later.
+fn keep_rules<T: Owned>(edit tail: Tail, change: pure fn(edit Tail) -> T fails error.Error) -> T {
+  // The current version only moves when an entry is added, and is then that entry's.
+  claim if succeeds {
+    match tail.added {
+      none => tail.current == old tail.current
+      some(entry) => tail.current is some(current)
+        and current.version == entry.version
+        and current.number == entry.number
+        and entry.number == ((old tail.current)?.number else 0) + 1
+    }
+  }
+
+  // The history never holds the same version twice in a row.
+  claim if succeeds and tail.added is some(entry) and old tail.current is some(replaced) {
+    entry.version != replaced.version
+  }
+
+  // An accepted update is newer than the version that it replaces.
+  claim if succeeds and tail.added is some(entry) and old tail.current is some(replaced) {
+    serial.precedes(replaced.version, entry.version)
+  }
+
+  if tail.added is not none { fail error.other("a new entry's id is already in use") }
+  change(edit tail)
+}
