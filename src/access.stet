@@ -78,3 +78,22 @@ pub fn latest_entry(edit tx: Tx, service: Service) -> Entry? {
     "select * from {History.rows()} where service_id = {service.id} order by number desc limit 1"
   )
 }
+
+pub fn history_of(_: Engineer, service: Service) -> sql.Rows<History> {
+  History.rows().where("service_id = {service.id}").read_only()
+}
+
+pub fn current_versions(_: Engineer) -> sql.Rows<CurrentVersions> {
+  CurrentVersions.rows().read_only()
+}
+
+pub type Refusals {}
+Refusals is tables.Shared { name = "refusal" }
+
+pub fn refusals_of(_: Engineer, service: Service) -> sql.Rows<Refusals> {
+  Refusals.rows().where("service_id = {service.id}").read_only()
+}
+
+pub fn own_refusals(announcer: Announcer) -> sql.Writable<Refusals, sql.Everyone> {
+  Refusals.rows().restrict_to("service_id = {announcer.service.id}")
+}

@@ -41,5 +41,23 @@ pub Migrations is db.Schema {
             deferrable initially deferred)
         """,
     ),
+    db.step(
+      "create_refusal",
+      """
+        create table refusal (
+          id bigserial primary key,
+          service_id bigint not null references service,
+          entry_number bigint not null,
+          version_on_record version not null,
+          version version not null,
+          endpoints jsonb not null,
+          reason text not null,
+          tries bigint not null default 1,
+          last_tried_at timestamptz not null default now(),
+          unique (service_id, entry_number, version),
+          foreign key (service_id, entry_number) references history (service_id, number));
+        create index refusal_by_service on refusal (service_id, id)
+        """,
+    ),
   ]
 }

@@ -1,5 +1,6 @@
 // Saves the arbiter's decisions. Every write to a service's history goes through `update_tail`.
 import error
+import json
 import server/db { Tx }
 import server/db_group
 import ./access { Announcer, Service }
@@ -8,7 +9,21 @@ import ./serial
 
 // Returns why the announcement is refused, or none if it's now the current one.
 pub fn announce(edit tx: Tx, announcer: Announcer, offered: Announcement) -> Refusal? {
-  update_tail(edit tx, announcer.service, tail => tail.announce(offered))
+  refusal = try update_tail(edit tx, announcer.service, tail => tail.announce(offered))
+  record_refusal(edit tx, announcer, offered, refusal)
+  refusal
+}
+
+// A rebuilt service may try the same version for days, so repeats are counted in one row.
+fn record_refusal(edit tx: Tx, announcer: Announcer, offered: Announcement, refusal: Refusal) {
+  tx.execute("""
+    insert into {access.own_refusals(announcer)}
+      (service_id, entry_number, version_on_record, version, endpoints, reason)
+    values ({announcer.service.id}, {refusal.current.number}, {refusal.current.version},
+      {offered.version}, {json.AsText(offered.endpoints)}, {refusal.reason})
+    on conflict (service_id, entry_number, version) do update
+    set tries = refusal.tries + 1, endpoints = excluded.endpoints, last_tried_at = now()
+    """)
 }
 
 // Locks the service's current version and history until the transaction ends, and saves what

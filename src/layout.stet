@@ -36,6 +36,18 @@ pub fn console_page(title: Str, body: Html) -> Response {
   whole_page(200, title, links, body)
 }
 
+pub fn service_page(name: Str, heading: Str, body: Html) -> Response {
+  console_page(name, """
+    <nav>
+      <a href="/services/{name}">History</a>
+      <a href="/services/{name}/refusals">Refusals</a>
+      <a href="/services/{name}/keys">Keys</a>
+    </nav>
+    <h2>{heading}</h2>
+    {body}
+    """)
+}
+
 pub const sign_in_form: Html = """
   <form method="post" action="/sign-in">
     <label>Name <input name="name" autocomplete="username" required></label>

@@ -15,6 +15,7 @@ import ./access
 import ./accounts
 import ./api
 import ./database
+import ./history_pages
 import ./layout
 import ./service_keys
 import ./services
@@ -23,6 +24,7 @@ fn add_routes(edit router: http.Router<Text>) {
   accounts.add_routes(edit router)
   services.add_routes(edit router)
   service_keys.add_routes(edit router)
+  history_pages.add_routes(edit router)
   api.add_routes(edit router)
   router.health("/healthz", () => true)
 }

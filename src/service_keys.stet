@@ -22,8 +22,9 @@ pub fn add_routes(edit router: http.Router<Text>) {
 fn list_keys(engineer: Engineer, name: Str) -> Response {
   service = db.snapshot(tx => access.find_service(edit tx, engineer, name))
   rows = api_keys_sql.list_device_keys(service.device_id()).map(key => key_row(name, key))
-  layout.console_page(
-    "Keys of {name}",
+  layout.service_page(
+    name,
+    "Keys",
     """
       <table>
         <tr><th>Label</th><th>Issued</th><th>Last used</th><th></th></tr>
@@ -64,12 +65,12 @@ fn add_key(engineer: Engineer, request: Request, name: Str, new: NewKey) -> Resp
     rights = api_keys_sql.device_key_rights(service.device_id())
     _ = api_keys_sql.add(edit tx, engineer, new.label, token, options, rights)
 
-    layout.console_page(
-      "New key for {name}",
+    layout.service_page(
+      name,
+      "New key",
       """
         <p>Copy it now. It won't be shown again.</p>
         <p><output id="key"></output></p>
-        <p><a href="/services/{name}/keys">Back to the keys</a></p>
         """,
     ).with_token("key", token)
   })

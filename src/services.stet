@@ -1,24 +1,32 @@
 // The console's list of services, where engineers register new ones.
 import error
 import markup
+import sql
 import server/db { Tx }
 import server/http { Response }
 import server/verbs { Verbs }
 import ./access { Engineer, Service }
 import ./layout { Paging }
+import ./serial { Version }
 
 pub fn add_routes(edit router: http.Router<Text>) {
   router.query("GET /", list_services)
   router.change("POST /services", add_service)
 }
 
+data Summary is sql.Row { name: Text, version: Version? }
+
 fn list_services(engineer: Engineer, edit tx: Tx, paging: Paging) -> Response {
-  services = tx.page<Service>(access.services(engineer), "name", paging.page())
+  summaries: sql.Rows<Summary> = """
+    select service.name, current_version.version from {access.services(engineer)}
+    left join {access.current_versions(engineer)} on current_version.service_id = service.id
+    """
+  services = tx.page<Summary>(summaries, "name", paging.page())
   layout.console_page(
     "Services",
     """
       <table>
-        <tr><th>Name</th><th></th></tr>
+        <tr><th>Name</th><th>Version</th></tr>
         {services.items.map(service_row)}
       </table>
       {layout.next_page_link(services.next)}
@@ -31,9 +39,15 @@ fn list_services(engineer: Engineer, edit tx: Tx, paging: Paging) -> Response {
   )
 }
 
-fn service_row(service: Service) -> Html {
+fn service_row(service: Summary) -> Html {
+  version: Html = if service.version is some(current) {
+    "<code>{current}</code>"
+  } else {
+    "None yet"
+  }
+
   """
-    <tr><td>{service.name}</td><td><a href="/services/{service.name}/keys">Keys</a></td></tr>
+    <tr><td><a href="/services/{service.name}">{service.name}</a></td><td>{version}</td></tr>
     """
 }
 

@@ -7,6 +7,8 @@
   table { width: 100%; border-collapse: collapse; margin-bottom: 1rem }
   th, td { padding: .4rem .75rem .4rem 0; border-bottom: 1px solid #8884; text-align: left; vertical-align: top }
   code, output { font-family: ui-monospace, monospace; overflow-wrap: anywhere }
+  .lines { white-space: pre-line }
+  time { white-space: nowrap }
   label { display: block; max-width: 28rem; margin-bottom: .75rem }
   input, textarea { display: block; box-sizing: border-box; width: 100% }
   input, textarea, button { font: inherit }

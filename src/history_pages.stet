@@ -1,0 +1,92 @@
+// The console's pages that show a service's history, and why its updates were refused.
+import json
+import markup
+import sql { Row }
+import server/db { Tx }
+import server/http { Response }
+import server/verbs { Verbs }
+import ./access { Engineer }
+import ./arbiter { Entry, Reason }
+import ./layout { Paging }
+import ./serial { Version }
+
+pub fn add_routes(edit router: http.Router<Text>) {
+  router.query("GET /services/:name", show_history)
+  router.query("GET /services/:name/refusals", show_refusals)
+}
+
+data DatedEntry is Row { entry: Entry, added_at: Moment }
+
+fn show_history(engineer: Engineer, edit tx: Tx, name: Str, paging: Paging) -> Response {
+  service = access.find_service(edit tx, engineer, name)
+  entries = tx.page<DatedEntry>(access.history_of(engineer, service), "number desc", paging.page())
+  layout.service_page(
+    name,
+    "History",
+    """
+      <table>
+        <tr><th>Entry</th><th>Version</th><th>Endpoints</th><th>Added</th></tr>
+        {entries.items.map(entry_row)}
+      </table>
+      {layout.next_page_link(entries.next)}
+      """,
+  )
+}
+
+fn entry_row(dated: DatedEntry) -> Html {
+  entry = dated.entry
+  """
+    <tr>
+      <td>{entry.number}</td>
+      <td><code>{entry.version}</code></td>
+      <td>{endpoint_list(entry.endpoints.value)}</td>
+      <td>{layout.when(dated.added_at)}</td>
+    </tr>
+    """
+}
+
+data Refused is Row {
+  id: Int,
+  version: Version,
+  endpoints: json.AsText<List<Text>>,
+  reason: Reason,
+  entry_number: Int,
+  version_on_record: Version,
+  tries: Int,
+  last_tried_at: Moment,
+}
+
+fn show_refusals(engineer: Engineer, edit tx: Tx, name: Str, paging: Paging) -> Response {
+  service = access.find_service(edit tx, engineer, name)
+  refusals = tx.page<Refused>(access.refusals_of(engineer, service), "id desc", paging.page())
+  layout.service_page(
+    name,
+    "Refusals",
+    """
+      <table>
+        <tr><th>Version</th><th>On record</th><th>Why</th><th>Endpoints</th><th>Tries</th><th>Last try</th></tr>
+        {refusals.items.map(refusal_row)}
+      </table>
+      {layout.next_page_link(refusals.next)}
+      """,
+  )
+}
+
+fn refusal_row(refused: Refused) -> Html {
+  distance = serial.distance(refused.version_on_record, refused.version)
+  """
+    <tr>
+      <td><code>{refused.version}</code></td>
+      <td><code>{refused.version_on_record}</code> (entry {refused.entry_number})</td>
+      <td><b>{refused.reason.name}</b>, at distance {distance}. {refused.reason.explanation}</td>
+      <td>{endpoint_list(refused.endpoints.value)}</td>
+      <td>{refused.tries}</td>
+      <td>{layout.when(refused.last_tried_at)}</td>
+    </tr>
+    """
+}
+
+fn endpoint_list(endpoints: [Text]) -> Html {
+  if endpoints.is_empty() { return "None" }
+  "<code class='lines'>{endpoints.join("\n")}</code>"
+}

@@ -1,0 +1,66 @@
+import keys { KeyChecks }
+import server/scenarios
+import ./scenes { add_service, admin, offer, with_server }
+
+with scenarios, Keys, KeyChecks = scenes.test_keys()
+
+test "a history is shown newest first, a page at a time, across the wrap" {
+  with_server(() => {
+    ada = admin()
+    billing = add_service(ada, "billing")
+    for version in [4_294_967_294, 4_294_967_295, 1] { _ = offer(billing, version) }
+
+    first = ada.get("/services/billing?limit=1")
+    expect first.contains("host-1:80") and not first.contains("host-4294967295:80")
+
+    rest = ada.get("/services/billing{scenes.next_page(first)}")
+    expect rest.body.cut_text("host-4294967295:80").1?.contains("host-4294967294:80") == true
+    expect not rest.contains("host-1:80") and not rest.contains("Next page")
+    expect ada.get("/").contains("<code>1</code>")
+  })
+}
+
+test "a refusal is shown with its reason, and the version that was on record at the time" {
+  with_server(() => {
+    ada = admin()
+    billing = add_service(ada, "billing")
+    for version in [10, 10, 9, 2_147_483_658, 11] { _ = offer(billing, version) }
+
+    shown = ada.get("/services/billing/refusals")
+    expect shown.contains("<b>duplicate</b>, at distance 0.")
+    expect shown.contains("<b>stale</b>, at distance 4294967295.")
+    expect shown.contains("<b>undecidable</b>, at distance 2147483648.")
+    expect shown.body.count("<code>10</code> (entry 1)") == 3 and not shown.contains("host-11")
+    expect not ada.get("/services/billing").contains("host-9")
+  })
+}
+
+test "a service that keeps trying one version has one refusal for each entry that it met" {
+  with_server(() => {
+    ada = admin()
+    billing = add_service(ada, "billing")
+    for version in [10, 0, 0, 0, 11, 0] { _ = offer(billing, version) }
+
+    shown = ada.get("/services/billing/refusals")
+    expect shown.body.count("<b>stale</b>") == 2
+    expect shown.contains("<td>3</td>") and shown.contains("<td>1</td>")
+  })
+}
+
+test "a service's pages have only its own rows, and markup in an endpoint stays text" {
+  with_server(() => {
+    ada = admin()
+    (billing, _) = (add_service(ada, "billing"), add_service(ada, "search"))
+    body = `{"version":1,"endpoints":["<script>"]}`
+    for _ in 0..2 {
+      _ = billing.post("/api/services/billing/announcements", body)
+    }
+
+    for ending in ["", "/refusals"] {
+      shown = ada.get("/services/billing{ending}").body
+      expect shown.contains("&lt;script&gt;") and not shown.contains("<script>")
+      expect not ada.get("/services/search{ending}").contains("<script>")
+      expect ada.get("/services/nothing{ending}").status() == 404
+    }
+  })
+}
