@@ -32,6 +32,11 @@ pub fn sign_in(request: http.SignInRequest) -> auth.SignIn<Text> {
   members_sql.identify_caller(request, accounts)
 }
 
+pub fn name_of(edit tx: Tx, engineer: Engineer) -> Text {
+  tx.one<Text>("select name from {members_sql.member_names()} member where id = {engineer.id}")
+    else fail error.new(401, "Your account has been removed.")
+}
+
 // A service that has signed in by one of its own keys.
 pub type Announcer { pub readonly service: Service }
 

@@ -1,5 +1,6 @@
 // Decides what goes into a service's history. Everything here works on plain values, which
 // history.stet loads and saves.
+import error
 import json { Json }
 import sql { Row }
 import ./serial { Version }
@@ -14,7 +15,14 @@ pub type Endpoints = List<Endpoint> where it.size <= 250, "can't be more than 25
 pub data Announcement is Json { version: Version, endpoints: Endpoints }
 
 // A history's entries are numbered from 1, since versions wrap around and can't order them.
-pub data Entry is Row { number: Int, version: Version, endpoints: json.AsText<List<Text>> }
+// Only a reset's entry has `reset_by`, which is the engineer's name, and `reset_reason`.
+pub data Entry is Row {
+  number: Int,
+  version: Version,
+  endpoints: json.AsText<List<Text>>,
+  reset_by: Text?,
+  reset_reason: Text?,
+}
 
 // The number and version of a history's last entry.
 pub data Current is Row { number: Int, version: Version }
@@ -45,6 +53,7 @@ pub fn Tail.announce(edit self, offered: Announcement) -> Refusal? {
     @added is some(entry)
       and entry.version == offered.version
       and entry.endpoints.value == offered.endpoints
+      and entry.reset_by is none
   }
 
   claim if result is some(refusal) {
@@ -61,7 +70,7 @@ pub fn Tail.announce(edit self, offered: Announcement) -> Refusal? {
     return Refusal { reason, current }
   }
 
-  @append(offered)
+  @append(offered, reset_by: none, reset_reason: none)
   none
 }
 
@@ -74,9 +83,42 @@ fn reason_to_refuse(current: Version, offered: Version) -> Reason? {
   }
 }
 
-fn Tail.append(edit self, content: Announcement) {
-  number = (@current?.number else 0) + 1
-  @current = Current { number, version: content.version }
+// `last_entry` is the number of the last entry that the engineer saw, or 0 if there was none.
+pub data Reset { last_entry: Int, content: Announcement, engineer_name: Text, reason: Text }
+
+// Adds the reset to the history, whether or not its version is newer.
+pub fn Tail.reset(edit self, reset: Reset) {
+  claim succeeds == match old @current {
+    some(current) => reset.last_entry == current.number and reset.content.version != current.version
+    none => reset.last_entry == 0
+  }
+
+  claim if succeeds {
+    @added is some(entry)
+      and entry.version == reset.content.version
+      and entry.endpoints.value == reset.content.endpoints
+      and entry.reset_by == some(reset.engineer_name)
+  }
+
+  // Otherwise a form that was left open, or sent twice, could undo later announcements.
+  if reset.last_entry != @last_number() {
+    fail error.conflict(
+      "The history has changed since you opened the form. Check it, and try again."
+    )
+  }
+
+  if @current?.version == reset.content.version {
+    fail error.conflict("That's already the current version. Choose another.")
+  }
+
+  @append(reset.content, reset_by: reset.engineer_name, reset_reason: reset.reason)
+}
+
+fn Tail.last_number(self) -> Int { @current?.number else 0 }
+
+fn Tail.append(edit self, content: Announcement, reset_by: Text?, reset_reason: Text?) {
+  number = @last_number() + 1
   endpoints = json.AsText<List<Text>>(content.endpoints)
-  @added = Entry { number, version: content.version, endpoints }
+  @current = Current { number, version: content.version }
+  @added = Entry { number, version: content.version, endpoints, reset_by, reset_reason }
 }

@@ -59,5 +59,14 @@ pub Migrations is db.Schema {
         create index refusal_by_service on refusal (service_id, id)
         """,
     ),
+    db.step(
+      "add_resets",
+      """
+        alter table history
+          add column reset_by text,
+          add column reset_reason text,
+          add check ((reset_by is null) = (reset_reason is null))
+        """,
+    ),
   ]
 }

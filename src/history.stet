@@ -3,8 +3,8 @@ import error
 import json
 import server/db { Tx }
 import server/db_group
-import ./access { Announcer, Service }
-import ./arbiter { Announcement, Current, Entry, Refusal, Tail }
+import ./access { Announcer, Engineer, Service }
+import ./arbiter { Announcement, Current, Entry, Refusal, Reset, Tail }
 import ./serial
 
 // Returns why the announcement is refused, or none if it's now the current one.
@@ -24,6 +24,10 @@ fn record_refusal(edit tx: Tx, announcer: Announcer, offered: Announcement, refu
     on conflict (service_id, entry_number, version) do update
     set tries = refusal.tries + 1, endpoints = excluded.endpoints, last_tried_at = now()
     """)
+}
+
+pub fn reset(edit tx: Tx, _: Engineer, service: Service, wanted: Reset) {
+  update_tail(edit tx, service, tail => tail.reset(wanted))
 }
 
 // Locks the service's current version and history until the transaction ends, and saves what
@@ -78,9 +82,9 @@ fn keep_rules<T: Owned>(edit tail: Tail, change: pure fn(edit Tail) -> T fails e
     entry.version != replaced.version
   }
 
-  // An accepted update is newer than the version that it replaces.
+  // An accepted update is newer than the version that it replaces. Only a reset needn't be.
   claim if succeeds and tail.added is some(entry) and old tail.current is some(replaced) {
-    serial.precedes(replaced.version, entry.version)
+    entry.reset_by is not none or serial.precedes(replaced.version, entry.version)
   }
 
   if tail.added is not none { fail error.other("a new entry's id is already in use") }

@@ -25,7 +25,7 @@ fn show_history(engineer: Engineer, edit tx: Tx, name: Str, paging: Paging) -> R
     "History",
     """
       <table>
-        <tr><th>Entry</th><th>Version</th><th>Endpoints</th><th>Added</th></tr>
+        <tr><th>Entry</th><th>Version</th><th>Endpoints</th><th>How</th><th>Added</th></tr>
         {entries.items.map(entry_row)}
       </table>
       {layout.next_page_link(entries.next)}
@@ -35,11 +35,17 @@ fn show_history(engineer: Engineer, edit tx: Tx, name: Str, paging: Paging) -> R
 
 fn entry_row(dated: DatedEntry) -> Html {
   entry = dated.entry
+  how = match (entry.reset_by, entry.reset_reason) {
+    (some(engineer), some(reason)) => "Reset by {engineer}: {reason}"
+    else => "Announced"
+  }
+
   """
     <tr>
       <td>{entry.number}</td>
       <td><code>{entry.version}</code></td>
       <td>{endpoint_list(entry.endpoints.value)}</td>
+      <td>{how}</td>
       <td>{layout.when(dated.added_at)}</td>
     </tr>
     """

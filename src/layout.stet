@@ -42,6 +42,7 @@ pub fn service_page(name: Str, heading: Str, body: Html) -> Response {
       <a href="/services/{name}">History</a>
       <a href="/services/{name}/refusals">Refusals</a>
       <a href="/services/{name}/keys">Keys</a>
+        <a href="/services/{name}/reset">Reset</a>
     </nav>
     <h2>{heading}</h2>
     {body}

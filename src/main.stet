@@ -17,6 +17,7 @@ import ./api
 import ./database
 import ./history_pages
 import ./layout
+import ./resets
 import ./service_keys
 import ./services
 
@@ -25,6 +26,7 @@ fn add_routes(edit router: http.Router<Text>) {
   services.add_routes(edit router)
   service_keys.add_routes(edit router)
   history_pages.add_routes(edit router)
+  resets.add_routes(edit router)
   api.add_routes(edit router)
   router.health("/healthz", () => true)
 }

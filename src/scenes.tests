@@ -68,6 +68,21 @@ pub fn offer(client: TestClient, version: Int) -> Reply {
   client.post("/api/services/billing/announcements", body)
 }
 
+// Forces the service "billing" to a version.
+pub fn reset(
+  client: TestClient,
+  last_entry: Int,
+  version: Int,
+  endpoints: Str = "new:80",
+) -> Reply {
+  fields = form([("endpoints", endpoints), ("reason", "Rebuilt")])
+  client.post(
+    "/services/billing/reset",
+    "last_entry={last_entry}&version={version}&{fields}",
+    :form,
+  )
+}
+
 // Returns the versions in the history, oldest first, for a scene in which one service has any.
 pub fn stored_versions() -> List<Int> {
   rows = test_db.rows("select version from history order by number")

@@ -1,0 +1,75 @@
+// The console's form for forcing a service to a version, as after a rebuild has lost its counter.
+import error
+import server/db { Tx }
+import server/http { Response }
+import server/verbs { Verbs }
+import ./access { Engineer }
+import ./arbiter { Announcement, Endpoint, Endpoints, Reset }
+import ./history
+import ./layout
+import ./serial { Version }
+
+pub fn add_routes(edit router: http.Router<Text>) {
+  router.query("GET /services/:name/reset", show_form)
+  router.change("POST /services/:name/reset", force_reset)
+}
+
+fn show_form(engineer: Engineer, edit tx: Tx, name: Str) -> Response {
+  latest = access.latest_entry(edit tx, access.find_service(edit tx, engineer, name))
+  on_record = if latest is some(entry) { "Version {entry.version}" } else { "No version" }
+  endpoints = latest?.endpoints.value else []
+  layout.service_page(
+    name,
+    "Force a reset",
+    """
+      <p>{on_record} is on record. A reset replaces it even with one that isn't newer.
+      The service's next announcement has to be newer than the version that you give here.</p>
+      <form method="post" action="/services/{name}/reset">
+        <input type="hidden" name="last_entry" value="{latest?.number else 0}">
+        <label>Version <input name="version" type="number" min="0" max="4294967295" required></label>
+        <label>Endpoints, one on each line <textarea name="endpoints" rows="4">{endpoints.join("\n")}</textarea></label>
+        <label>Reason <input name="reason" maxlength="1000" required></label>
+        <button>Reset</button>
+      </form>
+      """,
+  )
+}
+
+type Justification = Text
+  where not it.is_blank() and it.char_count() <= 1_000, "must have 1 to 1000 characters"
+
+data ResetForm is http.Form {
+  last_entry: Int,
+  version: Version,
+  endpoints: Text,
+  reason: Justification,
+}
+
+fn force_reset(engineer: Engineer, edit tx: Tx, name: Str, form: ResetForm) -> Response {
+  reset = Reset {
+    last_entry: form.last_entry,
+    content: Announcement { version: form.version, endpoints: parse_endpoints(form.endpoints) },
+    engineer_name: access.name_of(edit tx, engineer),
+    reason: form.reason,
+  }
+
+  history.reset(edit tx, engineer, access.find_service(edit tx, engineer, name), reset)
+  http.redirect("/services/{name}")
+}
+
+fn parse_endpoints(text: Str) -> Endpoints {
+  var endpoints = List<Endpoint>()
+  for line in text.lines() {
+    if line.is_blank() { continue }
+    endpoint = Endpoint.of(line.trim())
+    endpoints.push(
+      error.check_field(
+        "endpoints",
+        endpoint,
+        "must each be up to 1000 ASCII characters, with no spaces",
+      )
+    )
+  }
+
+  error.check_field("endpoints", Endpoints.of(endpoints), "can't be more than 250")
+}

@@ -1,0 +1,97 @@
+import keys { KeyChecks }
+import tasks
+import server/scenarios { anonymous }
+import ./scenes { add_service, admin, form, offer, reset, stored_versions, submit, with_server }
+
+with scenarios, Keys, KeyChecks = scenes.test_keys()
+
+test "after a reset, a rebuilt service counts up from the engineer's version" {
+  with_server(() => {
+    ada = admin()
+    billing = add_service(ada, "billing")
+    _ = offer(billing, 900)
+    expect offer(billing, 1).status() == 409
+
+    shown = ada.get("/services/billing/reset")
+    expect shown.contains(`name="last_entry" value="1"`) and shown.contains("host-900:80")
+    expect reset(ada, last_entry: 1, version: 0, endpoints: "a:1\r\n\r\n b:2 ").status() == 303
+    expect billing.get("/api/services/billing").json_at("endpoints") == `["a:1","b:2"]`
+
+    expect offer(billing, 0).status() == 409 and offer(billing, 1).status() == 201
+    expect stored_versions() == [900, 0, 1]
+    expect ada.get("/services/billing").body.count("Reset by ada: Rebuilt") == 1
+  })
+}
+
+test "a reset may cross half the space, but can't repeat the current version" {
+  with_server(() => {
+    ada = admin()
+    _ = offer(add_service(ada, "billing"), 5)
+    expect reset(ada, last_entry: 1, version: 5).status() == 409
+    expect reset(ada, last_entry: 1, version: 2_147_483_653, endpoints: "").status() == 303
+    expect stored_versions() == [5, 2_147_483_653]
+  })
+}
+
+test "a form that's sent again doesn't undo what the service has announced since" {
+  with_server(() => {
+    ada = admin()
+    billing = add_service(ada, "billing")
+    _ = offer(billing, 900)
+    _ = reset(ada, last_entry: 1, version: 0)
+    _ = offer(billing, 1)
+
+    expect reset(ada, last_entry: 1, version: 0).status() == 409
+    expect stored_versions() == [900, 0, 1]
+  })
+}
+
+test "when a reset and an announcement of the same version race, only one is added" {
+  with_server(() => {
+    ada = admin()
+    billing = add_service(ada, "billing")
+    _ = offer(billing, 5)
+    statuses = simulate(only: [], () => tasks.map_index(2, i => {
+      if i == 0 {
+        reset(ada, last_entry: 1, version: 6).status()
+      } else {
+        offer(billing, 6).status()
+      }
+    }))
+
+    expect statuses == [303, 409] or statuses == [409, 201]
+    expect stored_versions() == [5, 6]
+  })
+}
+
+test "a stranger, a service and another site's form can't force a reset" {
+  with_server(() => {
+    billing = add_service(admin(), "billing")
+    for client in [anonymous(), billing] {
+      expect reset(client, last_entry: 0, version: 1).status() == 401
+    }
+
+    var browser = anonymous().with_cookies()
+    _ = browser.post("/sign-in", form([("name", "ada"), ("password", scenes.admin_password)]))
+    body = "last_entry=0&version=1&endpoints=&reason=Rebuilt"
+    expect browser.post_cross_site("/services/billing/reset", body).status() == 403
+    expect stored_versions().is_empty()
+
+    expect browser.post("/services/billing/reset", body).status() == 200
+    expect stored_versions() == [1]
+  })
+}
+
+test "a reset needs a 32-bit version, fit endpoints and a reason" {
+  with_server(() => {
+    ada = admin()
+    _ = add_service(ada, "billing")
+    for version in [-1, 4_294_967_296] { expect reset(ada, last_entry: 0, version).status() == 400 }
+    for endpoints in ["a b", "a".repeat(1_001), "a\n".repeat(251)] {
+      expect reset(ada, last_entry: 0, version: 1, endpoints).status() == 400
+    }
+
+    blank = ada.post("/services/billing/reset", "last_entry=0&version=1&endpoints=&reason=+", :form)
+    expect blank.status() == 400 and stored_versions().is_empty()
+  })
+}
