@@ -3,6 +3,7 @@
 import server/api_keys_sql
 import server/db
 import server/db_group
+import server/db_rules
 import server/idempotency_sql
 import server/members_sql
 import server/session_sql
@@ -66,6 +67,32 @@ pub Migrations is db.Schema {
           add column reset_by text,
           add column reset_reason text,
           add check ((reset_by is null) = (reset_reason is null))
+        """,
+    ),
+
+    // history.stet is proved to keep these. The database checks them too, for any other writer.
+    db_rules.on_insert(
+      "entry_follows_the_last",
+      "history",
+      """
+        new.number = 1 or exists (
+          select 1 from history earlier
+          where earlier.service_id = new.service_id
+            and earlier.number = new.number - 1
+            and earlier.version <> new.version
+            and (new.reset_by is not null
+              or (new.version - earlier.version + 4294967296) % 4294967296 < 2147483648))
+        """,
+    ),
+    db_rules.on_update("entry_is_final", "history", "false"),
+    db_rules.on_delete("entry_is_kept", "history", "false"),
+    db_rules.always(
+      "current_is_the_last_entry",
+      "current_version",
+      """
+        (number, version) = (
+          select number, version from history
+          where service_id = current_version.service_id order by number desc limit 1)
         """,
     ),
   ]

@@ -1,0 +1,105 @@
+import error
+import keys { KeyChecks }
+import sql
+import server/scenarios
+import server/test_db
+import ./scenes { add_service, admin, offer, stored_versions, with_server }
+
+with scenarios, Keys, KeyChecks = scenes.test_keys()
+
+// ## A plain model
+// Steps are drawn from the edges of the rule, which random versions would never hit.
+table Jump       | by: Int {
+  nowhere        | 0
+  next           | 1
+  almost_half    | 2_147_483_647
+  half           | 2_147_483_648
+  just_over_half | 2_147_483_649
+  back           | 4_294_967_295
+}
+
+data Step { jump: Jump, is_reset: Bool }
+type Steps = List<Step> where it.size <= 12
+
+test "the server keeps the history that a plain model does" (first: u32, steps: Steps) {
+  set_time_limit(5m)
+  with_server(() => {
+    ada = admin()
+    billing = add_service(ada, "billing")
+    expect offer(billing, first).status() == 201
+
+    var model: List<Int> = [first]
+    for step in steps {
+      version = (model[model.size - 1] + step.jump.by) % 4_294_967_296
+      if step.is_reset {
+        is_allowed = step.jump.by != 0
+        expect scenes.reset(ada, model.size, version).status() == if is_allowed { 303 } else { 409 }
+        if is_allowed { model.push(version) }
+      } else {
+        is_newer = 0 < step.jump.by < 2_147_483_648
+        expect offer(billing, version).status() == if is_newer { 201 } else { 409 }
+        if is_newer { model.push(version) }
+      }
+    }
+
+    expect stored_versions() == model
+    expect billing.get("/api/services/billing").int_at("version") == model[model.size - 1]
+  })
+}
+
+// ## The database's own rules
+// These go behind the server's back, as a later bug or another program might.
+
+fn run_sql(statements: [sql.Statement]) {
+  with db.Pool = db.new_pool(), db.Db = test_db.of_scene() {
+    db.transaction(tx => {
+      for statement in statements { tx.execute(statement) }
+    })
+  }
+}
+
+fn add_entry(number: Int, version: Int, reset_by: Text?) {
+  run_sql([
+    """
+      insert into history (service_id, number, version, endpoints, reset_by, reset_reason)
+      select id, {number}, {version}::bigint, '[]', {reset_by}, {reset_by} from service
+      """,
+    "update current_version set number = {number}, version = {version}::bigint",
+  ])
+}
+
+test "the database refuses an entry that breaks a rule" {
+  with_server(() => {
+    _ = offer(add_service(admin(), "billing"), 4_294_967_295)
+    for version in [4_294_967_295, 4_294_967_294, 2_147_483_647] {
+      expect add_entry(2, version, reset_by: none) fails error.Error { status: 500, .. }
+    }
+
+    expect add_entry(2, 4_294_967_295, reset_by: "ada") fails error.Error { status: 500, .. }
+    expect add_entry(3, 0, reset_by: none) fails error.Error { status: 500, .. }
+
+    add_entry(2, 2_147_483_646, reset_by: none)
+    add_entry(3, 1, reset_by: "ada")
+    expect stored_versions() == [4_294_967_295, 2_147_483_646, 1]
+  })
+}
+
+test "the database refuses to rewrite a history, or to let the current version differ from it" {
+  with_server(() => {
+    billing = add_service(admin(), "billing")
+    for version in [1, 2] { _ = offer(billing, version) }
+
+    statements: [sql.Statement] = [
+      "update history set version = 0 where number = 1",
+      "delete from history where number = 1",
+      "update current_version set version = 3",
+      "update current_version set number = 1, version = 1",
+    ]
+
+    for statement in statements {
+      expect run_sql([statement]) fails error.Error { status: 500, .. }
+    }
+
+    expect stored_versions() == [1, 2]
+  })
+}
