@@ -14,7 +14,12 @@ import ./arbiter { Entry }
 // ## Callers
 
 pub const accounts = members_sql.Accounts {
-  options: members.Options { token_transport: :cookie, lifetime: 168h, idle_timeout: 12h },
+  options: members.Options {
+    token_transport: :cookie,
+    lifetime: 168h,
+    idle_timeout: 12h,
+    record_devices: true,
+  },
 }
 
 // Someone who is signed in to the console.

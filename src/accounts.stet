@@ -1,7 +1,10 @@
-// An engineer's own account: signing in and out.
+// An engineer's own account: signing in and out, and changing their password.
+import markup
 import server/account { Password }
 import server/http { Anyone, NoLimit, Request, Response }
 import server/members
+import server/members_sql
+import server/rules
 import server/verbs { Verbs }
 import ./access { Engineer }
 import ./layout
@@ -11,8 +14,12 @@ pub fn add_routes(edit router: http.Router<Text>) {
     "GET /sign-in",
     (_: Anyone) => layout.public_page(200, "Sign in", layout.sign_in_form),
   )
-  router.with(members.slow, group => group.write("POST /sign-in", sign_in))
   router.write("POST /sign-out", sign_out)
+  router.read("GET /account", show_account)
+  router.with(members.slow, group => {
+    group.write("POST /sign-in", sign_in)
+    group.write("POST /account/password", change_password)
+  })
 }
 
 data Credentials is http.Form { name: Text, password: Password }
@@ -25,4 +32,56 @@ fn sign_in(_: Anyone<NoLimit>, request: Request, given: Credentials) -> Response
 
 fn sign_out(engineer: Engineer, request: Request) -> Response {
   members.log_out(request, engineer, access.accounts, http.redirect("/sign-in"))
+}
+
+fn show_account(engineer: Engineer, request: Request) -> Response {
+  sessions = members_sql.list_sessions(request, rules.caller(engineer), access.accounts)
+  layout.console_page(
+    "Your account",
+    """
+      <h2>Where you're signed in</h2>
+      <table>
+        <tr><th>Device</th><th>Signed in</th><th>Last seen</th></tr>
+        {sessions.map(session_row)}
+      </table>
+      <h2>Change your password</h2>
+      <p>This also ends your sessions on every other device.</p>
+      <form method="post" action="/account/password">
+        <label>Current password <input name="old_password" type="password" autocomplete="current-password" required></label>
+        <label>New password <input name="password" type="password" autocomplete="new-password" minlength="8" required></label>
+        <button>Change it</button>
+      </form>
+      """,
+  )
+}
+
+fn session_row(session: members.SessionInfo) -> Html {
+  device = if session.device.is_empty() { "Unknown device" } else { session.device }
+  """
+    <tr>
+      <td>{device}{if session.is_current { " (this one)" } else { "" }}</td>
+      <td>{layout.when(session.started_at)}</td>
+      <td>{layout.when(session.last_used_at)}</td>
+    </tr>
+    """
+}
+
+data PasswordChange is http.Form { old_password: Password, password: Password }
+
+// All of the engineer's sessions end, and this device gets a new one. So a stolen copy of its own
+// cookie stops working too.
+fn change_password(engineer: Engineer, request: Request, change: PasswordChange) -> Response {
+  members.new_password(
+    request,
+    engineer,
+    change.old_password,
+    change.password,
+    access.accounts,
+    (_, _) => {
+      layout.console_page(
+        "Password changed",
+        "<p>Your sessions on every other device have ended.</p>",
+      )
+    },
+  )
 }

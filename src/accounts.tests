@@ -1,5 +1,6 @@
 import keys { KeyChecks }
-import server/scenarios { anonymous, kill, start, wait }
+import tasks
+import server/scenarios { Reply, TestClient, anonymous, as_user, kill, start, wait }
 import ./scenes { admin, admin_password, form, submit, try_sign_in, with_server }
 
 with scenarios, Keys, KeyChecks = scenes.test_keys()
@@ -42,5 +43,74 @@ test "a session outlasts a restart, but not twelve idle hours" {
     wait(13h)
     start([])
     expect ada.get("/").status() == 401
+  })
+}
+
+const next_password: Str = "a better password"
+
+fn send_change(client: TestClient, from: Str, to: Str) -> Reply {
+  submit(client, "/account/password", [("old_password", from), ("password", to)])
+}
+
+test "a new password ends every other session, so none can force a reset" {
+  with_server(() => {
+    (laptop, phone) = (admin(), admin())
+    billing = scenes.add_service(laptop, "billing")
+    expect laptop.get("/account").body.count("Unknown device") == 2
+
+    renewed = as_user("ada").with_login(send_change(laptop, admin_password, next_password))
+    for ended in [phone, laptop] {
+      expect scenes.reset(ended, last_entry: 0, version: 1).status() == 401
+      expect ended.get("/").status() == 401
+    }
+
+    expect renewed.get("/account").body.count("Unknown device") == 1
+    expect scenes.reset(renewed, last_entry: 0, version: 1).status() == 303
+    expect try_sign_in("ada", admin_password).status() == 401
+    expect try_sign_in("ada", next_password).status() == 303
+
+    // The keys that she issued belong to their services.
+    expect scenes.offer(billing, 2).status() == 201
+  })
+}
+
+test "a wrong old password or a weak new one changes nothing" {
+  with_server(() => {
+    (laptop, phone) = (admin(), admin())
+    expect send_change(laptop, "a guess", next_password).status() == 403
+    expect send_change(laptop, admin_password, "short").status() == 400
+    expect phone.get("/").status() == 200 and try_sign_in("ada", admin_password).status() == 303
+  })
+}
+
+test "a sign-in that races a password change doesn't outlast it" {
+  with_server(() => {
+    laptop = admin()
+    replies = simulate(only: [], () => tasks.map_index(2, i => {
+      if i == 0 {
+        send_change(laptop, admin_password, next_password)
+      } else {
+        try_sign_in("ada", admin_password)
+      }
+    }))
+
+    expect replies[0].status() == 200
+    if replies[1].status() == 303 {
+      expect as_user("thief").with_login(replies[1]).get("/").status() == 401
+    } else {
+      expect replies[1].status() == 401
+    }
+  })
+}
+
+test "whatever fails, the other sessions end exactly when the password changes" {
+  set_time_limit(5m)
+  with_server(() => {
+    (laptop, phone) = (admin(), admin())
+    reply = simulate(() => send_change(laptop, admin_password, next_password))
+
+    has_changed = try_sign_in("ada", next_password).status() == 303
+    if reply.end is :status(200) { expect has_changed }
+    expect phone.get("/").status() == if has_changed { 401 } else { 200 }
   })
 }

@@ -31,6 +31,7 @@ pub fn public_page(status: u16, title: Str, body: Html) -> Response {
 
 pub fn console_page(title: Str, body: Html) -> Response {
   links: Html = """
+    <a href="/account">Account</a>
     <form method="post" action="/sign-out"><button>Sign out</button></form>
     """
   whole_page(200, title, links, body)
