@@ -25,6 +25,10 @@ pub const accounts = members_sql.Accounts {
 // Someone who is signed in to the console.
 pub type Engineer = http.SignedIn<Text>
 
+// An engineer who may also invite and remove others. The settings name the first one.
+pub type Admin = http.Staff<Text>
+pub const admin_role = 1
+
 // Any service, signed in by one of its keys. The library only lets a key into the routes that list
 // its kind, which api.stet's do, and doesn't let a session into those.
 pub type KeyHolder = http.SignedIn<Text>

@@ -36,9 +36,12 @@ fn sign_out(engineer: Engineer, request: Request) -> Response {
 
 fn show_account(engineer: Engineer, request: Request) -> Response {
   sessions = members_sql.list_sessions(request, rules.caller(engineer), access.accounts)
+  is_admin = engineer.role >= access.admin_role
+  admin_link: Html = if is_admin { "<p><a href='/engineers'>Manage engineers</a></p>" } else { "" }
   layout.console_page(
     "Your account",
     """
+      {admin_link}
       <h2>Where you're signed in</h2>
       <table>
         <tr><th>Device</th><th>Signed in</th><th>Last seen</th></tr>

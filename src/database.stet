@@ -5,6 +5,7 @@ import server/db
 import server/db_group
 import server/db_rules
 import server/idempotency_sql
+import server/jobs_sql
 import server/members_sql
 import server/session_sql
 
@@ -95,5 +96,7 @@ pub Migrations is db.Schema {
           where service_id = current_version.service_id order by number desc limit 1)
         """,
     ),
+    members_sql.create_reset_table,
+    jobs_sql.create_calls_table,  // password_reset.finish needs it.
   ]
 }

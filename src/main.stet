@@ -15,6 +15,7 @@ import ./access
 import ./accounts
 import ./api
 import ./database
+import ./engineers
 import ./history_pages
 import ./layout
 import ./resets
@@ -23,6 +24,7 @@ import ./services
 
 fn add_routes(edit router: http.Router<Text>) {
   accounts.add_routes(edit router)
+  engineers.add_routes(edit router)
   services.add_routes(edit router)
   service_keys.add_routes(edit router)
   history_pages.add_routes(edit router)
@@ -43,7 +45,7 @@ pub fn main() {
   port = settings.port("PORT") else 8080
 
   // The body's limit leaves room for the most endpoints, even with every character escaped.
-  http_config = http.Config { max_body: 2_000_000 }
+  http_config = http.Config { max_body: 2_000_000, staff_role: access.admin_role }
 
   // Check the settings first, since a migration can't be undone.
   http_config.validate(host)
@@ -54,7 +56,7 @@ pub fn main() {
 
   account.reserve_hash_memory()
   with Db = opened, session.Sessions = session_sql.in_db() {
-    members.add_admin_from_env("ADMIN_NAME", "ADMIN_PASSWORD", access.accounts)
+    members.add_admin_from_env("ADMIN_NAME", "ADMIN_PASSWORD", access.accounts, access.admin_role)
     cores.each(config.core_count(port), _ => {
       http.serve(host, port, http_config, access.sign_in, respond_to_error, add_routes)
     })

@@ -1,0 +1,99 @@
+// The admin invites and removes engineers. Each invitee chooses their own password.
+import markup
+import server/account { Password }
+import server/auth
+import server/db { Tx }
+import server/http { Anyone, NoLimit, Request, Response }
+import server/members { Member }
+import server/members_sql
+import server/password_reset
+import server/verbs { Verbs }
+import ./access { Admin }
+import ./layout
+
+pub fn add_routes(edit router: http.Router<Text>) {
+  router.read("GET /engineers", list_engineers)
+  router.change("POST /engineers", invite)
+  router.change("POST /engineers/:id/remove", remove)
+  router.read("GET /join", show_join_form)
+  router.with(members.slow, group => group.write("POST /join", join))
+}
+
+fn list_engineers(_: Admin) -> Response {
+  layout.console_page(
+    "Engineers",
+    """
+      <table>
+        <tr><th>Name</th><th>Status</th><th></th></tr>
+        {members_sql.list().items.map(engineer_row)}
+      </table>
+      <h2>Invite an engineer</h2>
+      <form method="post" action="/engineers">
+        <label>Name <input name="name" required></label>
+        <button>Invite</button>
+      </form>
+      """,
+  )
+}
+
+fn engineer_row(engineer: Member) -> Html {
+  if engineer.role >= access.admin_role {
+    return "<tr><td>{engineer.name}</td><td>Admin</td><td></td></tr>"
+  }
+
+  """
+    <tr>
+      <td>{engineer.name}</td>
+      <td>{if engineer.invited { "Invited" } else { "Joined" }}</td>
+      <td><form method="post" action="/engineers/{engineer.id}/remove"><button>Remove</button></form></td>
+    </tr>
+    """
+}
+
+data Invitation is http.Form { name: Text }
+
+fn invite(admin: Admin, edit tx: Tx, invitation: Invitation) -> Response {
+  code = auth.new_token()
+  invitee = password_reset.invite_by_hand(
+    edit tx,
+    invitation.name,
+    code,
+    members.as_staff(admin),
+    access.accounts,
+  )
+  layout.console_page(
+    "Invitation for {invitee.name}",
+    """
+      <p>Give them this code to enter at <a href="/join">/join</a>. It works once, within a week, and won't be shown again.</p>
+      <p><output id="code"></output></p>
+      """,
+  ).with_token("code", code)
+}
+
+fn remove(admin: Admin, edit tx: Tx, id: Str) -> Response {
+  members.remove_account(edit tx, id, members.as_staff(admin), access.accounts)
+  http.redirect("/engineers")
+}
+
+fn show_join_form(_: Anyone) -> Response {
+  layout.public_page(
+    200,
+    "Join",
+    """
+      <form method="post" action="/join">
+        <label>Invitation code <input name="code" autocomplete="off" required></label>
+        <label>Choose a password <input name="password" type="password" autocomplete="new-password" minlength="8" required></label>
+        <button>Join</button>
+      </form>
+      """,
+  )
+}
+
+data Joining is http.Form { code: Text, password: Password }
+
+// The library limits guesses itself.
+fn join(_: Anyone<NoLimit>, request: Request, joining: Joining) -> Response {
+  password_reset.finish(request, joining.code.trim(), joining.password, access.accounts, (_, _) => {
+    http.redirect("/sign-in")
+  })
+}

@@ -1,0 +1,70 @@
+import keys { KeyChecks }
+import server/scenarios { Reply, TestClient, anonymous, as_user }
+import ./scenes { admin, submit, try_sign_in, with_server }
+
+with scenarios, Keys, KeyChecks = scenes.test_keys()
+
+const bobs_password: Str = "what Bob chose"
+
+fn invite_bob(ada: TestClient) -> Text {
+  scenes.between(submit(ada, "/engineers", [("name", "bob")]).body, `<output id="code">`, "<")
+}
+
+fn try_join(code: Str, password: Str = bobs_password) -> Reply {
+  submit(anonymous(), "/join", [("code", code), ("password", password)])
+}
+
+fn add_bob(ada: TestClient) -> TestClient {
+  expect try_join(invite_bob(ada)).status() == 303
+  as_user("bob").with_login(try_sign_in("bob", bobs_password))
+}
+
+fn removal_of_bob(ada: TestClient) -> Text {
+  "/engineers/{scenes.between(ada.get("/engineers").body, "/engineers/", `"`)}"
+}
+
+test "an invitation works once" {
+  with_server(() => {
+    code = invite_bob(admin())
+    expect try_join("0".repeat(code.size)).status() == 403
+    expect try_join(code).status() == 303
+    expect try_join(code, "someone else's choice").status() == 403
+    expect try_sign_in("bob", bobs_password).status() == 303
+  })
+}
+
+test "only the admin manages engineers" {
+  with_server(() => {
+    ada = admin()
+    bob = add_bob(ada)
+    expect bob.get("/engineers").status() == 403
+    expect submit(bob, "/engineers", [("name", "eve")]).status() == 403
+    expect submit(bob, removal_of_bob(ada), []).status() == 403
+    expect submit(ada, "/engineers", [("name", "bob")]).status() == 409
+  })
+}
+
+test "one engineer's new password leaves the others signed in" {
+  with_server(() => {
+    ada = admin()
+    fields: [(Str, Str)] = [("old_password", bobs_password), ("password", "Bob's second choice")]
+    expect submit(add_bob(ada), "/account/password", fields).status() == 200
+    expect ada.get("/").status() == 200
+  })
+}
+
+test "a removed engineer is signed out, and their resets and services' keys stay" {
+  with_server(() => {
+    ada = admin()
+    bob = add_bob(ada)
+    _ = scenes.register(bob, "billing")
+    billing = scenes.with_key(scenes.issue_key(bob, "billing", bobs_password))
+    expect scenes.reset(bob, last_entry: 0, version: 1).status() == 303
+
+    expect submit(ada, removal_of_bob(ada), []).status() == 303
+    expect bob.get("/").status() == 401 and try_sign_in("bob", bobs_password).status() == 401
+    expect ada.get("/services/billing").contains("Reset by bob")
+    expect ada.get("/services/billing/keys").contains("by a former engineer")
+    expect scenes.offer(billing, 2).status() == 201
+  })
+}
