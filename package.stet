@@ -7,4 +7,12 @@ limits src/main.stet
 
   // One file says which rows a statement can reach. Plain SQL can reach any (stet doc POSTGRES).
   only src/access may use server/tables
-  only src/history may use db.unchecked
+
+  // Only history.stet writes a history, under its lock.
+  only src/history may use server/db_group, db.unchecked
+
+  only src/access may use members_sql.member_names
+  only src/engineers may use password_reset.invite_by_hand
+  only src/service_keys may use api_keys_sql.device_key_rights, api_keys_sql.list_device_keys
+  only src/service_keys may use api_keys_sql.revoke_device_keys, idempotency_sql.write
+  nobody may use other opt-outs
