@@ -11,8 +11,11 @@ import ./layout { Paging }
 import ./serial { Version }
 
 pub fn add_routes(edit router: http.Router<Text>) {
-  router.query("GET /services/:name", show_history)
-  router.query("GET /services/:name/refusals", show_refusals)
+  // A page whose rows all have the most endpoints takes longer than the usual limit to write.
+  router.with(http.Options { cpu: 5s }, group => {
+    group.query("GET /services/:name", show_history)
+    group.query("GET /services/:name/refusals", show_refusals)
+  })
 }
 
 data DatedEntry is Row { entry: Entry, added_at: Moment }

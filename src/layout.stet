@@ -9,7 +9,7 @@ import server/page
 const style: Html = embed "style.html"
 
 // Reads a list's `after` and `limit` from the query string.
-pub type Paging = owned.Wanted<50>
+pub type Paging = owned.Wanted<25>
 
 fn whole_page(status: u16, title: Str, links: Html, body: Html) -> Response {
   page.html(status, """
