@@ -12,3 +12,18 @@
 4. A service's history never holds the same version twice in a row, even after a reset, and nothing in it is rewritten or lost.
 5. Only a service's own live key can announce for it, and only a signed-in engineer can force a reset.
 6. Once an engineer has changed their password, none of their other devices is signed in.
+
+## Other rules that a user would notice
+- A service's first announcement may have any version. Until then, a lookup gives a null version and no endpoints.
+- An announcement of the current version is refused, even if its endpoints differ.
+- An announcement or a reset has 0 to 250 endpoints, each of 1 to 1,000 visible ASCII characters. The registry doesn't interpret or call them.
+- Tries of one version against the same history entry are shown as one refusal, with a count and the last try's endpoints. Refusals are listed newest first, by their first try. A request that's malformed or has the wrong key isn't recorded as one.
+- Histories and refusals are kept forever. A service can't be renamed or deleted.
+- A service's name has up to 253 lower-case letters, digits, `-`, `_` and `.`, and begins with a letter or a digit.
+- Any engineer can register any service, manage its keys and reset it.
+- A reset needs a reason, which the history shows with the engineer's name. It's refused if the history has gained an entry since its form was opened.
+- A reset doesn't stop an instance from before the rebuild, whose version may count as newer again. To shut one out, revoke its key.
+- Issuing a key takes the engineer's password, and the key is shown once. A service can have up to 1,000. A key works until it's revoked, even if its issuer changes their password or is removed.
+- A session ends after 12 idle hours, or after a week. A password has at least 8 characters, and can't be a well-known one.
+- Only an admin invites and removes engineers, and an admin can't be removed. Whoever holds an invitation's code can use it, once, within a week.
+- An engineer who forgets their password is removed and invited again. For a lost admin's password, start the server with a new `ADMIN_NAME`.
