@@ -68,3 +68,15 @@ test "a removed engineer is signed out, and their resets and services' keys stay
     expect scenes.offer(billing, 2).status() == 201
   })
 }
+
+test "a refused form is explained in words" {
+  with_server(() => {
+    ada = admin()
+    expect try_join("wrong").contains("That invitation code is wrong")
+    expect submit(ada, "/engineers", [("name", "ada")]).contains("already has that name")
+    expect submit(ada, "/engineers", [("name", "a/b")]).contains("no slashes")
+
+    fields: [(Str, Str)] = [("old_password", "a guess"), ("password", bobs_password)]
+    expect submit(ada, "/account/password", fields).contains("your current password")
+  })
+}

@@ -43,7 +43,7 @@ pub fn service_page(name: Str, heading: Str, body: Html) -> Response {
       <a href="/services/{name}">History</a>
       <a href="/services/{name}/refusals">Refusals</a>
       <a href="/services/{name}/keys">Keys</a>
-        <a href="/services/{name}/reset">Reset</a>
+      <a href="/services/{name}/reset">Reset</a>
     </nav>
     <h2>{heading}</h2>
     {body}
@@ -65,7 +65,18 @@ pub fn error_page(failure: error.Error) -> Response {
     return public_page(401, "Sign in", "{note}{sign_in_form}")
   }
 
-  public_page(failure.status, "That didn't work", "<p role='alert'>{failure.public_message()}</p>")
+  public_page(failure.status, "That didn't work", "<p role='alert'>{explain(failure)}</p>")
+}
+
+// Some of the library's refusals have only a code for a message.
+fn explain(failure: error.Error) -> Text {
+  match (failure.status, failure.client_code()) {
+    (403, "bad_password") => "That isn't your current password."
+    (403, "bad_code") => "That invitation code is wrong, has expired or has been used."
+    (400, "bad_name") => "A name has 1 to 64 bytes, with no slashes or invisible characters."
+    (409, "taken") => "An engineer already has that name."
+    else => failure.public_message()
+  }
 }
 
 pub fn next_page_link(next: Text?) -> Html {
