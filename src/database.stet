@@ -98,5 +98,28 @@ pub Migrations is db.Schema {
     ),
     members_sql.create_reset_table,
     jobs_sql.create_calls_table,  // password_reset.finish needs it.
+
+    // current_is_the_last_entry only covers the rows that current_version has. This key makes sure
+    // that each history has one, since without it the history would look empty to the arbiter.
+    db.step(
+      "history_has_a_current_version",
+      """
+        alter table history add constraint history_has_a_current_version
+          foreign key (service_id) references current_version deferrable initially deferred not valid
+        """,
+    ).ignorable(),
+    db.step(
+      "restore_missing_current_versions",
+      """
+        insert into current_version (service_id, number, version)
+        select distinct on (service_id) service_id, number, version from history
+        where service_id not in (select service_id from current_version)
+        order by service_id, number desc
+        """,
+    ).ignorable(),
+    db.step(
+      "validate_history_has_a_current_version",
+      "alter table history validate constraint history_has_a_current_version",
+    ).ignorable(),
   ]
 }

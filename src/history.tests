@@ -1,8 +1,11 @@
 import error
 import keys { KeyChecks }
 import sql
+import server/db { Schema }
 import server/scenarios
 import server/test_db
+import ./database
+import ./main
 import ./scenes { add_service, admin, offer, stored_versions, with_server }
 
 with scenarios, Keys, KeyChecks = scenes.test_keys()
@@ -101,5 +104,66 @@ test "the database refuses to rewrite a history, or to let the current version d
     }
 
     expect stored_versions() == [1, 2]
+  })
+}
+
+test "the database refuses to leave a history without a current version" {
+  with_server(() => {
+    ada = admin()
+    billing = add_service(ada, "billing")
+    _ = scenes.register(ada, "search")
+    _ = offer(billing, 1)
+
+    statements: [sql.Statement] = [
+      "delete from current_version",
+      """
+        insert into history (service_id, number, version, endpoints)
+        select id, 1, 7, '[]' from service where name = 'search'
+        """,
+    ]
+
+    // 409 is how the library reports a foreign key.
+    for statement in statements {
+      expect run_sql([statement]) fails error.Error { status: 409, .. }
+    }
+
+    expect offer(billing, 2).status() == 201 and stored_versions() == [1, 2]
+  })
+}
+
+test "the database refuses to empty a history, or its current version, all at once" {
+  with_server(() => {
+    billing = add_service(admin(), "billing")
+    _ = offer(billing, 1)
+
+    statements: [sql.Statement] = [
+      "truncate current_version",
+      "truncate history cascade",
+      "truncate service cascade",
+    ]
+
+    for statement in statements {
+      expect run_sql([statement]) fails error.Error { status: 500, .. }
+    }
+
+    expect offer(billing, 2).status() == 201 and stored_versions() == [1, 2]
+  })
+}
+
+test "an upgrade restores a current version that had been deleted" {
+  before_the_key = 16
+  inserts: [Sql] = [
+    "insert into service (name) values ('billing')",
+    """
+      insert into history (service_id, number, version, endpoints)
+      values (1, 1, 4294967295, '[]'), (1, 2, 3, '[]')
+      """,
+  ]
+
+  steps = database.Migrations.steps[..before_the_key]
+  test_db.run(main.main, steps, settings: scenes.settings, inserts: inserts, () => {
+    billing = scenes.with_key(scenes.issue_key(admin(), "billing"))
+    expect offer(billing, 2).text_at("code") == "stale" and offer(billing, 4).status() == 201
+    expect stored_versions() == [4_294_967_295, 3, 4]
   })
 }
