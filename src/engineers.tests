@@ -1,27 +1,11 @@
 import keys { KeyChecks }
-import server/scenarios { Reply, TestClient, anonymous, as_user }
-import ./scenes { admin, submit, try_sign_in, with_server }
+import server/scenarios
+import ./scenes {
+  add_bob, admin, bobs_password, invite_bob, removal_of_bob, submit, try_join, try_sign_in,
+  with_server,
+}
 
 with scenarios, Keys, KeyChecks = scenes.test_keys()
-
-const bobs_password: Str = "what Bob chose"
-
-fn invite_bob(ada: TestClient) -> Text {
-  scenes.between(submit(ada, "/engineers", [("name", "bob")]).body, `<output id="code">`, "<")
-}
-
-fn try_join(code: Str, password: Str = bobs_password) -> Reply {
-  submit(anonymous(), "/join", [("code", code), ("password", password)])
-}
-
-fn add_bob(ada: TestClient) -> TestClient {
-  expect try_join(invite_bob(ada)).status() == 303
-  as_user("bob").with_login(try_sign_in("bob", bobs_password))
-}
-
-fn removal_of_bob(ada: TestClient) -> Text {
-  "/engineers/{scenes.between(ada.get("/engineers").body, "/engineers/", `"`)}"
-}
 
 test "an invitation works once" {
   with_server(() => {

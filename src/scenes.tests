@@ -44,6 +44,25 @@ pub fn between(text: Str, opening: Str, closing: Str) -> Text {
 
 pub fn next_page(reply: Reply) -> Text { between(reply.body, `rel="next" href="`, `"`) }
 
+pub const bobs_password: Str = "what Bob chose"
+
+pub fn invite_bob(ada: TestClient) -> Text {
+  between(submit(ada, "/engineers", [("name", "bob")]).body, `<output id="code">`, "<")
+}
+
+pub fn try_join(code: Str, password: Str = bobs_password) -> Reply {
+  submit(anonymous(), "/join", [("code", code), ("password", password)])
+}
+
+pub fn add_bob(ada: TestClient) -> TestClient {
+  expect try_join(invite_bob(ada)).status() == 303
+  as_user("bob").with_login(try_sign_in("bob", bobs_password))
+}
+
+pub fn removal_of_bob(ada: TestClient) -> Text {
+  "/engineers/{between(ada.get("/engineers").body, "/engineers/", `"`)}"
+}
+
 pub fn register(engineer: TestClient, name: Str) -> Reply {
   submit(engineer, "/services", [("name", name)])
 }
@@ -51,6 +70,10 @@ pub fn register(engineer: TestClient, name: Str) -> Reply {
 pub fn issue_key(engineer: TestClient, name: Str, password: Str = admin_password) -> Text {
   shown = submit(engineer, "/services/{name}/keys", [("label", "ci"), ("password", password)])
   between(shown.body, `<output id="key">`, "<")
+}
+
+pub fn first_key_id(engineer: TestClient, name: Str) -> Text {
+  between(engineer.get("/services/{name}/keys").body, "/keys/", "/revoke")
 }
 
 pub fn with_key(key: Str) -> TestClient {

@@ -1,12 +1,10 @@
 import keys { KeyChecks }
-import server/scenarios { TestClient, anonymous, count_writes_containing }
-import ./scenes { add_service, admin, issue_key, register, submit, with_key, with_server }
+import server/scenarios { anonymous, count_writes_containing }
+import ./scenes {
+  add_service, admin, first_key_id, issue_key, register, submit, with_key, with_server,
+}
 
 with scenarios, Keys, KeyChecks = scenes.test_keys()
-
-fn first_key_id(engineer: TestClient, name: Str) -> Text {
-  scenes.between(engineer.get("/services/{name}/keys").body, "/keys/", "/revoke")
-}
 
 test "a key is shown once, and is never stored" {
   with_server(() => {

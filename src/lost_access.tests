@@ -1,0 +1,124 @@
+// Races a write with the end of the key or the session that it's sent with. Once that end has been
+// answered, the write mustn't be saved.
+import keys { KeyChecks }
+import tasks
+import server/db
+import server/scenarios { Reply, TestClient }
+import server/test_db
+import ./scenes { bobs_password, submit, with_server }
+
+with scenarios, Keys, KeyChecks = scenes.test_keys()
+
+// The history begins with version 5, so 4 only adds a refusal.
+table Race                    | version: Int | status_if_saved: Int {
+  announcement_and_revocation | 6            | 201
+  refusal_and_revocation      | 4            | 409
+  reset_and_password_change   | 0            | 303
+  reset_and_removal           | 0            | 303
+  reset_and_sign_out          | 0            | 303
+}
+
+fn Race.is_by_key(self) -> Bool {
+  self is :announcement_and_revocation | :refusal_and_revocation
+}
+
+// `ender` posts `fields` to `path`, which ends `writer`'s access.
+data Rivals { race: Race, writer: TestClient, ender: TestClient, path: Text, fields: Text = "" }
+
+fn set_up(race: Race) -> Rivals {
+  ada = scenes.admin()
+  billing = scenes.add_service(ada, "billing")
+  expect scenes.offer(billing, 5).status() == 201
+  if race.is_by_key() {
+    path = "/services/billing/keys/{scenes.first_key_id(ada, "billing")}/revoke"
+    return Rivals { race, writer: billing, ender: ada, path }
+  }
+
+  if race is :reset_and_removal {
+    bob = scenes.add_bob(ada)
+    return Rivals { race, writer: bob, ender: ada, path: scenes.removal_of_bob(ada) }
+  }
+
+  if race is :reset_and_sign_out {
+    return Rivals { race, writer: ada, ender: ada, path: "/sign-out" }
+  }
+
+  fields = scenes.form([("old_password", scenes.admin_password), ("password", "a better password")])
+  Rivals { race, writer: scenes.admin(), ender: ada, path: "/account/password", fields }
+}
+
+// Returns the status. The body takes `delay` to arrive.
+fn Rivals.write(self, delay: Duration = 0s) -> Int {
+  writer = @writer.with_slow_body(delay)
+  if @race.is_by_key() { return scenes.offer(writer, @race.version).status() }
+  scenes.reset(writer, last_entry: 1, @race.version).status()
+}
+
+// Returns whether the write had been saved when this was answered.
+fn Rivals.end_access(self) -> Bool {
+  status = @ender.post(@path, @fields, :form).status()
+  expect status == if @race is :reset_and_password_change { 200 } else { 303 }
+  is_write_saved()
+}
+
+fn is_write_saved() -> Bool {
+  not test_db.rows("select id from history where number > 1 union all select id from refusal")
+    .is_empty()
+}
+
+// Keeps the server from adding an entry or a refusal for this long. It can still read them.
+fn hold_up_saves(time: Duration) {
+  with db.Pool = db.new_pool(), db.Db = test_db.of_scene() {
+    db.transaction_no_retry(tx => {
+      _ = tx.execute_and_count("lock table history, refusal in share mode")
+      _ = tasks.sleep(time)
+    })
+  }
+}
+
+fn after<T>(delay: Duration, step: fn() -> T) -> T {
+  _ = tasks.sleep(delay)
+  step()
+}
+
+test "the end of a key or a session waits for a write that's being saved" {
+  race = each(Race.all)
+  with_server(() => {
+    rivals = set_up(race)
+    (_, status, was_saved) = tasks.all(
+      () => hold_up_saves(2500ms),
+      () => after(200ms, () => rivals.write()),
+      () => after(700ms, () => rivals.end_access()),
+    )
+
+    expect status == race.status_if_saved and was_saved
+    expect rivals.write() == 401
+  })
+}
+
+test "a write that was begun before its key or session ended, and arrives after, is refused" {
+  race = each(Race.all)
+
+  // If the body has taken several seconds, the library's refusal is a 503 that asks for a retry.
+  (delay, refusal) = each((1500ms, 401), (5s, 503))
+  with_server(() => {
+    rivals = set_up(race)
+    (status, _) =
+      tasks.all(() => rivals.write(delay), () => after(500ms, () => rivals.end_access()))
+    expect status == refusal and rivals.write() == 401
+    expect not is_write_saved()
+  })
+}
+
+test "in any order, a write is saved before its key or session ends, or not at all" {
+  set_time_limit(5m)
+  race = each(Race.all)
+  with_server(() => {
+    rivals = set_up(race)
+    (status, was_saved) =
+      simulate(only: [], () => tasks.all(() => rivals.write(), () => rivals.end_access()))
+
+    expect is_write_saved() == was_saved
+    expect status == if was_saved { race.status_if_saved } else { 401 }
+  })
+}
