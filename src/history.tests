@@ -10,46 +10,6 @@ import ./scenes { add_service, admin, offer, stored_versions, with_server }
 
 with scenarios, Keys, KeyChecks = scenes.test_keys()
 
-// ## A plain model
-// Steps are drawn from the edges of the rule, which random versions would never hit.
-table Jump       | by: Int {
-  nowhere        | 0
-  next           | 1
-  almost_half    | 2_147_483_647
-  half           | 2_147_483_648
-  just_over_half | 2_147_483_649
-  back           | 4_294_967_295
-}
-
-data Step { jump: Jump, is_reset: Bool }
-type Steps = List<Step> where it.size <= 12
-
-test "the server keeps the history that a plain model does" (first: u32, steps: Steps) {
-  set_time_limit(5m)
-  with_server(() => {
-    ada = admin()
-    billing = add_service(ada, "billing")
-    expect offer(billing, first).status() == 201
-
-    var model: List<Int> = [first]
-    for step in steps {
-      version = (model[model.size - 1] + step.jump.by) % 4_294_967_296
-      if step.is_reset {
-        is_allowed = step.jump.by != 0
-        expect scenes.reset(ada, model.size, version).status() == if is_allowed { 303 } else { 409 }
-        if is_allowed { model.push(version) }
-      } else {
-        is_newer = 0 < step.jump.by < 2_147_483_648
-        expect offer(billing, version).status() == if is_newer { 201 } else { 409 }
-        if is_newer { model.push(version) }
-      }
-    }
-
-    expect stored_versions() == model
-    expect billing.get("/api/services/billing").int_at("version") == model[model.size - 1]
-  })
-}
-
 // ## The database's own rules
 // These go behind the server's back, as a later bug or another program might.
 

@@ -42,6 +42,19 @@ pub fn between(text: Str, opening: Str, closing: Str) -> Text {
   copy rest.cut_text(closing).0
 }
 
+// Returns the text in each cell of a page's table, without its row of headings.
+pub fn table_rows(page: Reply) -> List<List<Text>> {
+  expect page.status() == 200
+  rows = page.body.split_text("<tr>").filter(row => row.contains("<td>"))
+  rows.map(
+    row => row.split_text("<td>").list()[1..].map(cell => strip_tags(cell.cut_text("</td>").0))
+  )
+}
+
+fn strip_tags(markup: Str) -> Text {
+  markup.split('<').map(part => part.cut('>').1 else part).join("")
+}
+
 pub fn next_page(reply: Reply) -> Text { between(reply.body, `rel="next" href="`, `"`) }
 
 pub const bobs_password: Str = "what Bob chose"

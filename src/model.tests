@@ -1,0 +1,244 @@
+// Compares the server with a plain model, which is written from SPEC.md and NOTES.md and calls none
+// of the server's code.
+import json
+import keys { KeyChecks }
+import server/scenarios { Reply, TestClient }
+import ./scenes { add_service, admin, table_rows, with_server }
+
+with scenarios, Keys, KeyChecks = scenes.test_keys()
+
+// ## Requests
+
+type Service = billing | search
+type Write = announce | reset | reset_from_older_form | announce_with_other_key | announce_malformed
+type Read = look_up | show_history | show_refusals
+
+// `last_entry` is how many entries the history had when a reset's form was opened.
+data Update { kind: Write, version: Int, endpoints: List<Text>, last_entry: Int }
+type Request = write(Service, Update) | read(Service, Read)
+
+// The lines that the model and the server have to agree on.
+type Answer = List<Text>
+
+// ## The model
+
+data Entry { version: Int, endpoints: List<Text>, how: Text }
+data Refusal { entry: Int, version: Int, code: Text, endpoints: List<Text>, tries: Int }
+data Records { entries: List<Entry> = [], refusals: List<Refusal> = [] }
+data Model { services: List<Records> = [Records {}, Records {}] }
+
+const space = 4_294_967_296
+
+fn Model.answer(edit self, request: Request) -> Answer {
+  match request {
+    :write(service, update) => [@services[Int(service)].write(update)]
+    :read(service, kind) => @services[Int(service)].read(kind)
+  }
+}
+
+fn Records.write(edit self, update: Update) -> Text {
+  match update.kind {
+    :announce => @announce(update)
+    :reset | :reset_from_older_form => @reset(update)
+    :announce_with_other_key => "403 wrong_service"
+    :announce_malformed => "400"
+  }
+}
+
+fn Records.announce(edit self, update: Update) -> Text {
+  ahead = if @entries.last() is some(last) {
+    (update.version - last.version + space) % space
+  } else {
+    1
+  }
+
+  if 0 < ahead < space / 2 {
+    @entries.push(Entry { version: update.version, endpoints: update.endpoints, how: "Announced" })
+    return "201 {update.version}"
+  }
+
+  code: Text = if ahead == 0 {
+    "duplicate"
+  } else if ahead == space / 2 {
+    "undecidable"
+  } else {
+    "stale"
+  }
+
+  entry = @entries.size
+  first_try = Refusal {
+    entry,
+    version: update.version,
+    code,
+    endpoints: update.endpoints,
+    tries: 1,
+  }
+
+  match @refusals.find_where(
+    earlier => earlier.entry == entry and earlier.version == update.version
+  ) {
+    some(at) => @refusals[at] = Refusal { ..first_try, tries: @refusals[at].tries + 1 }
+    none => @refusals.push(first_try)
+  }
+
+  "409 {code}"
+}
+
+fn Records.reset(edit self, update: Update) -> Text {
+  if update.last_entry != @entries.size or @entries.last()?.version == update.version {
+    return "409"
+  }
+
+  how = "Reset by ada: {reason_for(update)}"
+  @entries.push(Entry { version: update.version, endpoints: update.endpoints, how })
+  "303"
+}
+
+fn reason_for(update: Update) -> Text { "Rebuilt after entry {update.last_entry}" }
+
+fn Records.read(self, kind: Read) -> Answer {
+  var lines = List<Text>()
+  match kind {
+    :look_up => {
+      last = @entries.last() else return ["null", "[]"]
+      return ["{last.version}", json.encode(last.endpoints)]
+    }
+    :show_history => for i, entry in reverse @entries {
+      lines.push("{i + 1} | {entry.version} | {shown(entry.endpoints)} | {entry.how}")
+    }
+    :show_refusals => for refusal in @refusals.reversed() {
+      on_record = "{@entries[refusal.entry - 1].version} (entry {refusal.entry})"
+      lines.push(
+        "{refusal.version} | {on_record} | {refusal.code} | {shown(refusal.endpoints)} | {refusal.tries}"
+      )
+    }
+  }
+
+  lines
+}
+
+fn shown(endpoints: [Text]) -> Text {
+  if endpoints.is_empty() { "None" } else { endpoints.join("\n") }
+}
+
+// ## The server
+
+data Clients { ada: TestClient, keys: List<TestClient> }
+
+fn set_up() -> Clients {
+  ada = admin()
+  Clients { ada, keys: Service.all.map(service => add_service(ada, service.name)) }
+}
+
+fn Clients.answer(self, request: Request) -> Answer {
+  match request {
+    :write(service, update) => [@write(service, update)]
+    :read(service, kind) => @read(service, kind)
+  }
+}
+
+fn Clients.write(self, service: Service, update: Update) -> Text {
+  if update.kind is :reset | :reset_from_older_form {
+    fields: [(Str, Str)] = [
+      ("last_entry", "{update.last_entry}"),
+      ("version", "{update.version}"),
+      ("endpoints", update.endpoints.join("\r\n")),
+      ("reason", reason_for(update)),
+    ]
+
+    return "{scenes.submit(@ada, "/services/{service}/reset", fields).status()}"
+  }
+
+  holder = if update.kind is :announce_with_other_key { 1 - Int(service) } else { Int(service) }
+  version = if update.kind is :announce_malformed { update.version + space } else { update.version }
+  body = json.object().put("version", version).put("endpoints", update.endpoints).finish()
+  reply = @keys[holder].post("/api/services/{service}/announcements", body)
+  match reply.status() {
+    201 => "201 {reply.int_at("version")}"
+    403 | 409 => "{reply.status()} {reply.text_at("code")}"
+    else => "{reply.status()}"
+  }
+}
+
+// The pages' times are left out, and so are the words after a refusal's code.
+fn Clients.read(self, service: Service, kind: Read) -> Answer {
+  match kind {
+    :look_up => {
+      reply = @keys[0].get("/api/services/{service}")
+      [reply.json_at("version"), reply.json_at("endpoints")]
+    }
+    :show_history => table_rows(@ada.get("/services/{service}")).map(row => row[..4].join(" | "))
+    :show_refusals => table_rows(@ada.get("/services/{service}/refusals")).map(row => {
+      "{row[0]} | {row[1]} | {row[2].cut(',').0} | {row[3]} | {row[4]}"
+    })
+  }
+}
+
+// ## Generated steps
+
+// Versions are drawn from the edges of the rule, which random ones would never hit.
+table Jump       | by: Int {
+  nowhere        | 0
+  next           | 1
+  almost_half    | 2_147_483_647
+  half           | 2_147_483_648
+  just_over_half | 2_147_483_649
+  back           | 4_294_967_295
+}
+
+// A step is sent once or twice, since a repeat has rules of its own. The second try lists its
+// endpoints in another order.
+data Step { service: Service, kind: Write, jump: Jump, endpoint_count: Few, is_repeated: Bool }
+type Few = Int where 0 <= it <= 3
+
+fn Step.requests(self, from_version: Int, entry_count: Int) -> List<Request> {
+  version = (from_version + @jump.by) % space
+  last_entry = if @kind is :reset_from_older_form { entry_count - 1 } else { entry_count }
+  endpoints = List.filled_by(@endpoint_count, i => "{@service}-{@jump}-{i}:80")
+  first = Update { kind: @kind, version, endpoints, last_entry }
+  second = Update { ..first, endpoints: endpoints.reversed() }
+  updates: List<Update> = if @is_repeated { [first, second] } else { [first] }
+  updates.map(update => Request.write(@service, update))
+}
+
+fn all_reads() -> List<Request> {
+  Service.all.flat_map(service => Read.all.map(kind => Request.read(service, kind)))
+}
+
+// Each step jumps from its service's current version, or from `first` if there's none yet.
+fn compare_in_turn(first: u32, steps: [Step]) {
+  with_server(() => {
+    clients = set_up()
+    var model = Model {}
+    for step in steps {
+      entries = copy model.services[Int(step.service)].entries
+      writes = step.requests(entries.last()?.version else first, entries.size)
+      for request in writes + [Request.read(step.service, :look_up)] {
+        expect clients.answer(request) == model.answer(request)
+      }
+    }
+
+    for request in all_reads() { expect clients.answer(request) == model.answer(request) }
+  })
+}
+
+// A step adds at most one row to a page, which holds 25.
+type Steps = List<Step> where it.size <= 25
+
+test "the server gives the answers that a plain model does" (first: u32, steps: Steps) {
+  set_time_limit(5m)
+  compare_in_turn(first, steps)
+}
+
+test "the server agrees with the plain model on every jump, by every kind of write" {
+  var steps = List<Step>()
+  for kind in Write.all {
+    for jump in Jump.all {
+      for service in Service.all {
+        steps.push(Step { service, kind, jump, endpoint_count: 2, is_repeated: service is :search })
+      }
+    }
+  }
+
+  compare_in_turn(4_294_967_295, steps)
+}
