@@ -1,7 +1,9 @@
 // Compares the server with a plain model, which is written from SPEC.md and NOTES.md and calls none
 // of the server's code.
+import concurrency_check { Timing }
 import json
 import keys { KeyChecks }
+import tasks
 import server/scenarios { Reply, TestClient }
 import ./scenes { add_service, admin, table_rows, with_server }
 
@@ -241,4 +243,57 @@ test "the server agrees with the plain model on every jump, by every kind of wri
   }
 
   compare_in_turn(4_294_967_295, steps)
+}
+
+// ## Simultaneous callers
+
+// Each caller takes a step from the first version, and then reads what it has done.
+data Caller { step: Step, then: Read }
+
+// Expects that the model gives every answer, if it takes the requests one at a time in some order.
+fn compare_at_once(first: u32, callers: [Caller]) {
+  with_server(() => {
+    clients = set_up()
+    var model = Model {}
+    for service in Service.all {
+      opening = Update { kind: :announce, version: first, endpoints: [], last_entry: 0 }
+      expect clients.answer(:write(service, opening)) == model.answer(:write(service, opening))
+    }
+
+    var calls = simulate(only: [], () => tasks.map(callers, caller => {
+      step = caller.step
+      clients.record(step.requests(first, 1) + [Request.read(step.service, caller.then)])
+    }))
+
+    calls.push(clients.record(all_reads()))
+    merged = concurrency_check.merge(calls)
+    expect merged.all(call => call.result is not none)
+    expect concurrency_check.find_violation(model, merged, (state, call) => {
+      call.result == state.answer(call.request)
+    }) is none
+  })
+}
+
+fn Clients.record(self, requests: [Request]) -> List<concurrency_check.Call<Request, Answer>> {
+  requests.map(request => concurrency_check.call(request, Timing {}, sent => @answer(sent)))
+}
+
+test "simultaneous callers get the plain model's answers" (first: u32, callers: [Caller; 4]) {
+  set_time_limit(5m)
+  compare_at_once(first, callers)
+}
+
+test "simultaneous tries of one version are all counted, while the history moves on" {
+  set_time_limit(5m)
+  stale = Step {
+    service: :billing,
+    kind: :announce,
+    jump: :back,
+    endpoint_count: 2,
+    is_repeated: true,
+  }
+
+  rival = Step { ..stale, kind: each(Write.announce, :reset), jump: each(Jump.next, :back) }
+  steps = [stale, Step { ..stale, endpoint_count: 3 }, Step { ..stale, endpoint_count: 0 }, rival]
+  compare_at_once(0, steps.map(step => Caller { step, then: :show_refusals }))
 }

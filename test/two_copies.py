@@ -67,6 +67,16 @@ def race_across_the_wrap(cookie):
     assert all(0 < (b - a) % SPACE < SPACE // 2 for a, b in zip(history, history[1:]))
 
 
+def count_simultaneous_tries(cookie):
+    announce = add_service(cookie, "search")
+    with ThreadPoolExecutor(16) as pool:
+        statuses = list(pool.map(lambda port: announce(port, 7), PORTS * 100))
+
+    assert sorted(statuses) == [201] + [409] * 199, statuses
+    page = call(PORTS[0], "GET", "/services/search/refusals", headers=cookie).text
+    assert re.findall(r"<td>(\d+)</td>", page) == ["199"], page
+
+
 def send_the_largest_inputs(cookie):
     name = "a" * 253
     announce = add_service(cookie, name)
@@ -110,6 +120,7 @@ try:
         wait_until_ready(port)
     laptop = sign_in(PORTS[0])
     race_across_the_wrap(laptop)
+    count_simultaneous_tries(laptop)
     send_the_largest_inputs(laptop)
     end_a_session_on_the_other_copy(laptop)
 finally:
