@@ -46,6 +46,35 @@ test "a session outlasts a restart, but not twelve idle hours" {
   })
 }
 
+test "a session that's in use ends a week after its sign-in" {
+  with_server(() => {
+    ada = admin()
+    _ = scenes.add_service(ada, "billing")
+
+    // Each wait is just short of the idle limit, and together they're 14 minutes short of a week.
+    for _ in 0..14 {
+      wait(12h - 1m)
+      expect ada.get("/").status() == 200
+    }
+
+    wait(13m)
+    expect ada.get("/").status() == 200
+    wait(2m)
+    expect ada.get("/").status() == 401
+    expect scenes.reset(ada, last_entry: 0, version: 1).status() == 401
+  })
+}
+
+test "a session ends as soon as it has been idle for twelve hours" {
+  with_server(() => {
+    (laptop, phone) = (admin(), admin())
+    wait(12h - 1m)
+    expect laptop.get("/").status() == 200
+    wait(2m)
+    expect phone.get("/").status() == 401 and laptop.get("/").status() == 200
+  })
+}
+
 const next_password: Str = "a better password"
 
 fn send_change(client: TestClient, from: Str, to: Str) -> Reply {
@@ -80,6 +109,27 @@ test "a wrong old password or a weak new one changes nothing" {
     expect send_change(laptop, "a guess", next_password).status() == 403
     expect send_change(laptop, admin_password, "short").status() == 400
     expect phone.get("/").status() == 200 and try_sign_in("ada", admin_password).status() == 303
+  })
+}
+
+test "a password has at least 8 characters, and isn't a well-known one" {
+  with_server(() => {
+    ada = admin()
+    for weak in ["kq7#vzx", "password", "12345678"] {
+      expect send_change(ada, admin_password, weak).status() == 400
+    }
+
+    expect send_change(ada, admin_password, "kq7#vzxw").status() == 200
+  })
+}
+
+test "a restart doesn't bring back the admin's first password" {
+  with_server(() => {
+    expect send_change(admin(), admin_password, next_password).status() == 200
+    kill()
+    start([])
+    expect try_sign_in("ada", admin_password).status() == 401
+    expect try_sign_in("ada", next_password).status() == 303
   })
 }
 

@@ -1,5 +1,7 @@
 import keys { KeyChecks }
-import server/scenarios
+import tasks
+import server/scenarios { as_user, start, wait }
+import server/test_db
 import ./scenes {
   add_bob, admin, bobs_password, invite_bob, removal_of_bob, submit, try_join, try_sign_in,
   with_server,
@@ -14,6 +16,57 @@ test "an invitation works once" {
     expect try_join(code).status() == 303
     expect try_join(code, "someone else's choice").status() == 403
     expect try_sign_in("bob", bobs_password).status() == 303
+  })
+}
+
+test "an invitation lasts a week" {
+  (age, is_live) = each((168h - 1m, true), (168h + 1m, false))
+  with_server(() => {
+    code = invite_bob(admin())
+    wait(age)
+    expect try_join(code).status() == if is_live { 303 } else { 403 }
+    expect try_sign_in("bob", bobs_password).status() == if is_live { 303 } else { 401 }
+  })
+}
+
+test "when two people use one invitation at once, only one gets in" {
+  with_server(() => {
+    code = invite_bob(admin())
+    passwords: [Str] = [bobs_password, "what Eve chose"]
+    statuses =
+      simulate(only: [], () => tasks.map_index(2, i => try_join(code, passwords[i]).status()))
+
+    expect statuses.sorted() == [303, 403]
+    for i, password in passwords {
+      expect try_sign_in("bob", password).status() == if statuses[i] == 303 { 303 } else { 401 }
+    }
+  })
+}
+
+test "removing an invitee ends their invitation, even if the name is invited again" {
+  with_server(() => {
+    ada = admin()
+    first_code = invite_bob(ada)
+    expect submit(ada, removal_of_bob(ada), []).status() == 303
+    second_code = invite_bob(ada)
+    expect try_join(first_code).status() == 403 and try_join(second_code).status() == 303
+  })
+}
+
+test "a new ADMIN_NAME adds an admin, and no admin can be removed" {
+  with_server(() => {
+    ada = admin()
+    start(["ADMIN_NAME=cy", "ADMIN_PASSWORD=what Cy was given"])
+    cy = as_user("cy").with_login(try_sign_in("cy", "what Cy was given"))
+
+    admins = test_db.rows("select id from st_member")
+    expect admins.size == 2
+    for row in admins {
+      id = row[0] else panic("a member has an id")
+      expect submit(ada, "/engineers/{id}/remove", []).status() == 403
+    }
+
+    expect ada.get("/engineers").status() == 200 and cy.get("/engineers").status() == 200
   })
 }
 

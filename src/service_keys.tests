@@ -47,6 +47,19 @@ test "revoking a key stops that key alone" {
   })
 }
 
+test "a key works for years, until it's revoked" {
+  with_server(() => {
+    billing = add_service(admin(), "billing").with_header("idempotency-key", "k")
+    scenarios.wait(24h * 365 * 5)
+    expect scenes.offer(billing, 1).status() == 201
+
+    // Not even a repeat gets its first answer afterward.
+    ada = admin()
+    _ = submit(ada, "/services/billing/keys/{first_key_id(ada, "billing")}/revoke", [])
+    expect scenes.offer(billing, 1).status() == 401
+  })
+}
+
 test "a key doesn't open the console, and a session doesn't open the API" {
   with_server(() => {
     ada = admin()
