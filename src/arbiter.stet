@@ -54,6 +54,7 @@ pub fn Tail.announce(edit self, offered: Announcement) -> Refusal? {
       and entry.version == offered.version
       and entry.endpoints.value == offered.endpoints
       and entry.reset_by is none
+      and entry.reset_reason is none
   }
 
   claim if result is some(refusal) {
@@ -83,8 +84,16 @@ fn reason_to_refuse(current: Version, offered: Version) -> Reason? {
   }
 }
 
+pub type Justification = Text
+  where not it.is_blank() and it.char_count() <= 1_000, "must have 1 to 1000 characters"
+
 // `last_entry` is the number of the last entry that the engineer saw, or 0 if there was none.
-pub data Reset { last_entry: Int, content: Announcement, engineer_name: Text, reason: Text }
+pub data Reset {
+  last_entry: Int,
+  content: Announcement,
+  engineer_name: Text,
+  reason: Justification,
+}
 
 // Adds the reset to the history, whether or not its version is newer.
 pub fn Tail.reset(edit self, reset: Reset) {
@@ -98,7 +107,10 @@ pub fn Tail.reset(edit self, reset: Reset) {
       and entry.version == reset.content.version
       and entry.endpoints.value == reset.content.endpoints
       and entry.reset_by == some(reset.engineer_name)
+      and entry.reset_reason == some(reset.reason)
   }
+
+  claim if fails { identical(self, old self) }
 
   // Otherwise a form that was left open, or sent twice, could undo later announcements.
   if reset.last_entry != @last_number() {

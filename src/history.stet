@@ -27,6 +27,8 @@ fn record_refusal(edit tx: Tx, announcer: Announcer, offered: Announcement, refu
 }
 
 pub fn reset(edit tx: Tx, _: Engineer, service: Service, wanted: Reset) {
+  claim before Tail.reset(_, judged) { judged == wanted }
+
   update_tail(edit tx, service, tail => tail.reset(wanted))
 }
 
@@ -85,6 +87,11 @@ fn keep_rules<T: Owned>(edit tail: Tail, change: pure fn(edit Tail) -> T fails e
   // An accepted update is newer than the version that it replaces. Only a reset needn't be.
   claim if succeeds and tail.added is some(entry) and old tail.current is some(replaced) {
     entry.reset_by is not none or serial.precedes(replaced.version, entry.version)
+  }
+
+  // Nothing passes for a reset without saying why.
+  claim if succeeds and tail.added is some(entry) and entry.reset_by is not none {
+    entry.reset_reason is some(reason) and not reason.is_blank()
   }
 
   if tail.added is not none { fail error.other("a new entry's id is already in use") }

@@ -4,7 +4,7 @@ import server/db { Tx }
 import server/http { Response }
 import server/verbs { Verbs }
 import ./access { Engineer }
-import ./arbiter { Announcement, Endpoint, Endpoints, Reset }
+import ./arbiter { Announcement, Endpoint, Endpoints, Justification, Reset }
 import ./history
 import ./layout
 import ./serial { Version }
@@ -35,9 +35,6 @@ fn show_form(engineer: Engineer, edit tx: Tx, name: Str) -> Response {
   )
 }
 
-type Justification = Text
-  where not it.is_blank() and it.char_count() <= 1_000, "must have 1 to 1000 characters"
-
 data ResetForm is http.Form {
   last_entry: Int,
   version: Version,
@@ -46,6 +43,17 @@ data ResetForm is http.Form {
 }
 
 fn force_reset(engineer: Engineer, edit tx: Tx, name: Str, form: ResetForm) -> Response {
+  // The reset is the one on the form, for the service in the path, under the caller's own name.
+  claim before history.reset(_, _, service, wanted) {
+    wanted.last_entry == form.last_entry
+      and wanted.content.version == form.version
+      and wanted.reason == form.reason
+      and (last access.name_of(_, engineer) returned own_name and wanted.engineer_name == own_name)
+      and (last access.find_service(_, _, name) returned named and service == named)
+  }
+
+  claim if succeeds { history.reset returned _ }
+
   reset = Reset {
     last_entry: form.last_entry,
     content: Announcement { version: form.version, endpoints: parse_endpoints(form.endpoints) },

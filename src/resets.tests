@@ -91,7 +91,11 @@ test "a reset needs a 32-bit version, fit endpoints and a reason" {
       expect reset(ada, last_entry: 0, version: 1, endpoints).status() == 400
     }
 
-    blank = ada.post("/services/billing/reset", "last_entry=0&version=1&endpoints=&reason=+", :form)
-    expect blank.status() == 400 and stored_versions().is_empty()
+    for reason in ["", "+", "a".repeat(1_001), "a%00"] {
+      body = "last_entry=0&version=1&endpoints=&reason={reason}"
+      expect ada.post("/services/billing/reset", body, :form).status() == 400
+    }
+
+    expect stored_versions().is_empty()
   })
 }
