@@ -51,6 +51,13 @@ pub type Announcer { pub readonly service: Service }
 
 // This holds the key until the transaction ends, so nothing is saved by a key that's been revoked.
 pub fn admit_announcer(edit tx: Tx, caller: KeyHolder, name: Str) -> Announcer {
+  // The key is the named service's own.
+  claim if succeeds {
+    (last find_service(_, _, name) returned named and result.service == named)
+      and (last api_keys_sql.lock_device(_, caller) returned owner_id
+        and owner_id == "{result.service.id}")
+  }
+
   device_id = api_keys_sql.lock_device(edit tx, caller)
   service = find_service(edit tx, caller, name)
   if service.device_id() != device_id {

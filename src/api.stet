@@ -34,6 +34,21 @@ fn announce(
   name: Str,
   offered: Announcement,
 ) -> Attempt<Created<Accepted>> {
+  // What's judged is what was sent, for the service in the path.
+  claim before history.announce(_, announcer, judged) {
+    judged == offered
+      and last access.admit_announcer(_, caller, name) returned admitted
+      and announcer.service == admitted.service
+  }
+
+  // A service is only told that it's accepted if it is, and a refusal is a 409.
+  claim if succeeds {
+    last history.announce returned verdict and match result {
+      :passed(created) => verdict is none and created.value.version == offered.version
+      :refused(failure) => verdict is not none and failure.status == 409
+    }
+  }
+
   announcer = access.admit_announcer(edit tx, caller, name)
   refusal = history.announce(edit tx, announcer, offered)
     else return :passed(Created(Accepted { version: offered.version }))

@@ -9,6 +9,13 @@ import ./serial
 
 // Returns why the announcement is refused, or none if it's now the current one.
 pub fn announce(edit tx: Tx, announcer: Announcer, offered: Announcement) -> Refusal? {
+  claim before Tail.announce(_, judged) { judged == offered }
+
+  // Each refusal is recorded once, and nothing else is.
+  claim if succeeds {
+    record_refusal.calls.size == if result is none { 0 } else { 1 }
+  }
+
   refusal = try update_tail(edit tx, announcer.service, tail => tail.announce(offered))
   record_refusal(edit tx, announcer, offered, refusal)
   refusal

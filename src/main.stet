@@ -7,6 +7,7 @@ import system
 import server/account
 import server/config
 import server/db { Db }
+import server/db_group
 import server/http
 import server/members
 import server/session
@@ -14,13 +15,38 @@ import server/session_sql
 import ./access
 import ./accounts
 import ./api
+import ./arbiter
 import ./database
 import ./engineers
+import ./history
 import ./history_pages
 import ./layout
 import ./resets
 import ./service_keys
 import ./services
+
+// ## Rules for every route, including any that's added later
+
+// An announcement is saved in the same transaction that locked its service's key.
+claim before history.announce(_, announcer, _) inside db.change {
+  any access.admit_announcer(_, _, _) returned admitted { admitted.service == announcer.service }
+}
+
+// A reset is saved in the same transaction that found its engineer's account, and has their name.
+// Engineer and KeyHolder are one type, but a key has no account.
+claim before history.reset(_, engineer, _, wanted) inside db.change {
+  any access.name_of(_, caller) returned name {
+    caller.id == engineer.id and wanted.engineer_name == name
+  }
+}
+
+// There's no other way to change a history.
+claim never uses history.update_tail except [history.announce, history.reset]
+claim never uses db_group.update_several except [history.update_tail]
+claim never uses arbiter.Tail.reset except [history.reset]
+claim never uses Db.write except [history.update_tail, history.record_refusal, services.add_service]
+
+// ## The server
 
 fn add_routes(edit router: http.Router<Text>) {
   accounts.add_routes(edit router)
