@@ -21,6 +21,21 @@ data Listing { name: Text, version: Version?, endpoints: List<Text> }
 Listing is Json { writes_null = true }
 
 fn look_up(caller: KeyHolder, edit tx: Tx, name: Str) -> Listing {
+  // The listing has the last entry's version and endpoints.
+  claim if succeeds {
+    last access.find_service(_, _, name) returned named
+      and last access.latest_entry(_, named) returned latest
+      and result.name == name
+      and match latest {
+        some(found) =>
+          result.version == some(found.version) and result.endpoints == found.endpoints.value
+        none => result.version is none and result.endpoints.is_empty()
+      }
+  }
+
+  // Nothing in the entry can make it refuse.
+  claim if access.latest_entry returned _ { succeeds }
+
   service = access.find_service(edit tx, caller, name)
   entry = access.latest_entry(edit tx, service)
   Listing { name, version: entry?.version, endpoints: entry?.endpoints.value else [] }
