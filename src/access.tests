@@ -1,5 +1,6 @@
 import keys { KeyChecks }
 import server/access_test { Customer }
+import server/request_search
 import server/scenarios { anonymous }
 import server/two_worlds
 import ./scenes { add_service, admin, offer, reset, with_server }
@@ -17,6 +18,16 @@ fn set_up_service(name: Str) -> Customer {
     )
   }
 
+  fields = "last_entry=1&version=0&endpoints={name}:81&reason=Rebuilt+{name}"
+  expect ada.post("/services/{name}/reset", fields, :form).status() == 303
+
+  // One invitee joins, and another is removed.
+  expect scenes.try_join(scenes.invite(ada, "{name}-joiner")).status() == 303
+  _ = scenes.invite(ada, "{name}-leaver")
+  removal =
+    ada.get("/engineers").body.cut_text("{name}-leaver").1 else panic("the invitee is listed")
+  expect scenes.submit(ada, scenes.between(removal, `action="`, `"`), []).status() == 303
+
   Customer {
     people: [service],
     staff: [ada],
@@ -31,10 +42,6 @@ test "a service's key reaches nothing of another's but its current endpoints" {
     :shared("GET /api/services/:name"),
     :shared("GET /sign-in"),
     :shared("GET /join"),
-
-    // These need an invitee, so engineers.tests covers them.
-    :untested("POST /join"),
-    :untested("POST /engineers/:id/remove"),
   ])
 }
 
@@ -64,4 +71,16 @@ test "a service or a stranger can't tell what's in a history, or what was refuse
       for last_entry in [2, 3] { _ = reset(outsider, last_entry, version: 0) }
     }
   })
+}
+
+// The database's rules fail a request with 500, so this also looks for a way to break those.
+// A seed takes some 25 s, so it tries only 4 of the 128.
+test "no generated request breaks a rule or gets a 500" {
+  set_time_limit(5m)
+  request_search.run(with_server, each(0, 1, 2, 3), set_up_searcher, requests: 300)
+}
+
+fn set_up_searcher(name: Str) -> Customer {
+  customer = set_up_service(name)
+  Customer { people: customer.people + customer.staff }
 }

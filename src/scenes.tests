@@ -59,9 +59,12 @@ pub fn next_page(reply: Reply) -> Text { between(reply.body, `rel="next" href="`
 
 pub const bobs_password: Str = "what Bob chose"
 
-pub fn invite_bob(ada: TestClient) -> Text {
-  between(submit(ada, "/engineers", [("name", "bob")]).body, `<output id="code">`, "<")
+// Returns the invitation's code.
+pub fn invite(ada: TestClient, name: Str) -> Text {
+  between(submit(ada, "/engineers", [("name", name)]).body, `<output id="code">`, "<")
 }
+
+pub fn invite_bob(ada: TestClient) -> Text { invite(ada, "bob") }
 
 pub fn try_join(code: Str, password: Str = bobs_password) -> Reply {
   submit(anonymous(), "/join", [("code", code), ("password", password)])
