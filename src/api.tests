@@ -1,6 +1,6 @@
 import keys { KeyChecks }
 import tasks
-import server/scenarios { kill, start }
+import server/scenarios { kill, start, wait }
 import ./scenes { add_service, admin, offer, stored_versions, with_server }
 
 with scenarios, Keys, KeyChecks = scenes.test_keys()
@@ -105,5 +105,36 @@ test "whatever fails, a retry under the same idempotency key is accepted exactly
 
     expect offer(billing, 7).status() == 201
     expect stored_versions() == [7]
+  })
+}
+
+test "a repeat of an accepted announcement gets the first answer for a day" {
+  with_server(() => {
+    billing = add_service(admin(), "billing")
+    retrying = billing.with_header("idempotency-key", "k")
+    expect offer(retrying, 7).status() == 201 and offer(billing, 8).status() == 201
+
+    wait(24h - 1m)
+    expect offer(retrying, 7).status() == 201 and stored_versions() == [7, 8]
+    wait(2m)
+    expect offer(retrying, 7).text_at("code") == "stale"
+  })
+}
+
+test "a repeat of a refused announcement gets the first answer for ten minutes, uncounted" {
+  with_server(() => {
+    ada = admin()
+    billing = add_service(ada, "billing")
+    retrying = billing.with_header("idempotency-key", "k")
+    expect offer(billing, 7).status() == 201 and offer(retrying, 7).text_at("code") == "duplicate"
+    expect offer(billing, 8).status() == 201
+
+    wait(9m)
+    expect offer(retrying, 7).text_at("code") == "duplicate"
+    rows = scenes.table_rows(ada.get("/services/billing/refusals"))
+    expect rows.map(row => "{row[0]} x {row[4]}") == ["7 x 1"]
+
+    wait(2m)
+    expect offer(retrying, 7).text_at("code") == "stale"
   })
 }

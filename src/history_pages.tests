@@ -47,6 +47,17 @@ test "a service that keeps trying one version has one refusal for each entry tha
   })
 }
 
+test "refusals are listed by their first try, so another try doesn't move one up" {
+  with_server(() => {
+    ada = admin()
+    billing = add_service(ada, "billing")
+    for version in [10, 8, 9, 7, 8] { _ = offer(billing, version) }
+
+    rows = scenes.table_rows(ada.get("/services/billing/refusals"))
+    expect rows.map(row => "{row[0]} x {row[4]}") == ["7 x 1", "9 x 1", "8 x 2"]
+  })
+}
+
 test "a service's pages have only its own rows, and markup in an endpoint stays text" {
   with_server(() => {
     ada = admin()

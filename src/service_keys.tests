@@ -60,6 +60,19 @@ test "a key works for years, until it's revoked" {
   })
 }
 
+test "a service can have 1,000 keys, and no more" {
+  set_time_limit(5m)
+  with_server(() => {
+    ada = admin()
+    _ = register(ada, "billing")
+    for _ in 0..1_000 { _ = issue_key(ada, "billing") }
+
+    fields: [(Str, Str)] = [("label", "ci"), ("password", scenes.admin_password)]
+    expect submit(ada, "/services/billing/keys", fields).status() == 409
+    expect scenes.table_rows(ada.get("/services/billing/keys")).size == 1_000
+  })
+}
+
 test "a key doesn't open the console, and a session doesn't open the API" {
   with_server(() => {
     ada = admin()
