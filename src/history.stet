@@ -9,6 +9,7 @@ import ./serial
 
 // Returns why the announcement is refused, or none if it's now the current one.
 pub fn announce(edit tx: Tx, announcer: Announcer, offered: Announcement) -> Refusal? {
+  claim before update_tail(_, locked, _) { locked == announcer.service }
   claim before Tail.announce(_, judged) { judged == offered }
 
   // Each refusal is recorded once, and nothing else is.
@@ -34,6 +35,7 @@ fn record_refusal(edit tx: Tx, announcer: Announcer, offered: Announcement, refu
 }
 
 pub fn reset(edit tx: Tx, _: Engineer, service: Service, wanted: Reset) {
+  claim before update_tail(_, locked, _) { locked == service }
   claim before Tail.reset(_, judged) { judged == wanted }
 
   update_tail(edit tx, service, tail => tail.reset(wanted))
