@@ -10,8 +10,9 @@
 2. An update exactly 2³¹ from the current version is refused as undecidable.
 3. An accepted update is newer than the version that it replaces, even when several arrive at once. A refused one leaves the version and endpoints alone.
 4. A service's history never holds the same version twice in a row, even after a reset, and nothing in it is rewritten or lost.
-5. Only a service's own live key can announce for it, and only a signed-in engineer can force a reset.
+5. Only a service's own live key can announce for it, and only a signed-in engineer can force a reset. Once a revocation, a sign-out, a password change or a removal has been answered, no announcement or reset is saved by the key or session that it ended.
 6. Once an engineer has changed their password, none of their other devices is signed in.
+7. Only engineers can see a service's earlier entries, its resets and its refusals.
 
 ## Other rules that a user would notice
 - A service's first announcement may have any version. Until then, a lookup gives a null version and no endpoints.
