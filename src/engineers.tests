@@ -81,6 +81,15 @@ test "only the admin manages engineers" {
   })
 }
 
+test "a thief who has only the admin's session can't invite themselves" {
+  with_server(() => {
+    (ada, thief) = (admin(), admin())
+    expect submit(thief, "/engineers", [("name", "eve")]).status() == 400
+    expect submit(thief, "/engineers", [("name", "eve"), ("password", "a guess")]).status() == 403
+    expect scenes.table_rows(ada.get("/engineers")).map(row => copy row[0]) == ["ada"]
+  })
+}
+
 test "one engineer's new password leaves the others signed in" {
   with_server(() => {
     ada = admin()
