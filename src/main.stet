@@ -40,6 +40,10 @@ claim before history.reset(_, engineer, _, wanted) inside db.change {
   }
 }
 
+// A key or an invitation outlasts the session that asks for it, so a stolen session mustn't be
+// enough. A reply only hands one out if the password was confirmed in the same request.
+claim before http.Response.with_token inside http.run_route { members.confirm_password returned _ }
+
 // There's no other way to change a history.
 claim never uses history.update_tail except [history.announce, history.reset]
 claim never uses db_group.update_several except [history.update_tail]
