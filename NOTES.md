@@ -13,6 +13,7 @@
 5. Only a service's own live key can announce for it, and only a signed-in engineer can force a reset. Once a revocation, a sign-out, a password change or a removal has been answered, no announcement or reset is saved by the key or session that it ended.
 6. Once an engineer has changed their password, none of their other devices is signed in.
 7. Only engineers can see a service's earlier entries, its resets and its refusals.
+8. A session alone never gets anything that outlasts it: issuing a key or an invitation takes the engineer's password.
 
 ## Other rules that a user would notice
 - A service's first announcement may have any version. Until then, a lookup gives a null version and no endpoints.
@@ -24,7 +25,7 @@
 - Any engineer can register any service, manage its keys and reset it.
 - A reset needs a reason, which the history shows with the engineer's name. It's refused if the history has gained an entry since its form was opened.
 - A reset doesn't stop an instance from before the rebuild, whose version may count as newer again. To shut one out, revoke its key.
-- Issuing a key takes the engineer's password, and the key is shown once. A service can have up to 1,000. A key works until it's revoked, even if its issuer changes their password or is removed.
+- A key is shown once. A service can have up to 1,000. A key works until it's revoked, even if its issuer changes their password or is removed.
 - A session ends after 12 idle hours, or after a week. A password has at least 8 characters, and can't be a well-known one.
-- Only an admin invites and removes engineers, and an admin can't be removed. Whoever holds an invitation's code can use it, once, within a week.
+- Only an admin invites and removes engineers, and an admin can't be removed. Whoever holds an invitation's code can use it, once, within a week, unless the invitee is removed first.
 - An engineer who forgets their password is removed and invited again. For a lost admin's password, start the server with a new `ADMIN_NAME`.

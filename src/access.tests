@@ -1,7 +1,7 @@
 import keys { KeyChecks }
 import server/access_test { Customer }
 import server/request_search
-import server/scenarios { anonymous }
+import server/scenarios { anonymous, as_user }
 import server/two_worlds
 import ./scenes { add_service, admin, offer, reset, with_server }
 
@@ -21,8 +21,14 @@ fn set_up_service(name: Str) -> Customer {
   fields = "last_entry=1&version=0&endpoints={name}:81&reason=Rebuilt+{name}"
   expect ada.post("/services/{name}/reset", fields, :form).status() == 303
 
-  // One invitee joins, and another is removed.
-  expect scenes.try_join(scenes.invite(ada, "{name}-joiner")).status() == 303
+  // One invitee joins and changes their password, and another is removed. The joiner starts with
+  // Ada's password, so that their request is an example that works for her too.
+  first_password = scenes.admin_password
+  expect scenes.try_join(scenes.invite(ada, "{name}-joiner"), first_password).status() == 303
+  joiner = as_user("joiner").with_login(scenes.try_sign_in("{name}-joiner", first_password))
+  change: [(Str, Str)] = [("old_password", first_password), ("password", scenes.bobs_password)]
+  expect scenes.submit(joiner, "/account/password", change).status() == 200
+
   _ = scenes.invite(ada, "{name}-leaver")
   removal =
     ada.get("/engineers").body.cut_text("{name}-leaver").1 else panic("the invitee is listed")

@@ -4,6 +4,7 @@ import server/account { Password }
 import server/auth
 import server/db { Tx }
 import server/http { Anyone, NoLimit, Request, Response }
+import server/idempotency_sql
 import server/members { Member }
 import server/members_sql
 import server/password_reset
@@ -13,10 +14,12 @@ import ./layout
 
 pub fn add_routes(edit router: http.Router<Text>) {
   router.read("GET /engineers", list_engineers)
-  router.change("POST /engineers", invite)
   router.change("POST /engineers/:id/remove", remove)
   router.read("GET /join", show_join_form)
-  router.with(members.slow, group => group.write("POST /join", join))
+  router.with(members.slow, group => {
+    group.write("POST /engineers", invite)
+    group.write("POST /join", join)
+  })
 }
 
 fn list_engineers(_: Admin) -> Response {
@@ -30,6 +33,7 @@ fn list_engineers(_: Admin) -> Response {
       <h2>Invite an engineer</h2>
       <form method="post" action="/engineers">
         <label>Name <input name="name" required></label>
+        <label>Your password <input name="password" type="password" autocomplete="current-password" required></label>
         <button>Invite</button>
       </form>
       """,
@@ -50,24 +54,30 @@ fn engineer_row(engineer: Member) -> Html {
     """
 }
 
-data Invitation is http.Form { name: Text }
+data Invitation is http.Form { name: Text, password: Password }
 
-fn invite(admin: Admin, edit tx: Tx, invitation: Invitation) -> Response {
-  code = auth.new_token()
-  invitee = password_reset.invite_by_hand(
-    edit tx,
-    invitation.name,
-    code,
-    members.as_staff(admin),
-    access.accounts,
-  )
-  layout.console_page(
-    "Invitation for {invitee.name}",
-    """
-      <p>Give them this code to enter at <a href="/join">/join</a>. It works once, within a week, and won't be shown again.</p>
-      <p><output id="code"></output></p>
-      """,
-  ).with_token("code", code)
+// The invitee's account outlasts the session that invites them, so this takes the admin's password.
+fn invite(admin: Admin, request: Request, invitation: Invitation) -> Response {
+  caller = http.caller_of_staff(admin)
+  members.confirm_password(request, caller, invitation.password, access.accounts)
+  idempotency_sql.write(request, caller, tx => {
+    code = auth.new_token()
+    invitee = password_reset.invite_by_hand(
+      edit tx,
+      invitation.name,
+      code,
+      members.as_staff(admin),
+      access.accounts,
+    )
+
+    layout.console_page(
+      "Invitation for {invitee.name}",
+      """
+        <p>Give them this code to enter at <a href="/join">/join</a>. It works once, within a week, and won't be shown again.</p>
+        <p><output id="code"></output></p>
+        """,
+    ).with_token("code", code)
+  })
 }
 
 fn remove(admin: Admin, edit tx: Tx, id: Str) -> Response {

@@ -3,8 +3,8 @@ import tasks
 import server/scenarios { as_user, start, wait }
 import server/test_db
 import ./scenes {
-  add_bob, admin, bobs_password, invite_bob, removal_of_bob, submit, try_join, try_sign_in,
-  with_server,
+  add_bob, admin, bobs_password, invite_bob, removal_of_bob, submit, try_invite, try_join,
+  try_sign_in, with_server,
 }
 
 with scenarios, Keys, KeyChecks = scenes.test_keys()
@@ -75,9 +75,9 @@ test "only the admin manages engineers" {
     ada = admin()
     bob = add_bob(ada)
     expect bob.get("/engineers").status() == 403
-    expect submit(bob, "/engineers", [("name", "eve")]).status() == 403
+    expect try_invite(bob, "eve", bobs_password).status() == 403
     expect submit(bob, removal_of_bob(ada), []).status() == 403
-    expect submit(ada, "/engineers", [("name", "bob")]).status() == 409
+    expect try_invite(ada, "bob").status() == 409
   })
 }
 
@@ -85,7 +85,7 @@ test "a thief who has only the admin's session can't invite themselves" {
   with_server(() => {
     (ada, thief) = (admin(), admin())
     expect submit(thief, "/engineers", [("name", "eve")]).status() == 400
-    expect submit(thief, "/engineers", [("name", "eve"), ("password", "a guess")]).status() == 403
+    expect try_invite(thief, "eve", "a guess").status() == 403
     expect scenes.table_rows(ada.get("/engineers")).map(row => copy row[0]) == ["ada"]
   })
 }
@@ -119,8 +119,8 @@ test "a refused form is explained in words" {
   with_server(() => {
     ada = admin()
     expect try_join("wrong").contains("That invitation code is wrong")
-    expect submit(ada, "/engineers", [("name", "ada")]).contains("already has that name")
-    expect submit(ada, "/engineers", [("name", "a/b")]).contains("no slashes")
+    expect try_invite(ada, "ada").contains("already has that name")
+    expect try_invite(ada, "a/b").contains("no slashes")
 
     fields: [(Str, Str)] = [("old_password", "a guess"), ("password", bobs_password)]
     expect submit(ada, "/account/password", fields).contains("your current password")

@@ -59,9 +59,13 @@ pub fn next_page(reply: Reply) -> Text { between(reply.body, `rel="next" href="`
 
 pub const bobs_password: Str = "what Bob chose"
 
+pub fn try_invite(client: TestClient, name: Str, password: Str = admin_password) -> Reply {
+  submit(client, "/engineers", [("name", name), ("password", password)])
+}
+
 // Returns the invitation's code.
 pub fn invite(ada: TestClient, name: Str) -> Text {
-  between(submit(ada, "/engineers", [("name", name)]).body, `<output id="code">`, "<")
+  between(try_invite(ada, name).body, `<output id="code">`, "<")
 }
 
 pub fn invite_bob(ada: TestClient) -> Text { invite(ada, "bob") }
