@@ -164,3 +164,38 @@ test "whatever fails, the other sessions end exactly when the password changes" 
     expect phone.get("/").status() == if has_changed { 401 } else { 200 }
   })
 }
+
+// ## A thief who has a session, and not the password
+
+// Does what the console offers to shut a thief out, and returns a client with the new password's
+// session. If the change is put off, she signs out everywhere and tries again a minute later.
+fn shut_out_thief(ada: TestClient) -> TestClient {
+  first_try = send_change(ada, admin_password, next_password)
+  if first_try.status() == 200 { return as_user("ada").with_login(first_try) }
+
+  expect first_try.status() == 429
+  expect ada.get("/account").contains(`action="/account/sign-out-everywhere"`)
+  expect submit(ada, "/account/sign-out-everywhere", []).status() == 303
+  wait(1m)
+  second_try = send_change(admin(), admin_password, next_password)
+  expect second_try.status() == 200
+  as_user("ada").with_login(second_try)
+}
+
+test "a thief can't keep a session by using up the tries at its password" {
+  with_server(() => {
+    (ada, thief) = (admin(), admin())
+    _ = tasks.map_index(9, i => {
+      if i < 8 {
+        for _ in 0..100 {
+          _ = send_change(thief, "a guess", "the thief's choice")
+          _ = tasks.sleep(1s)
+        }
+      } else {
+        _ = tasks.sleep(45s)
+        _ = shut_out_thief(ada)
+        expect thief.get("/").status() == 401
+      }
+    })
+  })
+}
