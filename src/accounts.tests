@@ -182,20 +182,51 @@ fn shut_out_thief(ada: TestClient) -> TestClient {
   as_user("ada").with_login(second_try)
 }
 
-test "a thief can't keep a session by using up the tries at its password" {
+// The forms that take the current password.
+table Guess    | path: Str                | fields: Str {
+  new_password | "/account/password"      | "old_password=a+guess&password=the+thief's+choice"
+  new_key      | "/services/billing/keys" | "label=mine&password=a+guess"
+  invitation   | "/engineers"             | "name=eve&password=a+guess"
+}
+
+// The thief sends a guess from each of several connections, over and over, for two minutes.
+data Attack { guess: Guess, connections: Connections, pause: Pause, head_start: HeadStart }
+type Connections = Int where 1 <= it <= 12
+
+// These are in seconds.
+type Pause = Int where 1 <= it <= 3
+type HeadStart = Int where 1 <= it <= 100
+
+fn expect_thief_shut_out(attack: Attack) {
   with_server(() => {
     (ada, thief) = (admin(), admin())
-    _ = tasks.map_index(9, i => {
-      if i < 8 {
-        for _ in 0..100 {
-          _ = send_change(thief, "a guess", "the thief's choice")
-          _ = tasks.sleep(1s)
+    _ = scenes.register(ada, "billing")
+    ends_at = Clock.now() + 2m
+    _ = tasks.all(
+      () => tasks.map_index(attack.connections, _ => {
+        while Clock.now() < ends_at {
+          if thief.post(attack.guess.path, attack.guess.fields, :form).status() == 401 { return }
+          _ = tasks.sleep(1s * attack.pause)
         }
-      } else {
-        _ = tasks.sleep(45s)
-        _ = shut_out_thief(ada)
-        expect thief.get("/").status() == 401
-      }
-    })
+      }),
+      () => {
+        _ = tasks.sleep(1s * attack.head_start)
+        renewed = shut_out_thief(ada)
+        expect scenes.reset(thief, last_entry: 0, version: 1).status() == 401
+        expect scenes.reset(renewed, last_entry: 0, version: 1).status() == 303
+      },
+    )
   })
+}
+
+test "a thief can't keep a session by using up the tries at its password" {
+  set_time_limit(5m)
+  expect_thief_shut_out(Attack { guess: each(Guess.all), connections: 8, pause: 1, head_start: 45 })
+}
+
+test "however a thief guesses, the engineer can shut them out and change the password" (
+  attack: Attack,
+) {
+  set_time_limit(5m)
+  expect_thief_shut_out(attack)
 }
