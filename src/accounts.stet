@@ -1,6 +1,7 @@
 // An engineer's own account: signing in and out, and changing their password.
 import markup
 import server/account { Password }
+import server/db { Tx }
 import server/http { Anyone, NoLimit, Request, Response }
 import server/members
 import server/members_sql
@@ -16,6 +17,7 @@ pub fn add_routes(edit router: http.Router<Text>) {
   )
   router.write("POST /sign-out", sign_out)
   router.read("GET /account", show_account)
+  router.change("POST /account/sign-out-everywhere", sign_out_everywhere)
   router.with(members.slow, group => {
     group.write("POST /sign-in", sign_in)
     group.write("POST /account/password", change_password)
@@ -34,6 +36,14 @@ fn sign_out(engineer: Engineer, request: Request) -> Response {
   members.log_out(request, engineer, access.accounts, http.redirect("/sign-in"))
 }
 
+// A thief who has one of the sessions can use up the tries at the password, and so hold off a
+// change of it. So this takes no password. It ends the caller's session too, or the thief could use
+// it to keep the engineer out.
+fn sign_out_everywhere(engineer: Engineer, edit tx: Tx) -> Response {
+  members.end_sessions(edit tx, engineer.id, members.as_self(), access.accounts)
+  http.redirect("/sign-in")
+}
+
 fn show_account(engineer: Engineer, request: Request) -> Response {
   sessions = members_sql.list_sessions(request, rules.caller(engineer), access.accounts)
   is_admin = engineer.role >= access.admin_role
@@ -47,6 +57,7 @@ fn show_account(engineer: Engineer, request: Request) -> Response {
         <tr><th>Device</th><th>Signed in</th><th>Last seen</th></tr>
         {sessions.map(session_row)}
       </table>
+      <form method="post" action="/account/sign-out-everywhere"><button>Sign out everywhere</button></form>
       <h2>Change your password</h2>
       <p>This also ends your sessions on every other device.</p>
       <form method="post" action="/account/password">

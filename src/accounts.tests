@@ -32,6 +32,20 @@ test "signing out ends only that session" {
   })
 }
 
+test "signing out everywhere ends all of one engineer's sessions, and nothing else" {
+  with_server(() => {
+    (laptop, phone) = (admin(), admin())
+    (bob, billing) = (scenes.add_bob(laptop), scenes.add_service(laptop, "billing"))
+    expect submit(laptop, "/account/sign-out-everywhere", []).status() == 303
+    expect laptop.get("/").status() == 401 and phone.get("/").status() == 401
+
+    expect bob.get("/").status() == 200 and scenes.offer(billing, 1).status() == 201
+    expect admin().get("/").status() == 200
+    expect submit(bob, "/account/sign-out-everywhere", []).status() == 303
+    expect bob.get("/").status() == 401
+  })
+}
+
 test "a session outlasts a restart, but not twelve idle hours" {
   with_server(() => {
     ada = admin()
@@ -173,7 +187,7 @@ fn shut_out_thief(ada: TestClient) -> TestClient {
   first_try = send_change(ada, admin_password, next_password)
   if first_try.status() == 200 { return as_user("ada").with_login(first_try) }
 
-  expect first_try.status() == 429
+  expect first_try.status() == 429 and first_try.contains("sign out everywhere")
   expect ada.get("/account").contains(`action="/account/sign-out-everywhere"`)
   expect submit(ada, "/account/sign-out-everywhere", []).status() == 303
   wait(1m)

@@ -68,13 +68,15 @@ pub fn error_page(failure: error.Error) -> Response {
   public_page(failure.status, "That didn't work", "<p role='alert'>{explain(failure)}</p>")
 }
 
-// Some of the library's refusals have only a code for a message.
+// Some of the library's refusals have only a code for a message, or one that's meant for a
+// programmer.
 fn explain(failure: error.Error) -> Text {
   match (failure.status, failure.client_code()) {
     (403, "bad_password") => "That isn't your current password."
     (403, "bad_code") => "That invitation code is wrong, has expired or has been used."
     (400, "bad_name") => "A name has 1 to 64 bytes, with no slashes or invisible characters."
     (409, "taken") => "An engineer already has that name."
+    (429, _) => "There have been too many tries, so wait a minute. If you're signed in and they weren't yours, sign out everywhere on your Account page first."
     else => failure.public_message()
   }
 }

@@ -10,12 +10,13 @@ import ./scenes { bobs_password, submit, with_server }
 with scenarios, Keys, KeyChecks = scenes.test_keys()
 
 // The history begins with version 5, so 4 only adds a refusal.
-table Race                    | version: Int | status_if_saved: Int {
-  announcement_and_revocation | 6            | 201
-  refusal_and_revocation      | 4            | 409
-  reset_and_password_change   | 0            | 303
-  reset_and_removal           | 0            | 303
-  reset_and_sign_out          | 0            | 303
+table Race                      | version: Int | status_if_saved: Int {
+  announcement_and_revocation   | 6            | 201
+  refusal_and_revocation        | 4            | 409
+  reset_and_password_change     | 0            | 303
+  reset_and_removal             | 0            | 303
+  reset_and_sign_out            | 0            | 303
+  reset_and_sign_out_everywhere | 0            | 303
 }
 
 fn Race.is_by_key(self) -> Bool {
@@ -41,6 +42,10 @@ fn set_up(race: Race) -> Rivals {
 
   if race is :reset_and_sign_out {
     return Rivals { race, writer: ada, ender: ada, path: "/sign-out" }
+  }
+
+  if race is :reset_and_sign_out_everywhere {
+    return Rivals { race, writer: scenes.admin(), ender: ada, path: "/account/sign-out-everywhere" }
   }
 
   fields = scenes.form([("old_password", scenes.admin_password), ("password", "a better password")])
