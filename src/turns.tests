@@ -1,40 +1,69 @@
 import keys { KeyChecks }
 import tasks
 import server/db
-import server/scenarios
+import server/scenarios { Reply, TestClient }
 import server/test_db
-import ./scenes { add_service, admin, offer, stored_versions, with_server }
+import ./scenes { add_service, admin, with_server }
 
 with scenarios, Keys, KeyChecks = scenes.test_keys()
 
-// Keeps billing's history locked, as a copy of the server does if it freezes during an update.
-fn freeze_billing(time: Duration) {
+// Keeps each history that has an entry locked, as a copy of the server does if it freezes during
+// their updates. It repeats its statement, since a transaction that's idle for 3 s is ended.
+fn freeze_histories(seconds: Int) {
   with db.Pool = db.new_pool(), db.Db = test_db.of_scene() {
     db.transaction_no_retry(tx => {
-      _ = tx.execute_and_count("""
-        select from current_version
-        where service_id = (select id from service where name = 'billing') for update
-        """)
-      _ = tasks.sleep(time)
+      for _ in 0..seconds {
+        _ = tx.execute_and_count("select from current_version for update")
+        _ = tasks.sleep(1s)
+      }
     })
   }
 }
 
-test "announcements that wait for one service's lock don't hold up another's lookup" {
+fn announce(client: TestClient, name: Str, version: Int) -> Reply {
+  client.post("/api/services/{name}/announcements", "\{\"version\":{version},\"endpoints\":[]\}")
+}
+
+// Each instance of each locked service announces the same version, with a key of its own.
+data Jam { services: Services, instances: Instances }
+type Services = Int where 1 <= it <= 6
+type Instances = Int where 1 <= it <= 20
+
+fn expect_only_the_locked_to_wait(jam: Jam) {
   with_server(() => {
     ada = admin()
-    (billing, search) = (add_service(ada, "billing"), add_service(ada, "search"))
-    expect offer(billing, 0).status() == 201
+    search = add_service(ada, "search").with_timeout(1s)
+    names = List.filled_by(jam.services, i => "locked-{i}")
+    for name in names {
+      expect announce(add_service(ada, name), name, 0).status() == 201
+    }
+
+    fleets = names.map(name => {
+      (copy name, List.filled_by(jam.instances, _ => scenes.with_key(scenes.issue_key(ada, name))))
+    })
+
     _ = tasks.all(
-      () => freeze_billing(10s),
-      () => tasks.map_index(20, _ => {
+      () => freeze_histories(seconds: 10),
+      () => tasks.map(fleets, ((name, instances)) => {
         _ = tasks.sleep(500ms)
-        offer(billing, 1)
+        statuses = tasks.map(instances, instance => announce(instance, name, 1).status())
+        expect statuses.sorted() == [201] + List.filled(jam.instances - 1, 409)
       }),
       () => {
         _ = tasks.sleep(2s)
-        expect search.with_timeout(1s).get("/api/services/search").end is :status(200)
+        expect search.get("/api/services/locked-0").end is :status(200)
+        expect announce(search, "search", 1).end is :status(201)
+        expect ada.with_timeout(1s).get("/services/locked-0").end is :status(200)
       },
     )
   })
+}
+
+test "announcements that wait for one service's lock hold up nothing else" {
+  expect_only_the_locked_to_wait(Jam { services: each(1, 6), instances: 20 })
+}
+
+test "however many announcements wait for a few locks, all are judged and others go on" (jam: Jam) {
+  set_time_limit(5m)
+  expect_only_the_locked_to_wait(jam)
 }
