@@ -17,6 +17,7 @@
 
 ## Other rules that a user would notice
 - A service's first announcement may have any version. Until then, a lookup gives a null version and no endpoints.
+- While a service's history is locked, its announcements wait, and other requests don't. One that hasn't begun after 20 seconds gets 503, and isn't judged.
 - An announcement of the current version is refused, even if its endpoints differ.
 - An announcement or a reset has 0 to 250 endpoints, each of 1 to 1,000 visible ASCII characters. The registry doesn't interpret or call them.
 - Tries of one version against the same history entry are shown as one refusal, with a count and the last try's endpoints. Refusals are listed newest first, by their first try. A request that's malformed or has the wrong key isn't recorded as one.

@@ -1,3 +1,4 @@
+// Checks that a history that stays locked only holds up its own service's announcements.
 import keys { KeyChecks }
 import tasks
 import server/db
@@ -66,4 +67,23 @@ test "announcements that wait for one service's lock hold up nothing else" {
 test "however many announcements wait for a few locks, all are judged and others go on" (jam: Jam) {
   set_time_limit(5m)
   expect_only_the_locked_to_wait(jam)
+}
+
+test "an announcement that gets no turn in 20 seconds is told to retry, and isn't judged" {
+  with_server(() => {
+    billing = add_service(admin(), "billing")
+    expect scenes.offer(billing, 0).status() == 201
+    (_, replies) = tasks.all(
+      () => freeze_histories(seconds: 23),
+      () => tasks.map_index(3, i => {
+        _ = tasks.sleep(500ms * (i + 1))
+        scenes.offer(billing, i + 1)
+      }),
+    )
+
+    expect replies.map(reply => reply.status()) == [201, 201, 503]
+    expect replies[2].header("retry-after").to_int() is not none
+    expect scenes.stored_versions() == [0, 1, 2]
+    expect scenes.offer(billing, 3).status() == 201
+  })
 }
