@@ -1,6 +1,7 @@
-// Checks that a history that stays locked only holds up its own service's announcements.
+// Keeps a history locked for a while, and checks who waits, and what's recorded of those that do.
 import keys { KeyChecks }
 import tasks
+import time
 import server/db
 import server/scenarios { Reply, TestClient }
 import server/test_db
@@ -14,7 +15,7 @@ fn freeze_histories(seconds: Int) {
   with db.Pool = db.new_pool(), db.Db = test_db.of_scene() {
     db.transaction_no_retry(tx => {
       for _ in 0..seconds {
-        _ = tx.execute_and_count("select from current_version for update")
+        _ = tx.execute_and_count("select from st_group for update")
         _ = tasks.sleep(1s)
       }
     })
@@ -85,5 +86,35 @@ test "an announcement that gets no turn in 20 seconds is told to retry, and isn'
     expect replies[2].header("retry-after").to_int() is not none
     expect scenes.stored_versions() == [0, 1, 2]
     expect scenes.offer(billing, 3).status() == 201
+  })
+}
+
+// ## The times on the console
+
+// Returns the time in the top row of one of billing's pages.
+fn latest_time(ada: TestClient, path: Str) -> Moment {
+  shown = scenes.between(ada.get(path).body, "<time>", "</time>")
+  time.parse(shown) else panic("a page's times are in RFC 3339")
+}
+
+test "an entry that waited for the lock isn't dated before it took effect" {
+  with_server(() => {
+    ada = admin()
+    billing = add_service(ada, "billing")
+    expect scenes.offer(billing, 0).status() == 201
+    (_, _, old_one_seen_at) = tasks.all(
+      () => freeze_histories(seconds: 10),
+      () => {
+        _ = tasks.sleep(500ms)
+        expect scenes.offer(billing, 1).status() == 201
+      },
+      () => {
+        _ = tasks.sleep(8s)
+        expect billing.get("/api/services/billing").int_at("version") == 0
+        Clock.now()
+      },
+    )
+
+    expect latest_time(ada, "/services/billing") > old_one_seen_at
   })
 }
