@@ -118,3 +118,35 @@ test "an entry that waited for the lock isn't dated before it took effect" {
     expect latest_time(ada, "/services/billing") > old_one_seen_at
   })
 }
+
+type Write = announcement | reset | first_refusal | repeated_refusal
+type Seconds = Int where 1 <= it <= 15
+
+test "whatever waits for the lock is dated when it's judged" (seconds: Seconds) {
+  set_time_limit(5m)
+  write = each(Write.all)
+  with_server(() => {
+    ada = admin()
+    billing = add_service(ada, "billing")
+    expect [5, 4].map(version => scenes.offer(billing, version).status()) == [201, 409]
+    (_, answered_at) = tasks.all(
+      () => freeze_histories(seconds),
+      () => {
+        _ = tasks.sleep(500ms)
+        _ = match write {
+          :announcement => scenes.offer(billing, 6)
+          :reset => scenes.reset(ada, last_entry: 1, version: 0)
+          :first_refusal => scenes.offer(billing, 3)
+          :repeated_refusal => scenes.offer(billing, 4)
+        }
+
+        Clock.now()
+      },
+    )
+
+    // A page shows whole seconds.
+    ending = if write is :announcement | :reset { "" } else { "/refusals" }
+    shown = latest_time(ada, "/services/billing{ending}")
+    expect answered_at - 1100ms < shown <= answered_at
+  })
+}
