@@ -121,5 +121,14 @@ pub Migrations is db.Schema {
       "validate_history_has_a_current_version",
       "alter table history validate constraint history_has_a_current_version",
     ).ignorable(),
+
+    // now() is when the transaction began, which may be long before it got the history's lock.
+    db.step(
+      "date_rows_when_written",
+      """
+        alter table history alter added_at set default clock_timestamp();
+        alter table refusal alter last_tried_at set default clock_timestamp()
+        """,
+    ).ignorable(),
   ]
 }

@@ -30,7 +30,7 @@ fn record_refusal(edit tx: Tx, announcer: Announcer, offered: Announcement, refu
     values ({announcer.service.id}, {refusal.current.number}, {refusal.current.version},
       {offered.version}, {json.AsText(offered.endpoints)}, {refusal.reason})
     on conflict (service_id, entry_number, version) do update
-    set tries = refusal.tries + 1, endpoints = excluded.endpoints, last_tried_at = now()
+    set tries = refusal.tries + 1, endpoints = excluded.endpoints, last_tried_at = excluded.last_tried_at
     """)
 }
 
