@@ -17,7 +17,17 @@ pub fn announce(edit tx: Tx, announcer: Announcer, offered: Announcement) -> Ref
     record_refusal.calls.size == if result is none { 0 } else { 1 }
   }
 
-  refusal = try update_tail(edit tx, announcer.service, tail => tail.announce(offered))
+  // The verdict is the one that was reached under the lock.
+  claim if succeeds {
+    last update_tail<Refusal?> returned verdict and result == verdict
+  }
+
+  refusal = try update_tail(edit tx, announcer.service, tail => {
+    claim if succeeds { last Tail.announce returned verdict and result == verdict }
+
+    tail.announce(offered)
+  })
+
   record_refusal(edit tx, announcer, offered, refusal)
   refusal
 }
@@ -38,7 +48,14 @@ pub fn reset(edit tx: Tx, _: Engineer, service: Service, wanted: Reset) {
   claim before update_tail(_, locked, _) { locked == service }
   claim before Tail.reset(_, judged) { judged == wanted }
 
-  update_tail(edit tx, service, tail => tail.reset(wanted))
+  // It only succeeds if the reset was accepted under the lock.
+  claim if succeeds { update_tail returned _ }
+
+  update_tail(edit tx, service, tail => {
+    claim if succeeds { Tail.reset returned _ }
+
+    tail.reset(wanted)
+  })
 }
 
 // Locks the service's current version and history until the transaction ends, and saves what

@@ -44,6 +44,9 @@ claim before history.reset(_, engineer, _, wanted) inside db.change {
 // enough. A reply only hands one out if the password was confirmed in the same request.
 claim before http.Response.with_token inside http.run_route { members.confirm_password returned _ }
 
+// Every entry is added under the rules in history.stet.
+claim before arbiter.Tail.append inside history.keep_rules { true }
+
 // There's no other way to change a history.
 claim never uses history.update_tail except [history.announce, history.reset]
 claim never uses db_group.update_several except [history.update_tail]

@@ -48,6 +48,8 @@ fn force_reset(engineer: Engineer, edit tx: Tx, name: Str, form: ResetForm) -> R
     wanted.last_entry == form.last_entry
       and wanted.content.version == form.version
       and wanted.reason == form.reason
+      and (last parse_endpoints(form.endpoints) returned listed
+        and wanted.content.endpoints == listed)
       and (last access.name_of(_, engineer) returned own_name and wanted.engineer_name == own_name)
       and (last access.find_service(_, _, name) returned named and service == named)
   }
