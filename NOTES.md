@@ -16,11 +16,11 @@
 5. Only a service's own live key can announce for it, and only a signed-in engineer can force a reset. Once a revocation, a sign-out, a password change or a removal has been answered, no announcement or reset is saved by the key or session that it ended.
 6. Once an engineer has changed their password, none of their other devices is signed in. A thief who has only a session can't prevent that: wrong guesses can put the change off, but signing out everywhere takes no password, and ends the thief's session.
 7. Only engineers can see a service's earlier entries, its resets and its refusals.
-8. A session alone never gets anything that outlasts it: issuing a key or an invitation takes the engineer's password.
+8. A session alone never gets access that outlasts it: issuing a key or an invitation takes the engineer's password.
 
 ## Other rules that a user would notice
 - A service's first announcement may have any version. Until then, a lookup gives a null version and no endpoints.
-- While a service's history is locked, its announcements wait, and other requests don't. One that hasn't begun after 20 seconds gets 503, and isn't judged.
+- While a service's history is locked, its updates wait, but lookups and other services' updates don't. An announcement that hasn't begun after 20 seconds gets 503, and isn't judged.
 - An announcement of the current version is refused, even if its endpoints differ.
 - An announcement or a reset has 0 to 250 endpoints, each of 1 to 1,000 visible ASCII characters. The registry doesn't interpret or call them.
 - Tries of one version against the same history entry are shown as one refusal, with a count and the last try's endpoints. Refusals are listed newest first, by their first try. A request that's malformed or has the wrong key isn't recorded as one.

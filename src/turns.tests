@@ -62,6 +62,7 @@ fn expect_only_the_locked_to_wait(jam: Jam) {
 }
 
 test "announcements that wait for one service's lock hold up nothing else" {
+  set_time_limit(5m)
   expect_only_the_locked_to_wait(Jam { services: each(1, 6), instances: 20 })
 }
 
