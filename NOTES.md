@@ -1,12 +1,7 @@
 # Notes
 
 ## Open questions about the spec
-- **What does a reset leave on record?** The spec doesn't say. Here the engineer names the new version and endpoints, and any version will do but the current one, which would be in the history twice in a row. A reset never means "accept whatever comes next", since an instance from before the rebuild could then get in first.
-- **Is ending the other sessions a choice?** The spec says that an engineer "can". Here a new password always ends them. An engineer can also sign out everywhere without changing it.
-- **Who may read a service's endpoints?** The spec only speaks of announcing them. Here any service's key can look up any service's current version and endpoints, as discovery needs. History and refusals are for engineers alone.
-- **Should a reset, or an engineer's removal, end any keys?** Here neither does. So an instance from before the rebuild can undo a reset, and a removed engineer who kept a copy of a key can still announce. Revoking those keys would stop both, but would also stop the service until it had a new one.
-- **How is an admin who has left shut out?** Here they can't be, since no admin can be removed. A newer admin could outrank the older ones, or any admin could remove another.
-- **How much may one service store?** Here there's no limit, and each announcement of a new version keeps up to 250 KB forever, even if it's refused. So one key can fill the database's disk. Refusals could expire, or each service could have a quota.
+- **Should a removal end the invitations that the admin gave out?** Here it doesn't, since an invitation only ends when its invitee is removed. So an admin who kept a code can join under that name within the week, as an ordinary engineer. After removing an admin, look over the Engineers page for invitees and accounts that nobody knows.
 
 ## Rules that must always hold
 1. Version a precedes b exactly when (b − a) mod 2³² lies strictly between 0 and 2³¹, so two versions never precede each other.
@@ -17,21 +12,32 @@
 6. Once an engineer has changed their password, none of their other devices is signed in. A thief who has only a session can't prevent that: wrong guesses can put the change off, but signing out everywhere takes no password, and ends the thief's session.
 7. Only engineers can see a service's earlier entries, its resets and its refusals.
 8. A session alone never gets access that outlasts it: issuing a key or an invitation takes the engineer's password.
+9. No removal, nor several at once, leaves the registry without an admin, and a session alone never removes one.
+10. Once an admin's removal has been answered, their sessions save nothing more.
+11. Dropping refusals never touches a history, a current version or another service's refusals, even when announcements arrive at once.
 
 ## Other rules that a user would notice
 - A service's first announcement may have any version. Until then, a lookup gives a null version and no endpoints.
+- Any service's key may look up any service's current version and endpoints.
 - While a service's history is locked, its updates wait, but lookups and other services' updates don't. An announcement that hasn't begun after 20 seconds gets 503, and isn't judged.
 - An announcement of the current version is refused, even if its endpoints differ.
 - An announcement or a reset has 0 to 250 endpoints, each of 1 to 1,000 visible ASCII characters. The registry doesn't interpret or call them.
 - Tries of one version against the same history entry are shown as one refusal, with a count and the last try's endpoints. Refusals are listed newest first, by their first try. A request that's malformed or has the wrong key isn't recorded as one.
-- Histories and refusals are kept forever. A service can't be renamed or deleted.
+- A service keeps at most 1,000 refusals, counting each row of its Refusals page as one, and that page says so. When a new row would pass that, the row whose last try is oldest goes, or on a tie the one first tried earliest. Another try of a row that's kept drops nothing, and a dropped one that's tried again is a new row, with a count of 1. A service that has more from before the limit comes down to 1,000 by its next new row at the latest.
+- A refusal is repeated for ten minutes under its `Idempotency-Key`, even after a reset.
+- A history has no limit, and is kept forever. A service can't be renamed or deleted.
 - A service's name has up to 253 lower-case letters, digits, `-`, `_` and `.`, and begins with a letter or a digit.
 - Any engineer can register any service, manage its keys and reset it.
+- A reset names its version and endpoints, and can't repeat the current version.
 - A reset needs a reason, which the history shows with the engineer's name. It's refused if the history has gained an entry since its form was opened.
-- A reset doesn't stop an instance from before the rebuild, whose version may count as newer again. To shut one out, revoke its key.
+- A reset ends no key, so it doesn't stop an instance from before the rebuild, whose version may count as newer again. To shut one out, revoke its key.
 - A key is shown once, and its label has up to 200 characters. A service can have up to 1,000. A key works until it's revoked, even if its issuer changes their password or is removed.
+- The Engineers page lists every live key whose issuer has been removed, or says that there are none. A row has the service, linked to its Keys page, the label, and when the key was issued and last used. They're ordered by service name and then oldest first, a page at a time. A key stays listed if someone of the same name is invited again.
+- A new password always ends the engineer's other sessions.
 - A session ends after 12 idle hours, or after a week. An engineer can have 20, and one more ends the one that was used longest ago.
 - A password has at least 8 characters and at most 4,096 bytes, and can't be a well-known one. After several wrong guesses, even the right one has to wait or gets 429.
 - An engineer's name has up to 64 bytes, and its case doesn't matter.
-- Only an admin invites and removes engineers, and an admin can't be removed. Whoever holds an invitation's code can use it, once, within a week, unless the invitee is removed first.
+- Only an admin invites and removes engineers. Whoever holds an invitation's code can use it, once, within a week, unless the invitee is removed first.
+- Any admin may remove any other, by giving their own password. A missing one gets 400 and a wrong one 403. Removing an ordinary engineer takes none. An admin who asks to remove themselves gets 403, and if two remove each other at once, exactly one remains.
+- A removal ends the engineer's sessions, and the history keeps their name on their resets. Giving a removed admin's name in `ADMIN_NAME` doesn't bring them back.
 - An engineer who forgets their password is removed and invited again. For a lost admin's password, start the server with a new `ADMIN_NAME`.
