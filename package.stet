@@ -12,7 +12,7 @@ limits src/main.stet
   only src/history may use server/db_group, db.unchecked
 
   only src/access may use members_sql.member_names
-  only src/engineers may use password_reset.invite_by_hand
+  only src/engineers may use password_reset.invite_by_hand, members.allowed_by_app
   only src/service_keys may use api_keys_sql.device_key_rights, api_keys_sql.list_device_keys
   only src/service_keys may use api_keys_sql.revoke_device_keys
   only src/api, src/engineers, src/service_keys may use idempotency_sql.write

@@ -1,8 +1,9 @@
-// The admin invites and removes engineers. Each invitee chooses their own password.
+// Admins invite and remove engineers, and remove each other. Each invitee chooses their own
+// password.
+import error
 import markup
 import server/account { Password }
 import server/auth
-import server/db { Tx }
 import server/http { Anyone, NoLimit, Request, Response }
 import server/idempotency_sql
 import server/members { Member }
@@ -14,21 +15,21 @@ import ./layout
 
 pub fn add_routes(edit router: http.Router<Text>) {
   router.read("GET /engineers", list_engineers)
-  router.change("POST /engineers/:id/remove", remove)
   router.read("GET /join", show_join_form)
   router.with(members.slow, group => {
     group.write("POST /engineers", invite)
+    group.write("POST /engineers/:id/remove", remove)
     group.write("POST /join", join)
   })
 }
 
-fn list_engineers(_: Admin) -> Response {
+fn list_engineers(admin: Admin) -> Response {
   layout.console_page(
     "Engineers",
     """
       <table>
         <tr><th>Name</th><th>Status</th><th></th></tr>
-        {members_sql.list().items.map(engineer_row)}
+        {members_sql.list().items.map(engineer => engineer_row(admin, engineer))}
       </table>
       <h2>Invite an engineer</h2>
       <form method="post" action="/engineers">
@@ -40,9 +41,24 @@ fn list_engineers(_: Admin) -> Response {
   )
 }
 
-fn engineer_row(engineer: Member) -> Html {
-  if engineer.role >= access.admin_role {
+fn engineer_row(viewer: Admin, engineer: Member) -> Html {
+  if engineer.id == viewer.id {
     return "<tr><td>{engineer.name}</td><td>Admin</td><td></td></tr>"
+  }
+
+  if engineer.role >= access.admin_role {
+    return """
+      <tr>
+        <td>{engineer.name}</td>
+        <td>Admin</td>
+        <td>
+          <form method="post" action="/engineers/{engineer.id}/remove">
+            <label>Your password <input name="password" type="password" autocomplete="current-password" required></label>
+            <button>Remove</button>
+          </form>
+        </td>
+      </tr>
+      """
   }
 
   """
@@ -80,9 +96,29 @@ fn invite(admin: Admin, request: Request, invitation: Invitation) -> Response {
   })
 }
 
-fn remove(admin: Admin, edit tx: Tx, id: Str) -> Response {
-  members.remove_account(edit tx, id, members.as_staff(admin), access.accounts)
-  http.redirect("/engineers")
+data Confirmation is http.Form { password: Password }
+
+// There's always an admin left, because the caller is one: they can't name themselves, and the
+// library holds their account from the start of their write until it's saved. So two admins who
+// remove each other deadlock, and the one whose transaction is then run again gets 401.
+fn remove(admin: Admin, request: Request, id: Str, form: http.Later<Confirmation>) -> Response {
+  if id == admin.id {
+    fail error.new(403, "You can't remove yourself. Ask another admin.")
+  }
+
+  // `as_staff` doesn't cover an admin, so the password is the only way to remove one.
+  caller = http.caller_of_staff(admin)
+  permission = if members_sql.get(id) is some(leaver) and leaver.role >= access.admin_role {
+    members.confirm_password(request, caller, form.read().password, access.accounts)
+    members.allowed_by_app()
+  } else {
+    members.as_staff(admin)
+  }
+
+  idempotency_sql.write(request, caller, tx => {
+    members.remove_account(edit tx, id, permission, access.accounts)
+    http.redirect("/engineers")
+  })
 }
 
 fn show_join_form(_: Anyone) -> Response {

@@ -36,6 +36,16 @@ pub fn admin() -> TestClient {
   as_user("ada").with_login(try_sign_in("ada", admin_password))
 }
 
+pub fn password_of(admin_name: Str) -> Text {
+  if admin_name == "ada" { admin_password } else { "what {admin_name} was given" }
+}
+
+// Starts the server again with this ADMIN_NAME, and signs in as that admin.
+pub fn add_admin(name: Str) -> TestClient {
+  scenarios.start(["ADMIN_NAME={name}", "ADMIN_PASSWORD={password_of(name)}"])
+  as_user(name).with_login(try_sign_in(name, password_of(name)))
+}
+
 // Returns the text between the first `opening` and the next `closing`.
 pub fn between(text: Str, opening: Str, closing: Str) -> Text {
   rest = text.cut_text(opening).1 else panic("the page has no {opening}")
@@ -81,6 +91,16 @@ pub fn add_bob(ada: TestClient) -> TestClient {
 
 pub fn removal_of_bob(ada: TestClient) -> Text {
   "/engineers/{between(ada.get("/engineers").body, "/engineers/", `"`)}"
+}
+
+// Returns the path that removes this engineer, whether or not a page has a button for it.
+pub fn removal_of(name: Str) -> Text {
+  rows = test_db.rows("select id from st_member where name = {name}")
+  "/engineers/{rows[0][0] else panic("a member has an id")}/remove"
+}
+
+pub fn try_remove(client: TestClient, name: Str, password: Str) -> Reply {
+  submit(client, removal_of(name), [("password", password)])
 }
 
 pub fn register(engineer: TestClient, name: Str) -> Reply {
