@@ -198,9 +198,10 @@ fn remove_in_a_ring(names: [Str], removers: Int) -> List<Text> {
     expect try_sign_in(name, password_of(name)).status() == if is_removed { 401 } else { 303 }
     expect clients[i].get("/engineers").status() == if is_removed { 401 } else { 200 }
 
-    // A removal is only refused because its caller was removed first.
+    // A removal is only refused because its caller was removed first. It gets 403 if that was just
+    // before their password was checked.
     if i < removers {
-      expect statuses[i] == 303 or (statuses[i] == 401 and is_removed)
+      expect statuses[i] == 303 or (statuses[i] is 401 | 403 and is_removed)
     }
 
     if not is_removed { left.push(name) }

@@ -15,6 +15,7 @@ table Race                      | version: Int | status_if_saved: Int {
   refusal_and_revocation        | 4            | 409
   reset_and_password_change     | 0            | 303
   reset_and_removal             | 0            | 303
+  reset_and_admins_removal      | 0            | 303
   reset_and_sign_out            | 0            | 303
   reset_and_sign_out_everywhere | 0            | 303
 }
@@ -38,6 +39,12 @@ fn set_up(race: Race) -> Rivals {
   if race is :reset_and_removal {
     bob = scenes.add_bob(ada)
     return Rivals { race, writer: bob, ender: ada, path: scenes.removal_of_bob(ada) }
+  }
+
+  if race is :reset_and_admins_removal {
+    grace = scenes.add_admin("grace")
+    fields = scenes.form([("password", scenes.password_of("grace"))])
+    return Rivals { race, writer: ada, ender: grace, path: scenes.removal_of("ada"), fields }
   }
 
   if race is :reset_and_sign_out {
@@ -125,5 +132,79 @@ test "in any order, a write is saved before its key or session ends, or not at a
 
     expect is_write_saved() == was_saved
     expect status == if was_saved { race.status_if_saved } else { 401 }
+  })
+}
+
+// ## An admin's other writes
+
+table AdminWrite   | status_if_saved: Int | takes_password: Bool {
+  register_service | 303                  | false
+  issue_key        | 200                  | true
+  revoke_key       | 303                  | false
+  invite           | 200                  | true
+  remove_engineer  | 303                  | false
+  remove_admin     | 303                  | true
+}
+
+// Sets up what the write needs, and returns its path.
+fn AdminWrite.prepare(self, ada: TestClient) -> Text {
+  _ = scenes.add_service(ada, "billing")
+  match self {
+    :register_service => "/services"
+    :issue_key => "/services/billing/keys"
+    :revoke_key => "/services/billing/keys/{scenes.first_key_id(ada, "billing")}/revoke"
+    :invite => "/engineers"
+    :remove_engineer => {
+      _ = scenes.invite_bob(ada)
+      scenes.removal_of("bob")
+    }
+    :remove_admin => {
+      _ = scenes.add_admin("cy")
+      scenes.removal_of("cy")
+    }
+  }
+}
+
+// Each of those writes adds or deletes one of these.
+fn saved_names() -> List<List<Text?>> {
+  test_db.rows("""
+    select name from service union all select name from st_key
+    union all select name from st_member where name <> 'ada' order by name
+    """)
+}
+
+test "in any order, an admin's write is saved before their removal is answered, or not at all" {
+  set_time_limit(5m)
+  write = each(AdminWrite.all)
+
+  // A slow body arrives when its sender has been signed in, and then removed.
+  delay = each(0s, 1500ms)
+  with_server(() => {
+    ada = scenes.admin()
+    path = write.prepare(ada)
+    grace = scenes.add_admin("grace")
+    fields: [(Str, Str)] = [("name", "new"), ("label", "new"), ("password", scenes.admin_password)]
+
+    at_first = saved_names()
+    (status, when_answered) = simulate(
+      only: [],
+      () => tasks.all(
+        () => submit(ada.with_slow_body(delay), path, fields).status(),
+        () => after(delay / 3, () => {
+          expect scenes.try_remove(grace, "ada", scenes.password_of("grace")).status() == 303
+          saved_names()
+        }),
+      ),
+    )
+
+    expect saved_names() == when_answered
+    if when_answered == at_first {
+      // If the account goes just before its password is checked, no password is right any more.
+      expect status == 401 or (status == 403 and write.takes_password)
+    } else {
+      expect status == write.status_if_saved
+    }
+
+    expect submit(ada, path, fields).status() == 401
   })
 }
