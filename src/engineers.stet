@@ -102,6 +102,15 @@ data Confirmation is http.Form { password: Password }
 // library holds their account from the start of their write until it's saved. So two admins who
 // remove each other deadlock, and the one whose transaction is then run again gets 401.
 fn remove(admin: Admin, request: Request, id: Str, form: http.Later<Confirmation>) -> Response {
+  // It only removes the engineer in the path, who isn't the caller.
+  claim before members.remove_account(_, removed, _, _) { removed == id and removed != admin.id }
+
+  // The password that lets an admin be removed is checked against the caller's own account.
+  claim before members.allowed_by_app {
+    last http.caller_of_staff<Text>(admin) returned own
+      and members.confirm_password(_, own, _, _) returned _
+  }
+
   if id == admin.id {
     fail error.new(403, "You can't remove yourself. Ask another admin.")
   }
