@@ -9,9 +9,12 @@ limits src/main.stet
   only src/access may use server/tables
 
   // Only history.stet writes a history, under its lock.
-  only src/history may use server/db_group, db.unchecked
+  only src/history may use server/db_group
 
-  only src/access may use members_sql.member_names
+  // A group's key needs this, and so does reading the library's table of keys.
+  only src/access, src/history may use db.unchecked
+
+  only src/access may use members_sql.member_names, sql.any_read_only_table
   only src/engineers may use password_reset.invite_by_hand, members.allowed_by_app
   only src/service_keys may use api_keys_sql.device_key_rights, api_keys_sql.list_device_keys
   only src/service_keys may use api_keys_sql.revoke_device_keys

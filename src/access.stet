@@ -118,3 +118,29 @@ pub fn refusals_of(_: Engineer, service: Service) -> sql.Rows<Refusals> {
 pub fn own_refusals(announcer: Announcer) -> sql.Writable<Refusals, sql.Everyone> {
   Refusals.rows().restrict_to("service_id = {announcer.service.id}")
 }
+
+// A live key whose issuer has been removed.
+pub data LeftKey is Row {
+  id: Text,
+  service_name: Text,
+  label: Text,
+  issued_at: Moment,
+  last_used_at: Moment?,
+}
+
+type StoredKeys {}
+
+// api_keys_sql takes a query for each service's keys, which would slow the Engineers page as
+// services are added. So this reads the library's table, and left_keys.tests compares the two.
+// Every key there is live, since ours don't expire and revoking one deletes it. `maker` is an
+// account's id, which a later engineer of the same name doesn't share.
+pub fn keys_left_behind(_: Admin) -> sql.Rows<LeftKey> {
+  keys: sql.Rows<StoredKeys> =
+    db.unchecked(sql.any_read_only_table("st_key", "id, holder, maker, name, made, used", "true"))
+  """
+    select st_key.id, service.name as service_name, st_key.name as label,
+      st_key.made as issued_at, st_key.used as last_used_at
+    from {keys} join {Service.rows()} on st_key.holder = 'tenant:device:' || service.id
+    where not exists (select 1 from {members_sql.member_names()} member where member.id = st_key.maker)
+    """
+}

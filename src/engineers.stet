@@ -4,17 +4,18 @@ import error
 import markup
 import server/account { Password }
 import server/auth
+import server/db
 import server/http { Anyone, NoLimit, Request, Response }
 import server/idempotency_sql
 import server/members { Member }
 import server/members_sql
 import server/password_reset
 import server/verbs { Verbs }
-import ./access { Admin }
-import ./layout
+import ./access { Admin, LeftKey }
+import ./layout { Paging }
 
 pub fn add_routes(edit router: http.Router<Text>) {
-  router.read("GET /engineers", list_engineers)
+  router.read_with_access("GET /engineers", list_engineers)
   router.read("GET /join", show_join_form)
   router.with(members.slow, group => {
     group.write("POST /engineers", invite)
@@ -23,7 +24,9 @@ pub fn add_routes(edit router: http.Router<Text>) {
   })
 }
 
-fn list_engineers(admin: Admin) -> Response {
+fn list_engineers(admin: Admin, paging: Paging) -> Response {
+  keys =
+    db.page<LeftKey>(access.keys_left_behind(admin), "service_name, issued_at, id", paging.page())
   layout.console_page(
     "Engineers",
     """
@@ -37,6 +40,8 @@ fn list_engineers(admin: Admin) -> Response {
         <label>Your password <input name="password" type="password" autocomplete="current-password" required></label>
         <button>Invite</button>
       </form>
+      <h2>Keys from removed engineers</h2>
+      {left_key_list(keys)}
       """,
   )
 }
@@ -66,6 +71,30 @@ fn engineer_row(viewer: Admin, engineer: Member) -> Html {
       <td>{engineer.name}</td>
       <td>{if engineer.invited { "Invited" } else { "Joined" }}</td>
       <td><form method="post" action="/engineers/{engineer.id}/remove"><button>Remove</button></form></td>
+    </tr>
+    """
+}
+
+// A removal ends no key, since that would stop running services.
+fn left_key_list(keys: db.Page<LeftKey>) -> Html {
+  if keys.items.is_empty() { return "<p>There are no keys from removed engineers.</p>" }
+  """
+    <p>These still work, and whoever issued them may have kept a copy. Replace and revoke each on its service's Keys page.</p>
+    <table>
+      <tr><th>Service</th><th>Label</th><th>Issued</th><th>Last used</th></tr>
+      {keys.items.map(left_key_row)}
+    </table>
+    {layout.next_page_link(keys.next)}
+    """
+}
+
+fn left_key_row(key: LeftKey) -> Html {
+  """
+    <tr>
+      <td><a href="/services/{key.service_name}/keys">{key.service_name}</a></td>
+      <td>{key.label}</td>
+      <td>{layout.when(key.issued_at)}</td>
+      <td>{layout.when_or_never(key.last_used_at)}</td>
     </tr>
     """
 }

@@ -92,3 +92,7 @@ pub fn when(moment: Moment) -> Html {
   whole_seconds = Moment.from_seconds(moment.seconds())
   "<time>{time.format(whole_seconds)}</time>"
 }
+
+pub fn when_or_never(moment: Moment?) -> Html {
+  if moment is some(at) { when(at) } else { "Never" }
+}

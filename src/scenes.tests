@@ -107,8 +107,13 @@ pub fn register(engineer: TestClient, name: Str) -> Reply {
   submit(engineer, "/services", [("name", name)])
 }
 
-pub fn issue_key(engineer: TestClient, name: Str, password: Str = admin_password) -> Text {
-  shown = submit(engineer, "/services/{name}/keys", [("label", "ci"), ("password", password)])
+pub fn issue_key(
+  engineer: TestClient,
+  name: Str,
+  password: Str = admin_password,
+  label: Str = "ci",
+) -> Text {
+  shown = submit(engineer, "/services/{name}/keys", [("label", label), ("password", password)])
   between(shown.body, `<output id="key">`, "<")
 }
 

@@ -42,12 +42,11 @@ fn list_keys(engineer: Engineer, name: Str) -> Response {
 
 fn key_row(service_name: Str, key: Key) -> Html {
   issuer = members_sql.get(key.creator)?.name else "a former engineer"
-  last_used: Html = if key.last_used_at is some(at) { layout.when(at) } else { "Never" }
   """
     <tr>
       <td>{key.label}</td>
       <td>{layout.when(key.created_at)} by {issuer}</td>
-      <td>{last_used}</td>
+      <td>{layout.when_or_never(key.last_used_at)}</td>
       <td><form method="post" action="/services/{service_name}/keys/{key.id}/revoke"><button>Revoke</button></form></td>
     </tr>
     """

@@ -1,0 +1,94 @@
+// The Engineers page's list of the keys that removed engineers issued.
+import keys { KeyChecks }
+import server/scenarios { Reply, TestClient, wait }
+import ./scenes {
+  add_bob, admin, bobs_password, issue_key, register, removal_of, submit, table_rows, with_server,
+}
+
+with scenarios, Keys, KeyChecks = scenes.test_keys()
+
+const none_left: Str = "There are no keys from removed engineers."
+
+// The page's other table has three columns.
+fn key_rows(page: Reply) -> List<List<Text>> { table_rows(page).filter(row => row.size == 4) }
+
+fn left_keys(viewer: TestClient) -> List<Text> {
+  page = viewer.get("/engineers")
+  rows = key_rows(page)
+  expect page.contains(none_left) == rows.is_empty()
+  rows.map(row => "{row[0]} {row[1]}")
+}
+
+fn revoke_oldest(engineer: TestClient, name: Str) {
+  path = "/services/{name}/keys/{scenes.first_key_id(engineer, name)}/revoke"
+  expect submit(engineer, path, []).status() == 303
+}
+
+test "a removed engineer's keys are listed until they're revoked, even if the name comes back" {
+  with_server(() => {
+    bob = add_bob(admin())
+    grace = scenes.add_admin("grace")
+    for name in ["search", "billing"] { _ = register(bob, name) }
+    _ = issue_key(bob, "search", bobs_password, "one")
+    two = scenes.with_key(issue_key(bob, "billing", bobs_password, "two"))
+    _ = issue_key(bob, "billing", bobs_password, "three")
+    _ = issue_key(grace, "billing", scenes.password_of("grace"), "four")
+    expect left_keys(grace).is_empty()
+
+    expect submit(grace, removal_of("bob"), []).status() == 303
+    expect left_keys(grace) == ["billing two", "billing three", "search one"]
+    expect grace.get("/engineers").body.contains(`<a href="/services/search/keys">search</a>`)
+    expect scenes.offer(two, 1).status() == 201
+
+    revoke_oldest(grace, "billing")
+    expect left_keys(grace) == ["billing three", "search one"]
+    _ = issue_key(add_bob(admin()), "billing", bobs_password, "five")
+    expect left_keys(grace) == ["billing three", "search one"]
+  })
+}
+
+test "a removed admin's key is listed, and markup in its label stays text" {
+  with_server(() => {
+    (ada, grace) = (admin(), scenes.add_admin("grace"))
+    _ = register(ada, "billing")
+    _ = issue_key(ada, "billing", label: "<script>")
+    expect scenes.try_remove(grace, "ada", scenes.password_of("grace")).status() == 303
+    expect left_keys(grace) == ["billing &lt;script&gt;"]
+
+    revoke_oldest(grace, "billing")
+    expect left_keys(grace).is_empty()
+  })
+}
+
+// The Keys pages get their rows from the library, and this list reads the library's table.
+test "the list's pages have just the keys that the Keys pages say are a former engineer's" {
+  with_server(() => {
+    ada = admin()
+    bob = add_bob(ada)
+
+    // There are enough for one's id to begin another's, and they aren't registered in order.
+    names = List.filled_by(12, i => "service-{(i * 5) % 12}")
+    for name in names { _ = register(ada, name) }
+    for round in 0..3 {
+      for name in names {
+        _ = issue_key(ada, name)
+        key = scenes.with_key(issue_key(bob, name, bobs_password, "key {9 - round}"))
+        wait(2s)
+        if round == 1 { expect key.get("/api/services/{name}").status() == 200 }
+      }
+    }
+
+    expect submit(ada, removal_of("bob"), []).status() == 303
+    expected = names.sorted().flat_map(name => {
+      table_rows(ada.get("/services/{name}/keys")).filter_map(row => {
+        "{name} | {row[0]} | {try row[1].strip_suffix(" by a former engineer")} | {row[2]}"
+      })
+    })
+
+    expect expected.size == 36 and expected.count(line => line.ends_with("Never")) == 24
+    first = ada.get("/engineers")
+    second = ada.get("/engineers{scenes.next_page(first)}")
+    expect (key_rows(first) + key_rows(second)).map(row => row.join(" | ")) == expected
+    expect not second.contains("Next page")
+  })
+}
