@@ -1,8 +1,10 @@
 // Saves the arbiter's decisions. Every write to a service's history goes through `update_tail`.
 import error
 import json
+import sql
 import server/db { Tx }
 import server/db_group
+import server/row
 import ./access { Announcer, Engineer, Service }
 import ./arbiter { Announcement, Current, Entry, Refusal, Reset, Tail }
 import ./serial
@@ -32,15 +34,31 @@ pub fn announce(edit tx: Tx, announcer: Announcer, offered: Announcement) -> Ref
   refusal
 }
 
-// A rebuilt service may try the same version for days, so repeats are counted in one row.
+pub const max_refusals = 1_000  // For each service.
+
+data SavedRefusal is sql.Row { id: Int, tries: Int }
+
+// A rebuilt service may try the same version for days, so repeats are counted in one row. The
+// history is still locked, so no other announcement can change the service's refusals meanwhile.
 fn record_refusal(edit tx: Tx, announcer: Announcer, offered: Announcement, refusal: Refusal) {
-  tx.execute("""
-    insert into {access.own_refusals(announcer)}
+  refusals = access.own_refusals(announcer)
+  saved = row.required(tx.execute_one<SavedRefusal>("""
+    insert into {refusals}
       (service_id, entry_number, version_on_record, version, endpoints, reason)
     values ({announcer.service.id}, {refusal.current.number}, {refusal.current.version},
       {offered.version}, {json.AsText(offered.endpoints)}, {refusal.reason})
     on conflict (service_id, entry_number, version) do update
     set tries = refusal.tries + 1, endpoints = excluded.endpoints, last_tried_at = excluded.last_tried_at
+    returning id, tries
+    """))
+
+  if saved.tries > 1 { return }
+
+  // The new row stays even if the clock has gone back. Ids are in the order of first tries.
+  tx.execute("""
+    delete from {refusals} where id in (
+      select other.id from {refusals} other where other.id <> {saved.id}
+      order by other.last_tried_at desc, other.id desc offset {max_refusals - 1})
     """)
 }
 

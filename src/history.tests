@@ -6,20 +6,12 @@ import server/scenarios
 import server/test_db
 import ./database
 import ./main
-import ./scenes { add_service, admin, offer, stored_versions, with_server }
+import ./scenes { add_service, admin, offer, run_sql, stored_versions, with_server }
 
 with scenarios, Keys, KeyChecks = scenes.test_keys()
 
 // ## The database's own rules
 // These go behind the server's back, as a later bug or another program might.
-
-fn run_sql(statements: [sql.Statement]) {
-  with db.Pool = db.new_pool(), db.Db = test_db.of_scene() {
-    db.transaction(tx => {
-      for statement in statements { tx.execute(statement) }
-    })
-  }
-}
 
 fn add_entry(number: Int, version: Int, reset_by: Text?) {
   run_sql([

@@ -7,6 +7,7 @@ import server/http { Response }
 import server/verbs { Verbs }
 import ./access { Engineer }
 import ./arbiter { Entry, Reason }
+import ./history
 import ./layout { Paging }
 import ./serial { Version }
 
@@ -72,6 +73,7 @@ fn show_refusals(engineer: Engineer, edit tx: Tx, name: Str, paging: Paging) -> 
     name,
     "Refusals",
     """
+      <p>A service keeps at most {history.max_refusals.with_commas()} refusals. A new one then drops the one whose last try is oldest.</p>
       <table>
         <tr><th>Version</th><th>On record</th><th>Why</th><th>Endpoints</th><th>Tries</th><th>Last try</th></tr>
         {refusals.items.map(refusal_row)}

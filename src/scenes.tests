@@ -2,6 +2,7 @@
 // clock.
 import json
 import keys { FakeKeys }
+import sql
 import server/db { Schema }
 import server/scenarios { Reply, TestClient, anonymous, as_user }
 import server/test_db
@@ -66,6 +67,17 @@ fn strip_tags(markup: Str) -> Text {
 }
 
 pub fn next_page(reply: Reply) -> Text { between(reply.body, `rel="next" href="`, `"`) }
+
+// Returns the rows of a list's every page.
+pub fn all_table_rows(client: TestClient, path: Str) -> List<List<Text>> {
+  var page = client.get(path), rows = table_rows(page)
+  while page.contains("Next page") {
+    page = client.get("{path}{next_page(page)}")
+    rows.append(table_rows(page))
+  }
+
+  rows
+}
 
 pub const bobs_password: Str = "what Bob chose"
 
@@ -156,4 +168,29 @@ pub fn reset(
 pub fn stored_versions() -> List<Int> {
   rows = test_db.rows("select version from history order by number")
   rows.map(row => row[0]?.to_int() else panic("a version is a number"))
+}
+
+// Runs statements behind the server's back, in one transaction.
+pub fn run_sql(statements: [sql.Statement]) {
+  with db.Pool = db.new_pool(), db.Db = test_db.of_scene() {
+    db.transaction(tx => {
+      for statement in statements { tx.execute(statement) }
+    })
+  }
+}
+
+// Stores a stale refusal of each version against a service's current entry, which is far quicker
+// than announcing them. They're first tried in this order, and all were last tried an hour ago.
+pub fn store_refusals(name: Str, versions: [Int]) {
+  run_sql([
+    """
+      insert into refusal
+        (service_id, entry_number, version_on_record, version, endpoints, reason, last_tried_at)
+      select service.id, current_version.number, current_version.version, tried.version, '[]',
+        'stale', now() - interval '1 hour'
+      from service join current_version on current_version.service_id = service.id,
+        unnest({versions}::int8[]) with ordinality tried (version, position)
+      where service.name = {name} order by tried.position
+      """,
+  ])
 }
