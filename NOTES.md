@@ -23,7 +23,7 @@
 - An announcement of the current version is refused, even if its endpoints differ.
 - An announcement or a reset has 0 to 250 endpoints, each of 1 to 1,000 visible ASCII characters. The registry doesn't interpret or call them.
 - Tries of one version against the same history entry are shown as one refusal, with a count and the last try's endpoints. Refusals are listed newest first, by their first try. A request that's malformed or has the wrong key isn't recorded as one.
-- A service keeps at most 1,000 refusals, counting each row of its Refusals page as one, and that page says so. When a new row would pass that, the row whose last try is oldest goes, or on a tie the one first tried earliest. Another try of a row that's kept drops nothing, and a dropped one that's tried again is a new row, with a count of 1. A service that has more from before the limit comes down to 1,000 by its next new row at the latest.
+- A service keeps at most 1,000 refusals, counting each row of its Refusals page as one, and that page says so. When a new row would pass that, the row whose last try is oldest goes, or on a tie the one first tried earliest. Another try of a row that's kept drops nothing, and a dropped one that's tried again is a new row, with a count of 1. A service that has more from before the limit comes down to 1,000 when the server is upgraded, or else at its next new row.
 - A refusal is repeated for ten minutes under its `Idempotency-Key`, even after a reset.
 - A history has no limit, and is kept forever. A service can't be renamed or deleted.
 - A service's name has up to 253 lower-case letters, digits, `-`, `_` and `.`, and begins with a letter or a digit.

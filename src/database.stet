@@ -130,5 +130,18 @@ pub Migrations is db.Schema {
         alter table refusal alter last_tried_at set default clock_timestamp()
         """,
     ).ignorable(),
+
+    // A service's next new refusal would drop these too, but a request has no time for millions.
+    db.step(
+      "drop_refusals_past_the_limit",
+      """
+        delete from refusal where id in (
+          select id from (
+            select id, row_number() over (
+              partition by service_id order by last_tried_at desc, id desc) as place
+            from refusal) ranked
+          where place > 1000)
+        """,
+    ).ignorable(),
   ]
 }

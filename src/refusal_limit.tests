@@ -1,8 +1,12 @@
 // Each service keeps at most 1,000 refusals.
 import keys { KeyChecks }
+import sql
 import tasks
+import server/db { Schema }
 import server/scenarios { TestClient }
 import server/test_db
+import ./database
+import ./main
 import ./scenes { add_service, admin, offer, run_sql, store_refusals, stored_versions, with_server }
 
 with scenarios, Keys, KeyChecks = scenes.test_keys()
@@ -96,6 +100,33 @@ test "the limit is for all of a service's entries together, and a new row stays 
 
     expect_stale(billing, 500)
     expect shown(ada) == tried_once(500, 500) + tried_once(2, 1_000)
+  })
+}
+
+test "an upgrade leaves each service the 1,000 refusals that were tried last" {
+  before_the_limit = 20
+  inserts: [Sql] = [
+    "insert into service (name) values ('billing'), ('search')",
+    """
+      with added as (insert into current_version select id, 1, 90000 from service)
+      insert into history (service_id, number, version, endpoints)
+      select id, 1, 90000, '[]' from service
+      """,
+    """
+      insert into refusal
+        (service_id, entry_number, version_on_record, version, endpoints, reason, last_tried_at)
+      select service.id, 1, 90000, tried, '[]', 'stale', now() - service.id * interval '1 day'
+      from service, generate_series(1, 1200) tried
+      where (service.name = 'billing' or tried <= 1000) order by tried
+      """,
+    "update refusal set tries = 2, last_tried_at = now() where service_id = 1 and version = 1",
+  ]
+
+  steps = database.Migrations.steps[..before_the_limit]
+  test_db.run(main.main, steps, settings: scenes.settings, inserts: inserts, () => {
+    ada = admin()
+    expect shown(ada) == tried_once(202, 1_200) + ["1 x 2"]
+    expect shown(ada, "search") == tried_once(1, 1_000) and stored_versions() == [90_000, 90_000]
   })
 }
 
