@@ -41,7 +41,7 @@ fn list_engineers(admin: Admin, paging: Paging) -> Response {
         <button>Invite</button>
       </form>
       <h2>Keys from removed engineers</h2>
-      {left_key_list(keys)}
+      {left_key_list(keys, is_first_page: paging.page().after is none)}
       """,
   )
 }
@@ -76,8 +76,12 @@ fn engineer_row(viewer: Admin, engineer: Member) -> Html {
 }
 
 // A removal ends no key, since that would stop running services.
-fn left_key_list(keys: db.Page<LeftKey>) -> Html {
-  if keys.items.is_empty() { return "<p>There are no keys from removed engineers.</p>" }
+fn left_key_list(keys: db.Page<LeftKey>, is_first_page: Bool) -> Html {
+  if keys.items.is_empty() {
+    if is_first_page { return "<p>There are no keys from removed engineers.</p>" }
+    return "<p>The list ends before this page. <a href='/engineers'>Go to its start.</a></p>"
+  }
+
   """
     <p>These still work, and whoever issued them may have kept a copy. Replace and revoke each on its service's Keys page.</p>
     <table>

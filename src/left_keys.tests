@@ -60,6 +60,22 @@ test "a removed admin's key is listed, and markup in its label stays text" {
   })
 }
 
+test "a later page whose keys have been revoked doesn't say that there are none" {
+  with_server(() => {
+    ada = admin()
+    bob = add_bob(ada)
+    for name in ["billing", "search"] {
+      _ = register(bob, name)
+      _ = issue_key(bob, name, bobs_password)
+    }
+
+    expect submit(ada, removal_of("bob"), []).status() == 303
+    later = "/engineers{scenes.next_page(ada.get("/engineers?limit=1"))}"
+    revoke_oldest(ada, "search")
+    expect key_rows(ada.get(later)).is_empty() and not ada.get(later).contains(none_left)
+  })
+}
+
 // The Keys pages get their rows from the library, and this list reads the library's table.
 test "the list's pages have just the keys that the Keys pages say are a former engineer's" {
   with_server(() => {
