@@ -25,8 +25,18 @@ type Answer = List<Text>
 // ## The model
 
 data Entry { version: Int, endpoints: List<Text>, how: Text }
-data Refusal { entry: Int, version: Int, code: Text, endpoints: List<Text>, tries: Int }
-data Records { entries: List<Entry> = [], refusals: List<Refusal> = [] }
+
+data Refusal {
+  entry: Int,
+  version: Int,
+  code: Text,
+  endpoints: List<Text>,
+  tries: Int,
+  last_try: Int,
+}
+
+// `refusals` is in the order of first tries. `clock` counts tries, to say which came last.
+data Records { entries: List<Entry> = [], refusals: List<Refusal> = [], clock: Int = 0 }
 data Model { services: List<Records> = [Records {}, Records {}] }
 
 const space = 4_294_967_296
@@ -67,6 +77,7 @@ fn Records.announce(edit self, update: Update) -> Text {
     "stale"
   }
 
+  @clock += 1
   entry = @entries.size
   first_try = Refusal {
     entry,
@@ -74,13 +85,23 @@ fn Records.announce(edit self, update: Update) -> Text {
     code,
     endpoints: update.endpoints,
     tries: 1,
+    last_try: @clock,
   }
 
   match @refusals.find_where(
     earlier => earlier.entry == entry and earlier.version == update.version
   ) {
     some(at) => @refusals[at] = Refusal { ..first_try, tries: @refusals[at].tries + 1 }
-    none => @refusals.push(first_try)
+    none => {
+      while @refusals.size >= 1_000 {
+        oldest = @refusals.map(kept => kept.last_try).min() else panic("there are refusals")
+        _ = @refusals.remove(
+          @refusals.find_where(kept => kept.last_try == oldest) else panic("one is the oldest")
+        )
+      }
+
+      @refusals.push(first_try)
+    }
   }
 
   "409 {code}"
@@ -170,7 +191,7 @@ fn Clients.read(self, service: Service, kind: Read) -> Answer {
       [reply.json_at("version"), reply.json_at("endpoints")]
     }
     :show_history => table_rows(@ada.get("/services/{service}")).map(row => row[..4].join(" | "))
-    :show_refusals => table_rows(@ada.get("/services/{service}/refusals")).map(row => {
+    :show_refusals => scenes.all_table_rows(@ada, "/services/{service}/refusals").map(row => {
       "{row[0]} | {row[1]} | {row[2].cut(',').0} | {row[3]} | {row[4]}"
     })
   }
@@ -207,11 +228,35 @@ fn all_reads() -> List<Request> {
   Service.all.flat_map(service => Read.all.map(kind => Request.read(service, kind)))
 }
 
+// The earliest is of the version just before `first`, so a step may try that one again.
+fn start_with_refusals(
+  clients: Clients,
+  edit model: Model,
+  service: Service,
+  first: u32,
+  count: Int,
+) {
+  opening = Update { kind: :announce, version: first, endpoints: [], last_entry: 0 }
+  expect clients.answer(:write(service, opening)) == model.answer(:write(service, opening))
+
+  versions = List.filled_by(count, i => (Int(first) - 1 - i + space) % space)
+  scenes.store_refusals(service.name, versions)
+  model.services[Int(service)].refusals = versions.map(version => {
+    Refusal { entry: 1, version, code: "stale", endpoints: [], tries: 1, last_try: 0 }
+  })
+}
+
 // Each step jumps from its service's current version, or from `first` if there's none yet.
-fn compare_in_turn(first: u32, steps: [Step]) {
+fn compare_in_turn(first: u32, steps: [Step], old_refusals: Int = 0) {
   with_server(() => {
     clients = set_up()
     var model = Model {}
+    if old_refusals > 0 {
+      for service in Service.all {
+        start_with_refusals(clients, edit model, service, first, old_refusals)
+      }
+    }
+
     for step in steps {
       entries = copy model.services[Int(step.service)].entries
       writes = step.requests(entries.last()?.version else first, entries.size)
@@ -230,6 +275,11 @@ type Steps = List<Step> where it.size <= 25
 test "the server gives the answers that a plain model does" (first: u32, steps: Steps) {
   set_time_limit(5m)
   compare_in_turn(first, steps)
+}
+
+test "the server drops the refusals that a plain model does" (first: u32, steps: Steps) {
+  set_time_limit(5m)
+  compare_in_turn(first, steps, old_refusals: 999)
 }
 
 test "the server agrees with the plain model on every jump, by every kind of write" {
