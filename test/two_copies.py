@@ -1,12 +1,14 @@
 #!/usr/bin/env python3
-"""Runs two copies of the built server on one database, races announcements between them, and sends
-the largest input that each limit allows."""
+"""Runs two copies of the built server on one database, races announcements and removals between them,
+and sends the largest input that each limit allows."""
 import http.client, json, os, re, subprocess, time
 from concurrent.futures import ThreadPoolExecutor
 from urllib.parse import urlencode
 
 PORTS = [int(os.environ["PORT"]), int(os.environ["PORT"]) + 1]
+ADMINS = ["ada", "grace"]  # Each copy is started with one of them.
 PASSWORD = "the admin's first password"
+NEW_PASSWORD = "a better one"
 SPACE = 2**32
 
 
@@ -24,8 +26,8 @@ def submit(port, cookie, path, **fields):
     return call(port, "POST", path, urlencode(fields), headers)
 
 
-def sign_in(port):
-    reply = submit(port, {}, "/sign-in", name="ada", password=PASSWORD)
+def sign_in(port, name="ada", password=PASSWORD):
+    reply = submit(port, {}, "/sign-in", name=name, password=password)
     assert reply.status == 303, reply.text
     return {"cookie": reply.getheader("set-cookie").split(";")[0]}
 
@@ -43,11 +45,11 @@ def add_service(cookie, name):
     return announce
 
 
-def read_history(cookie, name):
+def read_versions(cookie, path):
     versions, query = [], ""
     while True:
-        page = call(PORTS[0], "GET", f"/services/{name}{query}", headers=cookie).text
-        versions += map(int, re.findall(r"<code>(\d+)</code>", page))
+        page = call(PORTS[0], "GET", path + query, headers=cookie).text
+        versions += map(int, re.findall(r"<code>(\d+)</code></td>", page))
         link = re.search(r'rel="next" href="(.*?)"', page)
         if not link:
             return versions[::-1]
@@ -62,7 +64,7 @@ def race_across_the_wrap(cookie):
 
     assert set(statuses) == {201, 409}, set(statuses)
     accepted = [version for (_, version), status in zip(offers, statuses) if status == 201]
-    history = read_history(cookie, "billing")
+    history = read_versions(cookie, "/services/billing")
     assert history == accepted and history[-1] == 149, (history, accepted)
     assert all(0 < (b - a) % SPACE < SPACE // 2 for a, b in zip(history, history[1:]))
 
@@ -94,12 +96,40 @@ def send_the_largest_inputs(cookie):
         assert call(PORTS[0], "GET", f"/services/{name}{page}", headers=cookie).status == 200, page
 
 
+def flood_with_refusals(cookie):
+    announce = add_service(cookie, "rebuilt")
+    assert announce(PORTS[0], 90_000) == 201
+    endpoints = ["a" * 1000] * 250
+    for versions in [range(1, 101), range(101, 1101)]:
+        with ThreadPoolExecutor(8) as pool:
+            assert set(pool.map(lambda v: announce(PORTS[v % 2], v, endpoints), versions)) == {409}
+
+    assert sorted(read_versions(cookie, "/services/rebuilt/refusals")) == list(range(101, 1101))
+    assert read_versions(cookie, "/services/rebuilt") == [90_000]
+    assert read_versions(cookie, "/services/search/refusals") == [7]
+
+
 def end_a_session_on_the_other_copy(cookie):
     phone = sign_in(PORTS[1])
     assert call(PORTS[1], "GET", "/", headers=phone).status == 200
-    changed = submit(PORTS[0], cookie, "/account/password", old_password=PASSWORD, password="a better one")
+    changed = submit(PORTS[0], cookie, "/account/password", old_password=PASSWORD, password=NEW_PASSWORD)
     assert changed.status == 200
     assert call(PORTS[1], "GET", "/", headers=phone).status == 401
+
+
+def have_the_admins_remove_each_other():
+    passwords = [NEW_PASSWORD, PASSWORD]
+    cookies = list(map(sign_in, PORTS, ADMINS, passwords))
+    pages = [call(PORTS[0], "GET", "/engineers", headers=cookie).text for cookie in cookies]
+    paths = [re.search(r"/engineers/\w+/remove", page)[0] for page in pages]
+    with ThreadPoolExecutor(2) as pool:
+        removals = pool.map(lambda i: submit(PORTS[i], cookies[i], paths[i], password=passwords[i]), [0, 1])
+        statuses = [reply.status for reply in removals]
+
+    # The other gets 403 if they were removed just before their password was checked.
+    assert sorted(statuses) in ([303, 401], [303, 403]), statuses
+    for cookie, status in zip(cookies, statuses):
+        assert call(PORTS[0], "GET", "/engineers", headers=cookie).status == (200 if status == 303 else 401)
 
 
 def wait_until_ready(port):
@@ -113,8 +143,11 @@ def wait_until_ready(port):
     raise TimeoutError(f"nothing is serving on port {port}")
 
 
-settings = {**os.environ, "ADMIN_NAME": "ada", "ADMIN_PASSWORD": PASSWORD}
-servers = [subprocess.Popen([os.environ["PROGRAM"]], env={**settings, "PORT": str(port)}) for port in PORTS]
+settings = {**os.environ, "ADMIN_PASSWORD": PASSWORD}
+servers = [
+    subprocess.Popen([os.environ["PROGRAM"]], env={**settings, "PORT": str(port), "ADMIN_NAME": name})
+    for port, name in zip(PORTS, ADMINS)
+]
 try:
     for port in PORTS:
         wait_until_ready(port)
@@ -122,7 +155,9 @@ try:
     race_across_the_wrap(laptop)
     count_simultaneous_tries(laptop)
     send_the_largest_inputs(laptop)
+    flood_with_refusals(laptop)
     end_a_session_on_the_other_copy(laptop)
+    have_the_admins_remove_each_other()
 finally:
     for server in servers:
         server.terminate()
