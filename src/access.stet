@@ -8,8 +8,9 @@ import server/db { Tx }
 import server/http
 import server/members
 import server/members_sql
+import server/row
 import server/tables
-import ./arbiter { Entry }
+import ./arbiter { Entry, Key }
 
 // ## Callers
 
@@ -47,7 +48,7 @@ pub fn name_of(edit tx: Tx, engineer: Engineer) -> Text {
 }
 
 // A service that has signed in by one of its own keys.
-pub type Announcer { pub readonly service: Service }
+pub type Announcer { pub readonly service: Service, pub readonly key: Key }
 
 // This holds the key until the transaction ends, so nothing is saved by a key that's been revoked.
 pub fn admit_announcer(edit tx: Tx, caller: KeyHolder, name: Str) -> Announcer {
@@ -64,7 +65,11 @@ pub fn admit_announcer(edit tx: Tx, caller: KeyHolder, name: Str) -> Announcer {
     fail error.new(403, "That key belongs to another service.", code: "wrong_service")
   }
 
-  Announcer { service }
+  key_id = api_keys_sql.caller_key_id(caller) else panic("a device signs in with a key")
+  key = row.required(
+    tx.one<Key>("select id, name as label from {stored_keys()} where id = {key_id}")
+  )
+  Announcer { service, key }
 }
 
 // ## Tables
@@ -130,17 +135,19 @@ pub data LeftKey is Row {
 
 type StoredKeys {}
 
-// api_keys_sql takes a query for each service's keys, which would slow the Engineers page as
-// services are added. So this reads the library's table, and left_keys.tests compares the two.
-// Every key there is live, since ours don't expire and revoking one deletes it. `maker` is an
-// account's id, which a later engineer of the same name doesn't share.
+// api_keys_sql only lists keys a whole service at a time, and outside any transaction. So this
+// reads the library's table, and tests compare what it gives with the Keys pages. Every key there
+// is live, since ours don't expire and revoking one deletes it.
+fn stored_keys() -> sql.Rows<StoredKeys> {
+  db.unchecked(sql.any_read_only_table("st_key", "id, holder, maker, name, made, used", "true"))
+}
+
+// `maker` is an account's id, which a later engineer of the same name doesn't share.
 pub fn keys_left_behind(_: Admin) -> sql.Rows<LeftKey> {
-  keys: sql.Rows<StoredKeys> =
-    db.unchecked(sql.any_read_only_table("st_key", "id, holder, maker, name, made, used", "true"))
   """
     select st_key.id, service.name as service_name, st_key.name as label,
       st_key.made as issued_at, st_key.used as last_used_at
-    from {keys} join {Service.rows()} on st_key.holder = 'tenant:device:' || service.id
+    from {stored_keys()} join {Service.rows()} on st_key.holder = 'tenant:device:' || service.id
     where not exists (select 1 from {members_sql.member_names()} member where member.id = st_key.maker)
     """
 }

@@ -75,6 +75,7 @@ fn announce(
     judged == offered
       and last access.admit_announcer(_, caller, name) returned admitted
       and announcer.service == admitted.service
+      and announcer.key == admitted.key
   }
 
   // A service is only told that it's accepted if it is, and a refusal is a 409.

@@ -14,14 +14,20 @@ pub type Endpoints = List<Endpoint> where it.size <= 250, "can't be more than 25
 
 pub data Announcement is Json { version: Version, endpoints: Endpoints }
 
+// One of a service's keys. Labels may repeat, so the id is shown too. It's no part of the secret.
+pub data Key is Row { id: Text, label: Text }
+
 // A history's entries are numbered from 1, since versions wrap around and can't order them.
 // Only a reset's entry has `reset_by`, which is the engineer's name, and `reset_reason`.
+// Only an announced one has a key, unless it's from before keys were recorded.
 pub data Entry is Row {
   number: Int,
   version: Version,
   endpoints: json.AsText<List<Text>>,
-  reset_by: Text?,
-  reset_reason: Text?,
+  key_id: Text? = none,
+  key_label: Text? = none,
+  reset_by: Text? = none,
+  reset_reason: Text? = none,
 }
 
 // The number and version of a history's last entry.
@@ -42,7 +48,7 @@ pub Reason is Row
 pub data Refusal { reason: Reason, current: Current }
 
 // Adds the announcement to the history, or else returns why it's refused.
-pub fn Tail.announce(edit self, offered: Announcement) -> Refusal? {
+pub fn Tail.announce(edit self, key: Key, offered: Announcement) -> Refusal? {
   // The first announcement is accepted, and after that exactly those that are newer.
   claim (result is none) == match old @current {
     some(current) => serial.precedes(current.version, offered.version)
@@ -53,6 +59,8 @@ pub fn Tail.announce(edit self, offered: Announcement) -> Refusal? {
     @added is some(entry)
       and entry.version == offered.version
       and entry.endpoints.value == offered.endpoints
+      and entry.key_id == some(key.id)
+      and entry.key_label == some(key.label)
       and entry.reset_by is none
       and entry.reset_reason is none
   }
@@ -71,7 +79,7 @@ pub fn Tail.announce(edit self, offered: Announcement) -> Refusal? {
     return Refusal { reason, current }
   }
 
-  @append(offered, reset_by: none, reset_reason: none)
+  @append(Entry { ..@next_entry(offered), key_id: key.id, key_label: key.label })
   none
 }
 
@@ -123,14 +131,21 @@ pub fn Tail.reset(edit self, reset: Reset) {
     fail error.conflict("That's already the current version. Choose another.")
   }
 
-  @append(reset.content, reset_by: reset.engineer_name, reset_reason: reset.reason)
+  @append(Entry {
+    ..@next_entry(reset.content),
+    reset_by: reset.engineer_name,
+    reset_reason: reset.reason,
+  })
 }
 
 fn Tail.last_number(self) -> Int { @current?.number else 0 }
 
-fn Tail.append(edit self, content: Announcement, reset_by: Text?, reset_reason: Text?) {
-  number = @last_number() + 1
+fn Tail.next_entry(self, content: Announcement) -> Entry {
   endpoints = json.AsText<List<Text>>(content.endpoints)
-  @current = Current { number, version: content.version }
-  @added = Entry { number, version: content.version, endpoints, reset_by, reset_reason }
+  Entry { number: @last_number() + 1, version: content.version, endpoints }
+}
+
+fn Tail.append(edit self, take entry: Entry) {
+  @current = Current { number: entry.number, version: entry.version }
+  @added = entry
 }

@@ -143,5 +143,11 @@ pub Migrations is db.Schema {
           where place > 1000)
         """,
     ).ignorable(),
+
+    // These are copied from the key, since revoking one deletes it.
+    db.step(
+      "add_history_keys",
+      "alter table history add column key_id text, add column key_label text",
+    ).ignorable(),
   ]
 }

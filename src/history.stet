@@ -12,7 +12,7 @@ import ./serial
 // Returns why the announcement is refused, or none if it's now the current one.
 pub fn announce(edit tx: Tx, announcer: Announcer, offered: Announcement) -> Refusal? {
   claim before update_tail(_, locked, _) { locked == announcer.service }
-  claim before Tail.announce(_, judged) { judged == offered }
+  claim before Tail.announce(_, key, judged) { key == announcer.key and judged == offered }
 
   // Each refusal is recorded once, and nothing else is.
   claim if succeeds {
@@ -27,7 +27,7 @@ pub fn announce(edit tx: Tx, announcer: Announcer, offered: Announcement) -> Ref
   refusal = try update_tail(edit tx, announcer.service, tail => {
     claim if succeeds { last Tail.announce returned verdict and result == verdict }
 
-    tail.announce(offered)
+    tail.announce(announcer.key, offered)
   })
 
   record_refusal(edit tx, announcer, offered, refusal)

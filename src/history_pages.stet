@@ -39,9 +39,9 @@ fn show_history(engineer: Engineer, edit tx: Tx, name: Str, paging: Paging) -> R
 
 fn entry_row(dated: DatedEntry) -> Html {
   entry = dated.entry
-  how = match (entry.reset_by, entry.reset_reason) {
+  how: Html = match (entry.reset_by, entry.reset_reason) {
     (some(engineer), some(reason)) => "Reset by {engineer}: {reason}"
-    else => "Announced"
+    else => "Announced by {recorded_key(entry.key_label, entry.key_id)}"
   }
 
   """
@@ -95,6 +95,13 @@ fn refusal_row(refused: Refused) -> Html {
       <td>{layout.when(refused.last_tried_at)}</td>
     </tr>
     """
+}
+
+fn recorded_key(key_label: Str?, key_id: Str?) -> Html {
+  match (key_label, key_id) {
+    (some(label), some(id)) => layout.key_name(label, id)
+    else => "a key that wasn't recorded"
+  }
 }
 
 fn endpoint_list(endpoints: [Text]) -> Html {

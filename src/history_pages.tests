@@ -1,6 +1,11 @@
 import keys { KeyChecks }
+import sql
+import server/db { Schema }
 import server/scenarios
-import ./scenes { add_service, admin, offer, with_server }
+import server/test_db
+import ./database
+import ./main
+import ./scenes { add_key, add_service, admin, offer, with_server }
 
 with scenarios, Keys, KeyChecks = scenes.test_keys()
 
@@ -73,5 +78,58 @@ test "a service's pages have only its own rows, and markup in an endpoint stays 
       expect not ada.get("/services/search{ending}").contains("<script>")
       expect ada.get("/services/nothing{ending}").status() == 404
     }
+  })
+}
+
+// ## Which key
+
+test "an entry names its key, even after that key is revoked" {
+  with_server(() => {
+    ada = admin()
+    _ = scenes.register(ada, "billing")
+    keys = [add_key(ada, "ci"), add_key(ada, "ci"), add_key(ada, "<b>")]
+    for version, key in keys { expect offer(key.client, version).status() == 201 }
+    scenes.revoke(ada, keys[0])
+
+    expect scenes.origins(ada) == [
+      "Announced by ci ({keys[0].id})",
+      "Announced by ci ({keys[1].id})",
+      "Announced by &lt;b&gt; ({keys[2].id})",
+    ]
+  })
+}
+
+test "a key's identifier is short, and is no part of its secret or that secret's hash" {
+  with_server(() => {
+    ada = admin()
+    _ = scenes.register(ada, "billing")
+    secret = scenes.issue_key(ada, "billing")
+    id = scenes.table_rows(ada.get("/services/billing/keys"))[0][3]
+    hash = test_db.rows("select sum::text from st_key")[0][0] else panic("a key has a hash")
+    expect id.size == 16 and not secret.contains(id[..8]) and not hash.contains(id[..8])
+  })
+}
+
+test "what's from before keys were recorded says so" {
+  before_keys = 21
+  inserts: [Sql] = [
+    "insert into service (name) values ('billing')",
+    """
+      with added as (insert into current_version values (1, 2, 10))
+      insert into history (service_id, number, version, endpoints, reset_by, reset_reason)
+      values (1, 1, 9, '[]', 'ada', 'Rebuilt'), (1, 2, 10, '[]', null, null)
+      """,
+  ]
+
+  steps = database.Migrations.steps[..before_keys]
+  test_db.run(main.main, steps, settings: scenes.settings, inserts: inserts, () => {
+    ada = admin()
+    key = add_key(ada, "ci")
+    expect offer(key.client, 11).status() == 201
+    expect scenes.origins(ada) == [
+      "Reset by ada: Rebuilt",
+      "Announced by a key that wasn't recorded",
+      "Announced by {key.name()}",
+    ]
   })
 }

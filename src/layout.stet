@@ -96,3 +96,5 @@ pub fn when(moment: Moment) -> Html {
 pub fn when_or_never(moment: Moment?) -> Html {
   if moment is some(at) { when(at) } else { "Never" }
 }
+
+pub fn key_name(label: Str, id: Str) -> Html { "{label} (<code>{id}</code>)" }

@@ -5,7 +5,7 @@ import json
 import keys { KeyChecks }
 import tasks
 import server/scenarios { Reply, TestClient }
-import ./scenes { add_service, admin, table_rows, with_server }
+import ./scenes { TestKey, admin, table_rows, with_server }
 
 with scenarios, Keys, KeyChecks = scenes.test_keys()
 
@@ -65,7 +65,8 @@ fn Records.announce(edit self, update: Update) -> Text {
   }
 
   if 0 < ahead < space / 2 {
-    @entries.push(Entry { version: update.version, endpoints: update.endpoints, how: "Announced" })
+    how = "Announced by first"
+    @entries.push(Entry { version: update.version, endpoints: update.endpoints, how })
     return "201 {update.version}"
   }
 
@@ -146,18 +147,25 @@ fn shown(endpoints: [Text]) -> Text {
 
 // ## The server
 
-data Clients { ada: TestClient, keys: List<TestClient> }
+data Clients { ada: TestClient, keys: List<TestKey> }
 
 fn set_up() -> Clients {
   ada = admin()
-  Clients { ada, keys: Service.all.map(service => add_service(ada, service.name)) }
+  for service in Service.all { _ = scenes.register(ada, service.name) }
+  Clients { ada, keys: Service.all.map(service => scenes.add_key(ada, "first", service.name)) }
 }
 
 fn Clients.answer(self, request: Request) -> Answer {
   match request {
     :write(service, update) => [@write(service, update)]
-    :read(service, kind) => @read(service, kind)
+    :read(service, kind) => @read(service, kind).map(line => @without_ids(service, line))
   }
+}
+
+// The model knows a key by its label. A wrong identifier would stay in the line.
+fn Clients.without_ids(self, service: Service, line: Str) -> Text {
+  key = @keys[Int(service)]
+  line.replace(key.name(), key.label)
 }
 
 fn Clients.write(self, service: Service, update: Update) -> Text {
@@ -175,7 +183,7 @@ fn Clients.write(self, service: Service, update: Update) -> Text {
   holder = if update.kind is :announce_with_other_key { 1 - Int(service) } else { Int(service) }
   version = if update.kind is :announce_malformed { update.version + space } else { update.version }
   body = json.object().put("version", version).put("endpoints", update.endpoints).finish()
-  reply = @keys[holder].post("/api/services/{service}/announcements", body)
+  reply = @keys[holder].client.post("/api/services/{service}/announcements", body)
   match reply.status() {
     201 => "201 {reply.int_at("version")}"
     403 | 409 => "{reply.status()} {reply.text_at("code")}"
@@ -187,7 +195,7 @@ fn Clients.write(self, service: Service, update: Update) -> Text {
 fn Clients.read(self, service: Service, kind: Read) -> Answer {
   match kind {
     :look_up => {
-      reply = @keys[0].get("/api/services/{service}")
+      reply = @keys[0].client.get("/api/services/{service}")
       [reply.json_at("version"), reply.json_at("endpoints")]
     }
     :show_history => table_rows(@ada.get("/services/{service}")).map(row => row[..4].join(" | "))

@@ -143,6 +143,29 @@ pub fn add_service(engineer: TestClient, name: Str) -> TestClient {
   with_key(issue_key(engineer, name))
 }
 
+// A client that has a key, and what the console calls that key.
+pub data TestKey { client: TestClient, id: Text, label: Text }
+
+pub fn TestKey.name(self) -> Text { "{@label} ({@id})" }
+
+pub fn add_key(engineer: TestClient, label: Str, service: Str = "billing") -> TestKey {
+  path = "/services/{service}/keys"
+  earlier = table_rows(engineer.get(path)).map(row => row[3])
+  client = with_key(issue_key(engineer, service, label: label))
+  added = table_rows(engineer.get(path)).map(row => row[3]).filter(id => not earlier.has(id))
+  expect added.size == 1
+  TestKey { client, id: added[0], label }
+}
+
+pub fn revoke(engineer: TestClient, key: TestKey) {
+  expect submit(engineer, "/services/billing/keys/{key.id}/revoke", []).status() == 303
+}
+
+// Returns how each of a service's entries was added, oldest first.
+pub fn origins(engineer: TestClient, service: Str = "billing") -> List<Text> {
+  all_table_rows(engineer, "/services/{service}").map(row => row[3]).reversed()
+}
+
 // Announces a version of the service "billing", with an endpoint that's named after the version.
 pub fn offer(client: TestClient, version: Int) -> Reply {
   body = json.object().put("version", version).put("endpoints", ["host-{version}:80"]).finish()

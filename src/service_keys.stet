@@ -27,7 +27,7 @@ fn list_keys(engineer: Engineer, name: Str) -> Response {
     "Keys",
     """
       <table>
-        <tr><th>Label</th><th>Issued</th><th>Last used</th><th></th></tr>
+        <tr><th>Label</th><th>Issued</th><th>Last used</th><th>Identifier</th><th></th></tr>
         {rows}
       </table>
       <h2>Issue a key</h2>
@@ -47,6 +47,7 @@ fn key_row(service_name: Str, key: Key) -> Html {
       <td>{key.label}</td>
       <td>{layout.when(key.created_at)} by {issuer}</td>
       <td>{layout.when_or_never(key.last_used_at)}</td>
+      <td><code>{key.id}</code></td>
       <td><form method="post" action="/services/{service_name}/keys/{key.id}/revoke"><button>Revoke</button></form></td>
     </tr>
     """
