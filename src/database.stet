@@ -149,5 +149,17 @@ pub Migrations is db.Schema {
       "add_history_keys",
       "alter table history add column key_id text, add column key_label text",
     ).ignorable(),
+
+    // An older build can't record a refusal without the constraint that this drops.
+    db.step(
+      "add_refusal_keys",
+      """
+        alter table refusal
+          add column key_id text,
+          add column key_label text,
+          drop constraint refusal_service_id_entry_number_version_key;
+        create unique index refusal_by_try on refusal (service_id, entry_number, version, key_id)
+        """,
+    ).block_rollback(),
   ]
 }

@@ -38,16 +38,18 @@ pub const max_refusals = 1_000  // For each service.
 
 data SavedRefusal is sql.Row { id: Int, tries: Int }
 
-// A rebuilt service may try the same version for days, so repeats are counted in one row. The
-// history is still locked, so no other announcement can change the service's refusals meanwhile.
+// A rebuilt service may try the same version for days, so a key's repeats are counted in one row.
+// The history is still locked, so no other announcement can change the service's refusals
+// meanwhile.
 fn record_refusal(edit tx: Tx, announcer: Announcer, offered: Announcement, refusal: Refusal) {
   refusals = access.own_refusals(announcer)
   saved = row.required(tx.execute_one<SavedRefusal>("""
     insert into {refusals}
-      (service_id, entry_number, version_on_record, version, endpoints, reason)
-    values ({announcer.service.id}, {refusal.current.number}, {refusal.current.version},
+      (service_id, key_id, key_label, entry_number, version_on_record, version, endpoints, reason)
+    values ({announcer.service.id}, {announcer.key.id}, {announcer.key.label},
+      {refusal.current.number}, {refusal.current.version},
       {offered.version}, {json.AsText(offered.endpoints)}, {refusal.reason})
-    on conflict (service_id, entry_number, version) do update
+    on conflict (service_id, entry_number, version, key_id) do update
     set tries = refusal.tries + 1, endpoints = excluded.endpoints, last_tried_at = excluded.last_tried_at
     returning id, tries
     """))

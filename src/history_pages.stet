@@ -64,6 +64,8 @@ data Refused is Row {
   version_on_record: Version,
   tries: Int,
   last_tried_at: Moment,
+  key_id: Text?,
+  key_label: Text?,
 }
 
 fn show_refusals(engineer: Engineer, edit tx: Tx, name: Str, paging: Paging) -> Response {
@@ -75,7 +77,7 @@ fn show_refusals(engineer: Engineer, edit tx: Tx, name: Str, paging: Paging) -> 
     """
       <p>A service keeps at most {history.max_refusals.with_commas()} refusals. A new one then drops the one whose last try is oldest.</p>
       <table>
-        <tr><th>Version</th><th>On record</th><th>Why</th><th>Endpoints</th><th>Tries</th><th>Last try</th></tr>
+        <tr><th>Version</th><th>On record</th><th>Why</th><th>Endpoints</th><th>Tries</th><th>Last try</th><th>Sent by</th></tr>
         {refusals.items.map(refusal_row)}
       </table>
       {layout.next_page_link(refusals.next)}
@@ -93,6 +95,7 @@ fn refusal_row(refused: Refused) -> Html {
       <td>{endpoint_list(refused.endpoints.value)}</td>
       <td>{refused.tries}</td>
       <td>{layout.when(refused.last_tried_at)}</td>
+      <td>{recorded_key(refused.key_label, refused.key_id)}</td>
     </tr>
     """
 }

@@ -99,6 +99,24 @@ test "an entry names its key, even after that key is revoked" {
   })
 }
 
+test "tries by two keys with the same label are different refusals" {
+  with_server(() => {
+    ada = admin()
+    _ = scenes.register(ada, "search")
+    (first, second) = (add_key(ada, "ci", "search"), add_key(ada, "ci", "search"))
+    expect scenes.announce(first.client, "search", 50).status() == 201
+    for key in [first, second, first] {
+      expect scenes.announce(key.client, "search", 7).status() == 409
+    }
+
+    expect first.id != second.id
+    expect scenes.refusals(ada, "search") == [
+      "ci ({second.id}): stale 7 against 50 (entry 1) x 1",
+      "ci ({first.id}): stale 7 against 50 (entry 1) x 2",
+    ]
+  })
+}
+
 test "a key's identifier is short, and is no part of its secret or that secret's hash" {
   with_server(() => {
     ada = admin()
@@ -119,13 +137,22 @@ test "what's from before keys were recorded says so" {
       insert into history (service_id, number, version, endpoints, reset_by, reset_reason)
       values (1, 1, 9, '[]', 'ada', 'Rebuilt'), (1, 2, 10, '[]', null, null)
       """,
+    """
+      insert into refusal (service_id, entry_number, version_on_record, version, endpoints, reason)
+      values (1, 2, 10, 7, '[]', 'stale')
+      """,
   ]
 
   steps = database.Migrations.steps[..before_keys]
   test_db.run(main.main, steps, settings: scenes.settings, inserts: inserts, () => {
     ada = admin()
     key = add_key(ada, "ci")
-    expect offer(key.client, 11).status() == 201
+    expect offer(key.client, 7).status() == 409 and offer(key.client, 11).status() == 201
+    expect scenes.refusals(ada) == [
+      "{key.name()}: stale 7 against 10 (entry 2) x 1",
+      "a key that wasn't recorded: stale 7 against 10 (entry 2) x 1",
+    ]
+
     expect scenes.origins(ada) == [
       "Reset by ada: Rebuilt",
       "Announced by a key that wasn't recorded",

@@ -166,10 +166,22 @@ pub fn origins(engineer: TestClient, service: Str = "billing") -> List<Text> {
   all_table_rows(engineer, "/services/{service}").map(row => row[3]).reversed()
 }
 
+// Returns each refusal's key, code, version, entry on record and tries, from the top of the page.
+pub fn refusals(engineer: TestClient, service: Str = "billing") -> List<Text> {
+  all_table_rows(engineer, "/services/{service}/refusals").map(row => {
+    code = row[2].split_in(ascii_set(",.")).first() else panic("a split has a first part")
+    "{row[6]}: {code} {row[0]} against {row[1]} x {row[4]}"
+  })
+}
+
+pub fn announce(client: TestClient, service: Str, version: Int, endpoints: [Text] = []) -> Reply {
+  body = json.object().put("version", version).put("endpoints", endpoints).finish()
+  client.post("/api/services/{service}/announcements", body)
+}
+
 // Announces a version of the service "billing", with an endpoint that's named after the version.
 pub fn offer(client: TestClient, version: Int) -> Reply {
-  body = json.object().put("version", version).put("endpoints", ["host-{version}:80"]).finish()
-  client.post("/api/services/billing/announcements", body)
+  announce(client, "billing", version, ["host-{version}:80"])
 }
 
 // Forces the service "billing" to a version.
@@ -203,15 +215,18 @@ pub fn run_sql(statements: [sql.Statement]) {
 }
 
 // Stores a stale refusal of each version against a service's current entry, which is far quicker
-// than announcing them. They're first tried in this order, and all were last tried an hour ago.
+// than announcing them. They're first tried in this order, and all were last tried an hour ago,
+// by the key that announced that entry.
 pub fn store_refusals(name: Str, versions: [Int]) {
   run_sql([
     """
       insert into refusal
-        (service_id, entry_number, version_on_record, version, endpoints, reason, last_tried_at)
-      select service.id, current_version.number, current_version.version, tried.version, '[]',
-        'stale', now() - interval '1 hour'
-      from service join current_version on current_version.service_id = service.id,
+        (service_id, entry_number, version_on_record, version, endpoints, reason, last_tried_at,
+          key_id, key_label)
+      select service.id, history.number, history.version, tried.version, '[]',
+        'stale', now() - interval '1 hour', history.key_id, history.key_label
+      from service join current_version on current_version.service_id = service.id
+        join history using (service_id, number),
         unnest({versions}::int8[]) with ordinality tried (version, position)
       where service.name = {name} order by tried.position
       """,
