@@ -48,7 +48,7 @@ fn entry_row(dated: DatedEntry) -> Html {
     <tr>
       <td>{entry.number}</td>
       <td><code>{entry.version}</code></td>
-      <td>{endpoint_list(entry.endpoints.value)}</td>
+      <td>{layout.endpoint_list(entry.endpoints.value)}</td>
       <td>{how}</td>
       <td>{layout.when(dated.added_at)}</td>
     </tr>
@@ -92,7 +92,7 @@ fn refusal_row(refused: Refused) -> Html {
       <td><code>{refused.version}</code></td>
       <td><code>{refused.version_on_record}</code> (entry {refused.entry_number})</td>
       <td><b>{refused.reason.name}</b>, at distance {distance}. {refused.reason.explanation}</td>
-      <td>{endpoint_list(refused.endpoints.value)}</td>
+      <td>{layout.endpoint_list(refused.endpoints.value)}</td>
       <td>{refused.tries}</td>
       <td>{layout.when(refused.last_tried_at)}</td>
       <td>{recorded_key(refused.key_label, refused.key_id)}</td>
@@ -105,9 +105,4 @@ fn recorded_key(key_label: Str?, key_id: Str?) -> Html {
     (some(label), some(id)) => layout.key_name(label, id)
     else => "a key that wasn't recorded"
   }
-}
-
-fn endpoint_list(endpoints: [Text]) -> Html {
-  if endpoints.is_empty() { return "None" }
-  "<code class='lines'>{endpoints.join("\n")}</code>"
 }

@@ -29,25 +29,29 @@ pub fn public_page(status: u16, title: Str, body: Html) -> Response {
   whole_page(status, title, "", body)
 }
 
-pub fn console_page(title: Str, body: Html) -> Response {
+pub fn console_page(title: Str, body: Html, status: u16 = 200) -> Response {
   links: Html = """
     <a href="/account">Account</a>
     <form method="post" action="/sign-out"><button>Sign out</button></form>
     """
-  whole_page(200, title, links, body)
+  whole_page(status, title, links, body)
 }
 
-pub fn service_page(name: Str, heading: Str, body: Html) -> Response {
-  console_page(name, """
-    <nav>
-      <a href="/services/{name}">History</a>
-      <a href="/services/{name}/refusals">Refusals</a>
-      <a href="/services/{name}/keys">Keys</a>
-      <a href="/services/{name}/reset">Reset</a>
-    </nav>
-    <h2>{heading}</h2>
-    {body}
-    """)
+pub fn service_page(name: Str, heading: Str, body: Html, status: u16 = 200) -> Response {
+  console_page(
+    name,
+    """
+      <nav>
+        <a href="/services/{name}">History</a>
+        <a href="/services/{name}/refusals">Refusals</a>
+        <a href="/services/{name}/keys">Keys</a>
+        <a href="/services/{name}/reset">Reset</a>
+      </nav>
+      <h2>{heading}</h2>
+      {body}
+      """,
+    status,
+  )
 }
 
 pub const sign_in_form: Html = """
@@ -98,3 +102,8 @@ pub fn when_or_never(moment: Moment?) -> Html {
 }
 
 pub fn key_name(label: Str, id: Str) -> Html { "{label} (<code>{id}</code>)" }
+
+pub fn endpoint_list(endpoints: [Text]) -> Html {
+  if endpoints.is_empty() { return "None" }
+  "<code class='lines'>{endpoints.join("\n")}</code>"
+}

@@ -1,7 +1,10 @@
 import keys { KeyChecks }
 import tasks
 import server/scenarios { anonymous }
-import ./scenes { add_service, admin, form, offer, reset, stored_versions, submit, with_server }
+import ./scenes {
+  OpenForm, add_service, admin, alert_on, form, form_on, offer, open_form, reset, stored_versions,
+  submit, with_server,
+}
 
 with scenarios, Keys, KeyChecks = scenes.test_keys()
 
@@ -97,5 +100,71 @@ test "a reset needs a 32-bit version, fit endpoints and a reason" {
     }
 
     expect stored_versions().is_empty()
+  })
+}
+
+// ## A refused form
+
+test "a form that's out of date comes back with what was typed, and counts as newly opened" {
+  with_server(() => {
+    ada = admin()
+    billing = add_service(ada, "billing")
+    _ = offer(billing, 2)
+    typed = open_form(ada).filled_in(10, "new:2", "Second try")
+    _ = offer(billing, 3)
+
+    refused = typed.send(ada)
+    expect refused.status() == 409 and alert_on(refused).starts_with("The history has changed")
+    expect refused.contains("Version 3 is on record") and refused.contains("host-3:80")
+    expect form_on(refused) == OpenForm { ..typed, last_entry: "2" }
+    expect form_on(refused).send(ada).status() == 303 and stored_versions() == [2, 3, 10]
+  })
+}
+
+test "a form with a bad version, endpoints or reason comes back with them, and the problem" {
+  with_server(() => {
+    ada = admin()
+    billing = add_service(ada, "billing")
+    _ = offer(billing, 4)
+    good = open_form(ada).filled_in(1, "\n a:1\n\nb:2 ")
+    _ = offer(billing, 5)
+
+    tries: [(OpenForm, Str)] = [
+      (OpenForm { ..good, version: "" }, "version"),
+      (OpenForm { ..good, version: "1e3" }, "version"),
+      (OpenForm { ..good, version: "-1" }, "version"),
+      (OpenForm { ..good, version: "4294967296" }, "version"),
+      (OpenForm { ..good, version: "9".repeat(30) }, "version"),
+      (OpenForm { ..good, endpoints: "a b" }, "endpoints"),
+      (OpenForm { ..good, endpoints: "a\n".repeat(251) }, "endpoints"),
+      (OpenForm { ..good, reason: " ", endpoints: "" }, "reason"),
+      (OpenForm { ..good, reason: "a".repeat(1_001) }, "reason"),
+      (OpenForm { ..good, reason: "a\u{0}" }, "reason"),
+    ]
+
+    for (typed, field) in tries {
+      refused = typed.send(ada)
+      expect refused.status() == 400 and alert_on(refused).starts_with("{field}: ")
+      expect form_on(refused) == OpenForm { ..typed, last_entry: "2" }
+    }
+
+    for fields in ["endpoints=&reason=a", "version=1&reason=a", "version=1&endpoints="] {
+      refused = ada.post(good.path, "last_entry=2&{fields}", :form)
+      expect refused.status() == 400 and form_on(refused).last_entry == "2"
+    }
+
+    expect stored_versions() == [4, 5]
+  })
+}
+
+test "markup that was typed in a refused form stays text" {
+  with_server(() => {
+    ada = admin()
+    _ = add_service(ada, "billing")
+    attack: Text = `"></textarea><script>`
+    refused =
+      OpenForm { ..open_form(ada), version: attack, endpoints: attack, reason: attack }.send(ada)
+    expect refused.status() == 400 and not refused.body.contains("<script>")
+    expect refused.body.count("&lt;script&gt;") == 3
   })
 }

@@ -199,6 +199,45 @@ pub fn reset(
   )
 }
 
+// A reset's form, with what a browser would send from it.
+pub data OpenForm { path: Text, last_entry: Text, version: Text, endpoints: Text, reason: Text }
+
+pub fn form_on(page: Reply) -> OpenForm {
+  OpenForm {
+    path: between(page.body.cut_text("<main>").1 else "", `action="`, `"`),
+    last_entry: between(page.body, `name="last_entry" value="`, `"`),
+    version: between(page.body, `name="version" value="`, `"`),
+    endpoints: between(page.body, `rows="4">`, "</textarea>").trim_prefix("\n"),
+    reason: between(page.body, `name="reason" value="`, `"`),
+  }
+}
+
+pub fn open_form(engineer: TestClient, service: Str = "billing") -> OpenForm {
+  form_on(engineer.get("/services/{service}/reset"))
+}
+
+pub fn OpenForm.filled_in(
+  self,
+  version: Int,
+  endpoints: Str = "new:1",
+  reason: Str = "Rebuilt",
+) -> OpenForm {
+  OpenForm { ..self, version: "{version}", endpoints, reason }
+}
+
+pub fn OpenForm.send(self, engineer: TestClient) -> Reply {
+  fields: [(Str, Str)] = [
+    ("last_entry", @last_entry),
+    ("version", @version),
+    ("endpoints", @endpoints),
+    ("reason", @reason),
+  ]
+
+  submit(engineer, @path, fields)
+}
+
+pub fn alert_on(page: Reply) -> Text { between(page.body, "<p role='alert'>", "</p>") }
+
 // Returns the versions in the history, oldest first, for a scene in which one service has any.
 pub fn stored_versions() -> List<Int> {
   rows = test_db.rows("select version from history order by number")
