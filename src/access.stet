@@ -1,6 +1,7 @@
 // Who is calling, and which rows they may reach. A statement takes each table from one of these
 // functions.
 import error
+import json
 import sql { Row }
 import server/api_keys_sql
 import server/auth
@@ -10,7 +11,8 @@ import server/members
 import server/members_sql
 import server/row
 import server/tables
-import ./arbiter { Entry, Key }
+import ./arbiter { Key }
+import ./serial { Version }
 
 // ## Callers
 
@@ -92,17 +94,29 @@ pub fn find_service(edit tx: Tx, _: http.SignedIn<Text>, name: Str) -> Service {
     else fail error.new(404, "No service has that name.", code: "no_such_service")
 }
 
-// Only history.stet writes to these two, through db_group.
+// Only history.stet writes to these three, through db_group.
 pub type History {}
 History is tables.Shared { name = "history" }
 
 pub type CurrentVersions {}
 CurrentVersions is tables.Shared { name = "current_version" }
 
-pub fn latest_entry(edit tx: Tx, service: Service) -> Entry? {
-  tx.one<Entry>(
-    "select * from {History.rows()} where service_id = {service.id} order by number desc limit 1"
-  )
+pub type Fences {}
+Fences is tables.Shared { name = "fence" }
+
+// An entry without the keys that it fenced, which a lookup shouldn't have to read.
+pub data LatestEntry is Row {
+  number: Int,
+  version: Version,
+  endpoints: json.AsText<List<Text>>,
+  key_id: Text?,
+}
+
+pub fn latest_entry(edit tx: Tx, service: Service) -> LatestEntry? {
+  tx.one<LatestEntry>("""
+    select number, version, endpoints, key_id from {History.rows()}
+    where service_id = {service.id} order by number desc limit 1
+    """)
 }
 
 pub fn history_of(_: Engineer, service: Service) -> sql.Rows<History> {
@@ -140,6 +154,20 @@ type StoredKeys {}
 // is live, since ours don't expire and revoking one deletes it.
 fn stored_keys() -> sql.Rows<StoredKeys> {
   db.unchecked(sql.any_read_only_table("st_key", "id, holder, maker, name, made, used", "true"))
+}
+
+// `fenced_by` is the number of the entry that fenced it.
+pub data LiveKey is Row { key: Key, fenced_by: Int? }
+
+// Returns the service's keys, oldest first.
+pub fn live_keys(edit tx: Tx, _: Engineer, service: Service) -> List<LiveKey> {
+  tx.all<LiveKey>("""
+    select st_key.id, st_key.name as label, fence.entry_number as fenced_by
+    from {stored_keys()}
+    left join {Fences.rows()} on fence.service_id = {service.id} and fence.key_id = st_key.id
+    where st_key.holder = 'tenant:device:' || {service.device_id()}
+    order by st_key.made, st_key.id
+    """)
 }
 
 // `maker` is an account's id, which a later engineer of the same name doesn't share.

@@ -78,17 +78,24 @@ fn announce(
       and announcer.key == admitted.key
   }
 
-  // A service is only told that it's accepted if it is, and a refusal is a 409.
+  // A service is only told that it's accepted if it is, and a refusal is a 409, or 403 if
+  // it's for a fence.
   claim if succeeds {
     last history.announce returned verdict and match result {
       :passed(created) => verdict is none and created.value.version == offered.version
-      :refused(failure) => verdict is not none and failure.status == 409
+      :refused(failure) => verdict is some(refused)
+        and failure.status == if refused.reason is :fenced { 403 } else { 409 }
     }
   }
 
   announcer = access.admit_announcer(edit tx, caller, name)
   refusal = history.announce(edit tx, announcer, offered)
     else return :passed(Created(Accepted { version: offered.version }))
+
+  // Only engineers may know of a reset.
+  if refusal.reason is :fenced {
+    return :refused(error.forbidden("This key is fenced, so it can't announce.", code: "fenced"))
+  }
 
   :refused(
     error.conflict(

@@ -16,10 +16,11 @@ pub data Announcement is Json { version: Version, endpoints: Endpoints }
 
 // One of a service's keys. Labels may repeat, so the id is shown too. It's no part of the secret.
 pub data Key is Row { id: Text, label: Text }
+pub Key is Json
 
 // A history's entries are numbered from 1, since versions wrap around and can't order them.
-// Only a reset's entry has `reset_by`, which is the engineer's name, and `reset_reason`.
-// Only an announced one has a key, unless it's from before keys were recorded.
+// Only a reset's entry has `reset_by`, which is the engineer's name, `reset_reason` and any
+// `fenced_keys`. Only an announced one has a key, unless it's from before keys were recorded.
 pub data Entry is Row {
   number: Int,
   version: Version,
@@ -28,31 +29,44 @@ pub data Entry is Row {
   key_label: Text? = none,
   reset_by: Text? = none,
   reset_reason: Text? = none,
+  fenced_keys: json.AsText<List<Key>> = json.AsText<List<Key>>([]),
 }
 
 // The number and version of a history's last entry.
 pub data Current is Row { number: Int, version: Version }
 
+// Stops a key from announcing. It's known by the entry of the reset that made it.
+pub data Fence is Row { entry_number: Int }
+
 // The end of a history, which is all that an update depends on. `current` is none until the history
-// has an entry, and `added` is none until an update adds one.
-pub data Tail { current: Current? = none, added: Entry? = none }
+// has an entry, and `added` is none until an update adds one. `fences` has the id of each key that
+// the update is about, with that key's fence if it has one.
+pub data Tail { current: Current? = none, added: Entry? = none, fences: Map<Text, Fence?> = Map() }
 
 pub table Reason | explanation: Literal {
   duplicate      | "It's the same version."
   stale          | "It's older: the version on record is less than 2^31 ahead of it."
   undecidable    | "The two are exactly 2^31 apart, so neither is newer."
+  fenced         | "The key is fenced, so its announcements aren't judged."
 }
 
 pub Reason is Row
 
-pub data Refusal { reason: Reason, current: Current }
+pub data Refusal { reason: Reason, current: Current, fence: Fence? = none }
 
 // Adds the announcement to the history, or else returns why it's refused.
 pub fn Tail.announce(edit self, key: Key, offered: Announcement) -> Refusal? {
-  // The first announcement is accepted, and after that exactly those that are newer.
-  claim (result is none) == match old @current {
-    some(current) => serial.precedes(current.version, offered.version)
-    none => true
+  spec is_fenced = (old @fences).get(key.id) != some(none)
+
+  // A fenced key is refused as that, whatever its version, and no other key is.
+  claim is_fenced == (result is some(refusal) and refusal.reason is :fenced)
+
+  // Otherwise the first announcement is accepted, and after that exactly those that are newer.
+  claim if not is_fenced {
+    (result is none) == match old @current {
+      some(current) => serial.precedes(current.version, offered.version)
+      none => true
+    }
   }
 
   claim if result is none {
@@ -63,15 +77,26 @@ pub fn Tail.announce(edit self, key: Key, offered: Announcement) -> Refusal? {
       and entry.key_label == some(key.label)
       and entry.reset_by is none
       and entry.reset_reason is none
+      and entry.fenced_keys.value.is_empty()
+      and identical(@fences, old @fences)
   }
 
   claim if result is some(refusal) {
     identical(self, old self)
       and @current == some(refusal.current)
-      and (refusal.reason is :duplicate) == (offered.version == refusal.current.version)
+      and @fences.get(key.id) == some(refusal.fence)
+  }
+
+  claim if result is some(refusal) and not is_fenced {
+    (refusal.reason is :duplicate) == (offered.version == refusal.current.version)
       and (refusal.reason is :stale) == serial.precedes(offered.version, refusal.current.version)
       and (refusal.reason is :undecidable)
         == serial.are_opposite(refusal.current.version, offered.version)
+  }
+
+  if @fence_on(key.id) is some(fence) {
+    current = @current else panic("a fence comes with an entry")
+    return Refusal { reason: :fenced, current, fence }
   }
 
   if @current is some(current)
@@ -101,9 +126,10 @@ pub data Reset {
   content: Announcement,
   engineer_name: Text,
   reason: Justification,
+  keys_to_fence: List<Key>,
 }
 
-// Adds the reset to the history, whether or not its version is newer.
+// Adds the reset to the history, whether or not its version is newer, and fences its keys.
 pub fn Tail.reset(edit self, reset: Reset) {
   claim succeeds == match old @current {
     some(current) => reset.last_entry == current.number and reset.content.version != current.version
@@ -116,6 +142,7 @@ pub fn Tail.reset(edit self, reset: Reset) {
       and entry.endpoints.value == reset.content.endpoints
       and entry.reset_by == some(reset.engineer_name)
       and entry.reset_reason == some(reset.reason)
+      and entry.fenced_keys.value == reset.keys_to_fence
   }
 
   claim if fails { identical(self, old self) }
@@ -135,7 +162,17 @@ pub fn Tail.reset(edit self, reset: Reset) {
     ..@next_entry(reset.content),
     reset_by: reset.engineer_name,
     reset_reason: reset.reason,
+    fenced_keys: json.AsText(reset.keys_to_fence),
   })
+
+  fence = Fence { entry_number: @last_number() }
+  for key in reset.keys_to_fence {
+    if @fence_on(key.id) is none { @fences[key.id] = fence }
+  }
+}
+
+fn Tail.fence_on(self, key_id: Str) -> Fence? {
+  @fences.get(key_id) else panic("an update's keys are loaded with its tail")
 }
 
 fn Tail.last_number(self) -> Int { @current?.number else 0 }

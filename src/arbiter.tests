@@ -1,11 +1,13 @@
-fn at(version: Version) -> Tail { Tail { current: Current { number: 4, version } } }
+fn empty() -> Tail { Tail { fences: Map.of_pairs([(ci().id, none)]) } }
+
+fn at(version: Version) -> Tail { Tail { ..empty(), current: Current { number: 4, version } } }
 
 fn ci() -> Key { Key { id: "1", label: "ci" } }
 
 fn offer(version: Version) -> Announcement { Announcement { version, endpoints: ["10.0.0.1:80"] } }
 
 test "the first announcement may have any version" (version: u32) {
-  var tail = Tail {}
+  var tail = empty()
   expect tail.announce(ci(), offer(version)) is none
   expect tail.added is some(entry) and entry.number == 1 and entry.version == version
 }

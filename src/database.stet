@@ -161,5 +161,31 @@ pub Migrations is db.Schema {
         create unique index refusal_by_try on refusal (service_id, entry_number, version, key_id)
         """,
     ).block_rollback(),
+
+    // An entry names the keys that it fenced for good, and a fence lasts until it's lifted. A
+    // revoked key's is left behind, where nothing reads it. An older build would ignore them all.
+    db.step(
+      "create_fence",
+      """
+        alter table history add column fenced_keys jsonb not null default '[]';
+        create table fence (
+          service_id bigint not null,
+          key_id text not null,
+          entry_number bigint not null,
+          primary key (service_id, key_id),
+          foreign key (service_id, entry_number) references history (service_id, number))
+        """,
+    ).block_rollback(),
+    db.step(
+      "add_fenced_refusals",
+      """
+        alter table refusal add column fenced_by bigint;
+        drop index refusal_by_try;
+        create unique index refusal_by_try on refusal (service_id, entry_number, version, key_id)
+          where fenced_by is null;
+        create unique index refusal_by_fence on refusal (service_id, key_id, fenced_by)
+          where fenced_by is not null
+        """,
+    ),
   ]
 }

@@ -6,12 +6,12 @@ import server/db { Tx }
 import server/db_group
 import server/row
 import ./access { Announcer, Engineer, Service }
-import ./arbiter { Announcement, Current, Entry, Refusal, Reset, Tail }
+import ./arbiter { Announcement, Current, Entry, Fence, Refusal, Reset, Tail }
 import ./serial
 
 // Returns why the announcement is refused, or none if it's now the current one.
 pub fn announce(edit tx: Tx, announcer: Announcer, offered: Announcement) -> Refusal? {
-  claim before update_tail(_, locked, _) { locked == announcer.service }
+  claim before update_tail(_, locked, _, _) { locked == announcer.service }
   claim before Tail.announce(_, key, judged) { key == announcer.key and judged == offered }
 
   // Each refusal is recorded once, and nothing else is.
@@ -24,7 +24,7 @@ pub fn announce(edit tx: Tx, announcer: Announcer, offered: Announcement) -> Ref
     last update_tail<Refusal?> returned verdict and result == verdict
   }
 
-  refusal = try update_tail(edit tx, announcer.service, tail => {
+  refusal = try update_tail(edit tx, announcer.service, [announcer.key.id], tail => {
     claim if succeeds { last Tail.announce returned verdict and result == verdict }
 
     tail.announce(announcer.key, offered)
@@ -38,19 +38,31 @@ pub const max_refusals = 1_000  // For each service.
 
 data SavedRefusal is sql.Row { id: Int, tries: Int }
 
+// The columns that make two tries one refusal.
+type SameRefusal {}
+
 // A rebuilt service may try the same version for days, so a key's repeats are counted in one row.
-// The history is still locked, so no other announcement can change the service's refusals
-// meanwhile.
+// A leftover tries ever newer ones, so all of its tries under one fence are too. The history is
+// still locked, so no other announcement can change the service's refusals meanwhile.
 fn record_refusal(edit tx: Tx, announcer: Announcer, offered: Announcement, refusal: Refusal) {
   refusals = access.own_refusals(announcer)
+  same_refusal: sql.Fragment<SameRefusal> = if refusal.fence is none {
+    "(service_id, entry_number, version, key_id) where fenced_by is null"
+  } else {
+    "(service_id, key_id, fenced_by) where fenced_by is not null"
+  }
+
   saved = row.required(tx.execute_one<SavedRefusal>("""
     insert into {refusals}
-      (service_id, key_id, key_label, entry_number, version_on_record, version, endpoints, reason)
+      (service_id, key_id, key_label, entry_number, version_on_record, version, endpoints, reason,
+        fenced_by)
     values ({announcer.service.id}, {announcer.key.id}, {announcer.key.label},
       {refusal.current.number}, {refusal.current.version},
-      {offered.version}, {json.AsText(offered.endpoints)}, {refusal.reason})
-    on conflict (service_id, entry_number, version, key_id) do update
-    set tries = refusal.tries + 1, endpoints = excluded.endpoints, last_tried_at = excluded.last_tried_at
+      {offered.version}, {json.AsText(offered.endpoints)}, {refusal.reason}, {refusal.fence?.entry_number})
+    on conflict {same_refusal} do update
+    set tries = refusal.tries + 1, endpoints = excluded.endpoints, last_tried_at = excluded.last_tried_at,
+      version = excluded.version, entry_number = excluded.entry_number,
+      version_on_record = excluded.version_on_record
     returning id, tries
     """))
 
@@ -65,25 +77,26 @@ fn record_refusal(edit tx: Tx, announcer: Announcer, offered: Announcement, refu
 }
 
 pub fn reset(edit tx: Tx, _: Engineer, service: Service, wanted: Reset) {
-  claim before update_tail(_, locked, _) { locked == service }
+  claim before update_tail(_, locked, _, _) { locked == service }
   claim before Tail.reset(_, judged) { judged == wanted }
 
   // It only succeeds if the reset was accepted under the lock.
   claim if succeeds { update_tail returned _ }
 
-  update_tail(edit tx, service, tail => {
+  update_tail(edit tx, service, wanted.keys_to_fence.map(key => key.id), tail => {
     claim if succeeds { Tail.reset returned _ }
 
     tail.reset(wanted)
   })
 }
 
-// Locks the service's current version and history until the transaction ends, and saves what
-// `change` makes of them. A history only grows, so this loads just its current version and a vacant
-// row for the next entry.
+// Locks the service's current version, history and fences until the transaction ends, and saves
+// what `change` makes of them. A history only grows, so this loads just its current version, a
+// vacant row for the next entry, and the fences on the keys that have these ids.
 fn update_tail<T: Owned>(
   edit tx: Tx,
   service: Service,
+  key_ids: [Text],
   change: pure fn(edit Tail) -> T fails error.Error,
 ) -> T {
   entry_id = db_group.next_id(edit tx, "history (id)")
@@ -92,10 +105,13 @@ fn update_tail<T: Owned>(
 
   (result, _) = db_group.update_several(
     edit tx,
-    Tail {},
+    Tail { fences: Map.of(key_ids, id => (id, none)) },
     (tail, groups) => {
       groups.add(current_key, edit tail.current, current_table, _ => true)
       groups.add(entry_key, edit tail.added, history_table, _ => true)
+      for key_id, edit fence in tail.fences {
+        groups.add(db_group.key(["{service.id}", key_id]), edit fence, fence_table, _ => true)
+      }
     },
     tail => keep_rules(edit tail, change),
   )
@@ -109,6 +125,11 @@ fn current_table(edit current: Current?, edit tables: db_group.Tables) {
 
 fn history_table(edit entry: Entry?, edit tables: db_group.Tables) {
   tables.row("history (service_id, id)", edit entry)
+  tables.lock_by(["service_id"])
+}
+
+fn fence_table(edit fence: Fence?, edit tables: db_group.Tables) {
+  tables.row("fence (service_id, key_id)", edit fence)
   tables.lock_by(["service_id"])
 }
 

@@ -6,7 +6,7 @@ import server/db { Tx }
 import server/http { Response }
 import server/verbs { Verbs }
 import ./access { Engineer }
-import ./arbiter { Entry, Reason }
+import ./arbiter { Entry, Key, Reason }
 import ./history
 import ./layout { Paging }
 import ./serial { Version }
@@ -40,7 +40,8 @@ fn show_history(engineer: Engineer, edit tx: Tx, name: Str, paging: Paging) -> R
 fn entry_row(dated: DatedEntry) -> Html {
   entry = dated.entry
   how: Html = match (entry.reset_by, entry.reset_reason) {
-    (some(engineer), some(reason)) => "Reset by {engineer}: {reason}"
+    (some(engineer), some(reason)) =>
+      "Reset by {engineer}: {reason}{fenced_list(entry.fenced_keys.value)}"
     else => "Announced by {recorded_key(entry.key_label, entry.key_id)}"
   }
 
@@ -53,6 +54,16 @@ fn entry_row(dated: DatedEntry) -> Html {
       <td>{layout.when(dated.added_at)}</td>
     </tr>
     """
+}
+
+fn fenced_list(keys: [Key]) -> Html {
+  if keys.is_empty() { return "" }
+  var items = List<Html>()
+  for key in keys {
+    items.push("<li>Fenced {layout.key_name(key.label, key.id)}</li>")
+  }
+
+  "<ul>{items}</ul>"
 }
 
 data Refused is Row {
@@ -87,11 +98,12 @@ fn show_refusals(engineer: Engineer, edit tx: Tx, name: Str, paging: Paging) -> 
 
 fn refusal_row(refused: Refused) -> Html {
   distance = serial.distance(refused.version_on_record, refused.version)
+  comparison = if refused.reason is :fenced { "" } else { ", at distance {distance}" }
   """
     <tr>
       <td><code>{refused.version}</code></td>
       <td><code>{refused.version_on_record}</code> (entry {refused.entry_number})</td>
-      <td><b>{refused.reason.name}</b>, at distance {distance}. {refused.reason.explanation}</td>
+      <td><b>{refused.reason.name}</b>{comparison}. {refused.reason.explanation}</td>
       <td>{layout.endpoint_list(refused.endpoints.value)}</td>
       <td>{refused.tries}</td>
       <td>{layout.when(refused.last_tried_at)}</td>

@@ -75,6 +75,29 @@ test "simultaneous new refusals each drop one, and on a tie the one first tried 
   })
 }
 
+test "a fence's row is ordered, counted and dropped like any other" {
+  with_server(() => {
+    ada = admin()
+    billing = set_up(ada)
+    leftover = scenes.add_key(ada, "old")
+    expect scenes.open_form(ada).filled_in(80_000).fencing([leftover]).send(ada).status() == 303
+    expect offer(billing, 80_001).status() == 201
+    store_refusals("billing", versions(1, 1_000))
+
+    expect offer(leftover.client, 90_001).status() == 403
+    expect_stale(billing, 1_001)
+    expect offer(leftover.client, 90_002).status() == 403
+    expect shown(ada) == ["1001 x 1", "90002 x 2"] + tried_once(3, 1_000)
+
+    run_sql([
+      "update refusal set last_tried_at = now() - interval '2 hours' where reason = 'fenced'",
+    ])
+    expect_stale(billing, 1_002)
+    expect offer(leftover.client, 90_003).status() == 403
+    expect shown(ada) == ["90003 x 1"] + tried_once(4, 1_002)
+  })
+}
+
 // A copy of the last release can add these while this one is being deployed.
 test "a service that has too many comes down to 1,000 at its next new row, and not at a repeat" {
   with_server(() => {

@@ -4,34 +4,44 @@ import markup
 import server/db { Tx }
 import server/http { Response }
 import server/verbs { Verbs }
-import ./access { Engineer }
-import ./arbiter { Announcement, Endpoint, Endpoints, Entry, Justification, Reset }
+import ./access { Engineer, LatestEntry, LiveKey }
+import ./arbiter { Announcement, Endpoint, Endpoints, Justification, Key, Reset }
 import ./history
 import ./layout
 import ./serial { Version }
 
 pub fn add_routes(edit router: http.Router<Text>) {
-  router.query("GET /services/:name/reset", show_form)
+  router.read_with_access("GET /services/:name/reset", show_form)
   router.change("POST /services/:name/reset", submit_form)
 }
 
 // The fields are as they were typed, so that a refused form can be shown again. Each is none only
-// if it was left out.
-data ResetForm { last_entry: Int, version: Text?, endpoints: Text?, reason: Text? }
+// if it was left out. `fence` has the ids of the ticked keys.
+data ResetForm {
+  last_entry: Int,
+  version: Text?,
+  endpoints: Text?,
+  reason: Text?,
+  fence: List<Text> = [],
+}
+
 ResetForm is http.Form { null_is_none = false }
 
 data Refused { form: ResetForm, problem: error.Error }
 
-fn show_form(engineer: Engineer, edit tx: Tx, name: Str) -> Response {
-  form_page(edit tx, engineer, name, refused: none)
+fn show_form(engineer: Engineer, name: Str) -> Response {
+  db.snapshot(tx => form_page(edit tx, engineer, name, refused: none))
 }
 
 // A refused form has what was typed, but is otherwise as if it had just been opened.
 fn form_page(edit tx: Tx, engineer: Engineer, name: Str, refused: Refused?) -> Response {
-  latest = access.latest_entry(edit tx, access.find_service(edit tx, engineer, name))
+  service = access.find_service(edit tx, engineer, name)
+  latest = access.latest_entry(edit tx, service)
+  keys = access.live_keys(edit tx, engineer, service)
   on_record = latest?.endpoints.value else []
   typed = refused?.form
   endpoints = typed?.endpoints else on_record.join("\n")
+  ticked = Set.of(typed?.fence else [])
   alert: Html = if refused is some(last_try) {
     "<p role='alert'>{last_try.problem.public_message()}</p>"
   } else {
@@ -51,6 +61,11 @@ fn form_page(edit tx: Tx, engineer: Engineer, name: Str, refused: Refused?) -> R
         <label>Version <input name="version" value="{typed?.version else ""}" type="number" min="0" max="4294967295" required></label>
         <label>Endpoints, one on each line <textarea name="endpoints" rows="4">{endpoints}</textarea></label>
         <label>Reason <input name="reason" value="{typed?.reason else ""}" maxlength="1000" required></label>
+        <fieldset>
+          <legend>Keys to fence</legend>
+          <p>A fenced key can't announce until its fence is lifted, on the Keys page.</p>
+          {keys.map(live => key_choice(live, latest, is_ticked: ticked.has(live.key.id)))}
+        </fieldset>
         <button>Reset</button>
       </form>
       """,
@@ -58,11 +73,24 @@ fn form_page(edit tx: Tx, engineer: Engineer, name: Str, refused: Refused?) -> R
   )
 }
 
-fn describe_record(latest: Entry?) -> Html {
+fn describe_record(latest: LatestEntry?) -> Html {
   entry = latest else return "<p>No version is on record.</p>"
   """
     <p>Version {entry.version} is on record, as entry {entry.number}. Its endpoints are:</p>
     <p>{layout.endpoint_list(entry.endpoints.value)}</p>
+    """
+}
+
+fn key_choice(live: LiveKey, latest: LatestEntry?, is_ticked: Bool) -> Html {
+  name = layout.key_name(live.key.label, live.key.id)
+  is_latest = latest?.key_id == live.key.id
+  mark: Html = if is_latest { " <b>announced the current entry</b>" } else { "" }
+  if live.fenced_by is some(number) {
+    return "<p class='key'>{name}{mark} is already fenced, by entry {number}</p>"
+  }
+
+  """
+    <label class='key'><input type="checkbox" name="fence" value="{live.key.id}" checked={is_ticked}> {name}{mark}</label>
     """
 }
 
@@ -97,17 +125,29 @@ fn force_reset(engineer: Engineer, edit tx: Tx, name: Str, form: ResetForm) {
 
   claim if succeeds { history.reset returned _ }
 
-  reset = Reset {
-    last_entry: form.last_entry,
-    content: Announcement {
-      version: parse_version(form.version),
-      endpoints: parse_endpoints(form.endpoints),
-    },
-    engineer_name: access.name_of(edit tx, engineer),
-    reason: parse_reason(form.reason),
+  content = Announcement {
+    version: parse_version(form.version),
+    endpoints: parse_endpoints(form.endpoints),
   }
 
-  history.reset(edit tx, engineer, access.find_service(edit tx, engineer, name), reset)
+  reason = parse_reason(form.reason)
+  engineer_name = access.name_of(edit tx, engineer)
+  service = access.find_service(edit tx, engineer, name)
+  keys_to_fence = pick_keys(access.live_keys(edit tx, engineer, service), form.fence)
+  reset = Reset { last_entry: form.last_entry, content, engineer_name, reason, keys_to_fence }
+  history.reset(edit tx, engineer, service, reset)
+}
+
+fn pick_keys(keys: [LiveKey], ids: [Text]) -> List<Key> {
+  ticked = Set.of(ids)
+  live_ids = Set.of(keys.map(live => live.key.id))
+  if not live_ids.has_all(ticked) {
+    fail error.conflict(
+      "A key that you ticked isn't a live key of this service. Check the list, and try again."
+    )
+  }
+
+  keys.map(live => live.key).filter(key => ticked.has(key.id))
 }
 
 fn parse_version(typed: Text?) -> Version {

@@ -200,7 +200,14 @@ pub fn reset(
 }
 
 // A reset's form, with what a browser would send from it.
-pub data OpenForm { path: Text, last_entry: Text, version: Text, endpoints: Text, reason: Text }
+pub data OpenForm {
+  path: Text,
+  last_entry: Text,
+  version: Text,
+  endpoints: Text,
+  reason: Text,
+  ticked: List<Text>,
+}
 
 pub fn form_on(page: Reply) -> OpenForm {
   OpenForm {
@@ -209,6 +216,10 @@ pub fn form_on(page: Reply) -> OpenForm {
     version: between(page.body, `name="version" value="`, `"`),
     endpoints: between(page.body, `rows="4">`, "</textarea>").trim_prefix("\n"),
     reason: between(page.body, `name="reason" value="`, `"`),
+    ticked: page.body.split_text("<input type=\"checkbox\"")
+      .list()[1..]
+      .filter(rest => rest.cut('>').0.contains("checked"))
+      .map(rest => between(rest, `value="`, `"`)),
   }
 }
 
@@ -225,15 +236,28 @@ pub fn OpenForm.filled_in(
   OpenForm { ..self, version: "{version}", endpoints, reason }
 }
 
+pub fn OpenForm.fencing(self, keys: [TestKey]) -> OpenForm {
+  OpenForm { ..self, ticked: keys.map(key => key.id) }
+}
+
 pub fn OpenForm.send(self, engineer: TestClient) -> Reply {
-  fields: [(Str, Str)] = [
+  var fields: List<(Str, Str)> = [
     ("last_entry", @last_entry),
     ("version", @version),
     ("endpoints", @endpoints),
     ("reason", @reason),
   ]
 
+  for id in @ticked { fields.push(("fence", id)) }
   submit(engineer, @path, fields)
+}
+
+// Returns the line for each key on a reset's form, with "[]" for a box.
+pub fn key_choices(page: Reply) -> List<Text> {
+  page.body.split_text(" class='key'>").list()[1..].map(rest => {
+    line = rest.cut_text("</label>").0.cut_text("</p>").0
+    "{if line.starts_with("<input") { "[]" } else { "" }}{strip_tags(line)}"
+  })
 }
 
 pub fn alert_on(page: Reply) -> Text { between(page.body, "<p role='alert'>", "</p>") }

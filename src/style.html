@@ -11,5 +11,9 @@
   time { white-space: nowrap }
   label { display: block; max-width: 28rem; margin-bottom: .75rem }
   input, textarea { display: block; box-sizing: border-box; width: 100% }
+  input[type=checkbox] { display: inline; width: auto }
+  fieldset { margin: 0 0 .75rem; border: 1px solid #8886 }
+  .key { max-width: none; margin: .25rem 0; overflow-wrap: anywhere }
+  td ul { margin: 0; padding-left: 1.25rem }
   input, textarea, button { font: inherit }
 </style>

@@ -1,0 +1,153 @@
+// A reset fences keys, which then can't announce.
+import keys { KeyChecks }
+import server/scenarios { Reply, TestClient, wait }
+import server/test_db
+import ./scenes {
+  TestKey, add_key, admin, announce, form_on, key_choices, offer, open_form, origins, refusals,
+  stored_versions, with_server,
+}
+
+with scenarios, Keys, KeyChecks = scenes.test_keys()
+
+// "billing" has two keys, and the leftover's has announced 90000.
+data Rebuild { ada: TestClient, leftover: TestKey, rebuilt: TestKey }
+
+fn set_up() -> Rebuild {
+  ada = admin()
+  _ = scenes.register(ada, "billing")
+  leftover = add_key(ada, "old")
+  wait(1s)
+  rebuilt = add_key(ada, "new")
+  expect offer(leftover.client, 90_000).status() == 201
+  Rebuild { ada, leftover, rebuilt }
+}
+
+fn reset_fencing(ada: TestClient, version: Int, keys: [TestKey]) {
+  expect open_form(ada).filled_in(version).fencing(keys).send(ada).status() == 303
+}
+
+fn is_fenced(reply: Reply) -> Bool { reply.status() == 403 and reply.text_at("code") == "fenced" }
+
+test "a reset's form has a box for each live key that isn't fenced, and marks the last to announce" {
+  with_server(() => {
+    Rebuild { ada, leftover, rebuilt } = set_up()
+    _ = scenes.add_service(ada, "search")
+    scenes.revoke(ada, add_key(ada, "gone"))
+    page = ada.get("/services/billing/reset")
+    expect form_on(page).ticked.is_empty()
+    expect key_choices(page)
+      == ["[] {leftover.name()} announced the current entry", "[] {rebuilt.name()}"]
+
+    reset_fencing(ada, 1, [leftover])
+    expect key_choices(ada.get("/services/billing/reset"))
+      == ["{leftover.name()} is already fenced, by entry 2", "[] {rebuilt.name()}"]
+  })
+}
+
+test "a reset fences any or all of the keys, or none, and its entry names them once each" {
+  (fences_leftover, fences_rebuilt) = (each(false, true), each(false, true))
+  with_server(() => {
+    Rebuild { ada, leftover, rebuilt } = set_up()
+    ticked = [leftover, rebuilt].filter(key => if key.label == "old" {
+      fences_leftover
+    } else {
+      fences_rebuilt
+    })
+
+    reset_fencing(ada, 1, ticked + ticked)
+
+    expect is_fenced(offer(leftover.client, 2)) == fences_leftover
+    expect is_fenced(offer(rebuilt.client, 3)) == fences_rebuilt
+    for key in ticked { scenes.revoke(ada, key) }
+    expect origins(ada)[1]
+      == "Reset by ada: Rebuilt{ticked.map(key => "Fenced {key.name()}").join("")}"
+  })
+}
+
+test "a later reset leaves a fence alone, even if it names that key" {
+  with_server(() => {
+    Rebuild { ada, leftover, .. } = set_up()
+    reset_fencing(ada, 1, [leftover])
+    expect is_fenced(offer(leftover.client, 5))
+    reset_fencing(ada, 2, [])
+    expect is_fenced(offer(leftover.client, 6))
+    reset_fencing(ada, 3, [leftover])
+    expect is_fenced(offer(leftover.client, 7))
+
+    expect refusals(ada) == ["{leftover.name()}: fenced 7 against 3 (entry 4) x 3"]
+    expect key_choices(ada.get("/services/billing/reset"))[0].ends_with("by entry 2")
+  })
+}
+
+test "a refused reset keeps its ticks, and fences nothing" {
+  with_server(() => {
+    Rebuild { ada, leftover, .. } = set_up()
+    revoked = add_key(ada, "gone")
+    scenes.revoke(ada, revoked)
+    _ = scenes.register(ada, "search")
+    key = add_key(ada, "ci", "search")
+    expect announce(key.client, "search", 50).status() == 201
+    opened = open_form(ada, "search").fencing([key])
+    for (version, status) in [(50, 409), (-1, 400)] {
+      refused = opened.filled_in(version).send(ada)
+      expect refused.status() == status and form_on(refused) == opened.filled_in(version)
+    }
+
+    for id in [leftover.id, revoked.id, "", "\u{0}", key.id[..8]] {
+      refused = scenes.OpenForm { ..opened.filled_in(1), ticked: [key.id, id] }.send(ada)
+      expect refused.status() == 409 and form_on(refused) == opened.filled_in(1)
+    }
+
+    expect open_form(ada).filled_in(1).fencing([revoked]).send(ada).status() == 409
+    expect stored_versions().sorted() == [50, 90_000]
+    expect test_db.rows("select key_id from fence").is_empty()
+    expect announce(key.client, "search", 51).status() == 201
+  })
+}
+
+test "a fenced key's reply is the same for every version, and says nothing of the reset" {
+  with_server(() => {
+    Rebuild { ada, leftover, .. } = set_up()
+    reset_fencing(ada, 1, [leftover])
+    for version in [0, 1, 2, 2_147_483_649] {
+      reply = offer(leftover.client, version)
+      expect reply.status() == 403
+      expect reply.body == `{"error":"This key is fenced, so it can't announce.","code":"fenced"}`
+    }
+
+    // These aren't tries.
+    _ = scenes.register(ada, "search")
+    expect offer(leftover.client, -1).status() == 400
+    expect announce(leftover.client, "search", 1).text_at("code") == "wrong_service"
+    expect refusals(ada) == ["{leftover.name()}: fenced 2147483649 against 1 (entry 2) x 4"]
+    expect not ada.get("/services/billing/refusals").contains("distance")
+  })
+}
+
+test "a repeat under an Idempotency-Key gets its first answer, from before or after the fence" {
+  with_server(() => {
+    Rebuild { ada, leftover, .. } = set_up()
+    [accepted, stale, fenced] = ["a", "b", "c"].map(key => {
+      leftover.client.with_header("idempotency-key", key)
+    }) else panic("there are three")
+
+    expect offer(accepted, 90_001).status() == 201 and offer(stale, 7).status() == 409
+    reset_fencing(ada, 1, [leftover])
+    expect offer(accepted, 90_001).status() == 201 and offer(stale, 7).text_at("code") == "stale"
+    expect is_fenced(offer(fenced, 8)) and is_fenced(offer(fenced, 8))
+
+    expect stored_versions() == [90_000, 90_001, 1]
+    expect refusals(ada)[0] == "{leftover.name()}: fenced 8 against 1 (entry 3) x 1"
+  })
+}
+
+test "a fenced key is listed among removed engineers' keys" {
+  with_server(() => {
+    Rebuild { ada, leftover, .. } = set_up()
+    reset_fencing(ada, 1, [leftover])
+    grace = scenes.add_admin("grace")
+    expect scenes.try_remove(grace, "ada", scenes.password_of("grace")).status() == 303
+    expect grace.get("/engineers").body.contains("<td>old</td>")
+    expect is_fenced(offer(leftover.client, 2))
+  })
+}
