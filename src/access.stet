@@ -123,6 +123,20 @@ pub fn history_of(_: Engineer, service: Service) -> sql.Rows<History> {
   History.rows().where("service_id = {service.id}").read_only()
 }
 
+// Counts the entries that these keys have announced since the one numbered `after`.
+pub fn count_entries_by(
+  edit tx: Tx,
+  engineer: Engineer,
+  service: Service,
+  keys: [Key],
+  after: Int,
+) -> Size {
+  row.required(tx.one<Size>("""
+    select count(*) from {history_of(engineer, service)}
+    where number > {after} and key_id = any({keys.map(key => key.id)})
+    """))
+}
+
 pub fn current_versions(_: Engineer) -> sql.Rows<CurrentVersions> {
   CurrentVersions.rows().read_only()
 }

@@ -121,19 +121,22 @@ pub type Justification = Text
   where not it.is_blank() and it.char_count() <= 1_000, "must have 1 to 1000 characters"
 
 // `last_entry` is the number of the last entry that the engineer saw, or 0 if there was none.
+// `excused_entries` is how many of those after it were announced by `keys_to_fence`.
 pub data Reset {
   last_entry: Int,
   content: Announcement,
   engineer_name: Text,
   reason: Justification,
   keys_to_fence: List<Key>,
+  excused_entries: Size,
 }
 
 // Adds the reset to the history, whether or not its version is newer, and fences its keys.
 pub fn Tail.reset(edit self, reset: Reset) {
   claim succeeds == match old @current {
-    some(current) => reset.last_entry == current.number and reset.content.version != current.version
-    none => reset.last_entry == 0
+    some(current) => reset.last_entry + reset.excused_entries == current.number
+      and reset.content.version != current.version
+    none => reset.last_entry + reset.excused_entries == 0
   }
 
   claim if succeeds {
@@ -147,8 +150,9 @@ pub fn Tail.reset(edit self, reset: Reset) {
 
   claim if fails { identical(self, old self) }
 
-  // Otherwise a form that was left open, or sent twice, could undo later announcements.
-  if reset.last_entry != @last_number() {
+  // Otherwise a form that was left open, or sent twice, could undo later announcements. Those by
+  // the keys that it fences are excused, or a leftover could block its own fencing.
+  if reset.last_entry != @last_number() - reset.excused_entries {
     fail error.conflict(
       "The history has changed since you opened the form. Check it, and try again."
     )

@@ -1,5 +1,6 @@
 // A reset fences keys, which then can't announce.
 import keys { KeyChecks }
+import tasks
 import server/scenarios { Reply, TestClient, wait }
 import server/test_db
 import ./scenes {
@@ -149,5 +150,110 @@ test "a fenced key is listed among removed engineers' keys" {
     expect scenes.try_remove(grace, "ada", scenes.password_of("grace")).status() == 303
     expect grace.get("/engineers").body.contains("<td>old</td>")
     expect is_fenced(offer(leftover.client, 2))
+  })
+}
+
+// ## A form that was left open
+
+type Interloper = other_key | reset | unrecorded_key
+
+test "a reset overrides what the keys that it fences have announced since, and nothing else" {
+  (interloper, position) = (each(Interloper.all), each(0..3))
+  with_server(() => {
+    Rebuild { ada, leftover, rebuilt } = set_up()
+    opened = open_form(ada).filled_in(1)
+    for i in 0..3 {
+      version = 90_001 + i
+      if i != position {
+        expect offer(leftover.client, version).status() == 201
+        continue
+      }
+
+      match interloper {
+        :other_key => expect offer(rebuilt.client, version).status() == 201
+        :reset => reset_fencing(ada, version, [])
+        :unrecorded_key => scenes.run_sql([
+          "insert into history (service_id, number, version, endpoints) values (1, {i + 2}, {version}::bigint, '[]')",
+          "update current_version set number = {i + 2}, version = {version}::bigint",
+        ])
+      }
+    }
+
+    for keys in [List<TestKey>(), [leftover], [rebuilt]] {
+      expect opened.fencing(keys).send(ada).status() == 409
+    }
+
+    status = opened.fencing([leftover, rebuilt]).send(ada).status()
+    expect status == if interloper is :other_key { 303 } else { 409 }
+  })
+}
+
+test "fencing doesn't excuse repeating the current version, or a last entry that no form had" {
+  with_server(() => {
+    Rebuild { ada, leftover, .. } = set_up()
+    opened = open_form(ada).fencing([leftover])
+    expect offer(leftover.client, 90_001).status() == 201
+    expect opened.filled_in(90_001).send(ada).status() == 409
+    for number in [-1, 3, Int.min_value(), Int.max_value()] {
+      forged = scenes.OpenForm { ..opened.filled_in(1), last_entry: "{number}" }
+      expect forged.send(ada).status() == 409
+    }
+
+    // The version that the form showed is no longer the current one.
+    expect opened.filled_in(90_000).send(ada).status() == 303
+    expect opened.filled_in(1).send(ada).status() == 409
+    expect stored_versions() == [90_000, 90_001, 90_000]
+  })
+}
+
+// The leftover announces `count` versions, four at a time, and the reset is sent as it gets to
+// the one at `reset_at`.
+fn race_a_leftover(scene: Rebuild, count: Int, reset_at: Int) {
+  Rebuild { ada, leftover, .. } = scene
+  opened = open_form(ada).filled_in(1).fencing([leftover])
+  var accepted = List<Int>()
+  for first in 0..count by 4 {
+    (replies, _) = tasks.all(
+      () => tasks.map_index(4, i => offer(leftover.client, 90_001 + first + i)),
+      () => if first == reset_at { expect opened.send(ada).status() == 303 },
+    )
+
+    for i, reply in replies {
+      if reply.status() == 201 {
+        accepted.push(90_001 + first + i)
+      } else {
+        expect is_fenced(reply) or (reply.status() == 409 and reply.text_at("code") == "stale")
+      }
+    }
+  }
+
+  expect stored_versions() == [90_000] + accepted.sorted() + [1]
+}
+
+test "a leftover that keeps announcing can't block its own fencing, or get past it" {
+  set_time_limit(5m)
+  with_server(() => race_a_leftover(set_up(), count: 200, reset_at: 100))
+}
+
+test "in any order, a leftover's announcement is saved before the reset that fences it, or not at all" {
+  set_time_limit(5m)
+  with_server(() => {
+    scene = set_up()
+    simulate(only: [], () => race_a_leftover(scene, count: 4, reset_at: 0))
+  })
+}
+
+test "whatever fails, a reset and its fences are saved together or not at all" {
+  set_time_limit(5m)
+  with_server(() => {
+    Rebuild { ada, leftover, rebuilt } = set_up()
+    opened = open_form(ada).filled_in(1).fencing([leftover, rebuilt])
+    reply = simulate(() => opened.send(ada))
+
+    // This waits for the history's lock, so the reset is over by then.
+    is_saved = is_fenced(offer(leftover.client, 90_000))
+    expect is_fenced(offer(rebuilt.client, 90_000)) == is_saved
+    expect stored_versions().has(1) == is_saved
+    if reply.end is :status(303) { expect is_saved }
   })
 }

@@ -76,6 +76,12 @@ fn record_refusal(edit tx: Tx, announcer: Announcer, offered: Announcement, refu
     """)
 }
 
+// Stops the history from changing until the transaction ends, for a caller who has to read it
+// first.
+pub fn lock(edit tx: Tx, _: Engineer, service: Service) {
+  update_tail(edit tx, service, [], _ => ())
+}
+
 pub fn reset(edit tx: Tx, _: Engineer, service: Service, wanted: Reset) {
   claim before update_tail(_, locked, _, _) { locked == service }
   claim before Tail.reset(_, judged) { judged == wanted }

@@ -133,8 +133,13 @@ fn force_reset(engineer: Engineer, edit tx: Tx, name: Str, form: ResetForm) {
   reason = parse_reason(form.reason)
   engineer_name = access.name_of(edit tx, engineer)
   service = access.find_service(edit tx, engineer, name)
+
+  // Without the lock, a leftover could add an entry after they've been counted.
+  history.lock(edit tx, engineer, service)
   keys_to_fence = pick_keys(access.live_keys(edit tx, engineer, service), form.fence)
-  reset = Reset { last_entry: form.last_entry, content, engineer_name, reason, keys_to_fence }
+  last_entry = form.last_entry
+  excused_entries = access.count_entries_by(edit tx, engineer, service, keys_to_fence, last_entry)
+  reset = Reset { last_entry, content, engineer_name, reason, keys_to_fence, excused_entries }
   history.reset(edit tx, engineer, service, reset)
 }
 

@@ -90,6 +90,26 @@ test "an announcement that gets no turn in 20 seconds is told to retry, and isn'
   })
 }
 
+test "an announcement that waits behind the reset that fences it is refused, and one ahead of it is overridden" {
+  with_server(() => {
+    ada = admin()
+    _ = scenes.register(ada, "billing")
+    leftover = scenes.add_key(ada, "old")
+    expect scenes.offer(leftover.client, 90_000).status() == 201
+    opened = scenes.open_form(ada).filled_in(1).fencing([leftover])
+    (_, statuses) = tasks.all(
+      () => freeze_histories(seconds: 5),
+      () => tasks.map_index(3, i => {
+        _ = tasks.sleep(500ms * (i + 1))
+        reply = if i == 1 { opened.send(ada) } else { scenes.offer(leftover.client, 90_001 + i) }
+        reply.status()
+      }),
+    )
+
+    expect statuses == [201, 303, 403] and scenes.stored_versions() == [90_000, 90_001, 1]
+  })
+}
+
 // ## The times on the console
 
 // Returns the time in the top row of one of billing's pages.
