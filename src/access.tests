@@ -21,6 +21,13 @@ fn set_up_service(name: Str) -> Customer {
   fields = "last_entry=1&version=0&endpoints={name}:81&reason=Rebuilt+{name}"
   expect ada.post("/services/{name}/reset", fields, :form).status() == 303
 
+  // A second key is fenced, and then that fence is lifted.
+  spare = scenes.add_key(ada, "{name}-spare", name)
+  fencing = scenes.open_form(ada, name).filled_in(3, "{name}:82", "Fenced {name}").fencing([spare])
+  expect fencing.send(ada).status() == 303
+  expect scenes.announce(spare.client, name, 4).status() == 403
+  expect scenes.lift(ada, spare, fenced_by: 3, service: name).status() == 303
+
   // One invitee joins and changes their password, and another is removed. The joiner starts with
   // Ada's password, so that their request is an example that works for her too.
   first_password = scenes.admin_password

@@ -175,6 +175,17 @@ pub fn Tail.reset(edit self, reset: Reset) {
   }
 }
 
+// Lifts the key's fence, if it has one. `seen` is the fence that the engineer's page showed.
+pub fn Tail.lift(edit self, key_id: Str, seen: Fence) {
+  if @fence_on(key_id) is some(fence) and fence != seen {
+    fail error.conflict(
+      "Another reset has fenced this key since you opened the page. Check it, and try again."
+    )
+  }
+
+  @fences[key_id] = none
+}
+
 fn Tail.fence_on(self, key_id: Str) -> Fence? {
   @fences.get(key_id) else panic("an update's keys are loaded with its tail")
 }

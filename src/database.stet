@@ -163,7 +163,8 @@ pub Migrations is db.Schema {
     ).block_rollback(),
 
     // An entry names the keys that it fenced for good, and a fence lasts until it's lifted. A
-    // revoked key's is left behind, where nothing reads it. An older build would ignore them all.
+    // revoked key's is left behind, since its id isn't used again. An older build would ignore them
+    // all.
     db.step(
       "create_fence",
       """

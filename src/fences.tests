@@ -1,11 +1,11 @@
 // A reset fences keys, which then can't announce.
 import keys { KeyChecks }
 import tasks
-import server/scenarios { Reply, TestClient, wait }
+import server/scenarios { Reply, TestClient, anonymous, wait }
 import server/test_db
 import ./scenes {
-  TestKey, add_key, admin, announce, form_on, key_choices, offer, open_form, origins, refusals,
-  stored_versions, with_server,
+  TestKey, add_key, admin, announce, fence_on, form_on, key_choices, lift, offer, open_form,
+  origins, refusals, stored_versions, with_server,
 }
 
 with scenarios, Keys, KeyChecks = scenes.test_keys()
@@ -255,5 +255,75 @@ test "whatever fails, a reset and its fences are saved together or not at all" {
     expect is_fenced(offer(rebuilt.client, 90_000)) == is_saved
     expect stored_versions().has(1) == is_saved
     if reply.end is :status(303) { expect is_saved }
+  })
+}
+
+// ## Lifting
+
+test "any engineer lifts one fence from the Keys page, with their own password" {
+  with_server(() => {
+    Rebuild { ada, leftover, rebuilt } = set_up()
+    bob = scenes.add_bob(ada)
+    reset_fencing(ada, 1, [leftover, rebuilt])
+    path = "/services/billing/keys/{rebuilt.id}/lift"
+    shown = scenes.between(bob.get("/services/billing/keys").body, "action=\"{path}\"", "</form>")
+    expect shown.contains(`name="fenced_by" value="2"`) and shown.contains(`name="password"`)
+
+    expect scenes.submit(bob, path, [("fenced_by", "2")]).status() == 400
+    for password in ["", scenes.admin_password] {
+      expect lift(bob, rebuilt, 2, password).status() == 403
+    }
+
+    for stranger in [anonymous(), rebuilt.client] {
+      expect lift(stranger, rebuilt, 2).status() == 401
+    }
+
+    expect fence_on(bob, rebuilt) == "Fenced by entry 2" and is_fenced(offer(rebuilt.client, 2))
+    expect lift(bob, rebuilt, 2, scenes.bobs_password).status() == 303
+    expect fence_on(bob, rebuilt) == "None" and fence_on(bob, leftover) == "Fenced by entry 2"
+
+    // The fence's refusal is of the same version and entry, and stays apart.
+    expect offer(rebuilt.client, 2).status() == 201 and is_fenced(offer(leftover.client, 2))
+    expect lift(ada, leftover, 2).status() == 303 and offer(leftover.client, 2).status() == 409
+    expect refusals(ada)[..2] == [
+      "{leftover.name()}: duplicate 2 against 2 (entry 3) x 1",
+      "{leftover.name()}: fenced 2 against 2 (entry 3) x 1",
+    ]
+  })
+}
+
+test "lifting changes nothing if the key isn't fenced, or isn't that service's" {
+  with_server(() => {
+    Rebuild { ada, leftover, rebuilt } = set_up()
+    _ = scenes.register(ada, "search")
+    reset_fencing(ada, 1, [leftover])
+    expect lift(ada, rebuilt, 2).status() == 303
+    expect lift(ada, leftover, 2, service: "search").status() == 303
+    expect lift(ada, leftover, 2, service: "nothing").status() == 404
+    expect is_fenced(offer(leftover.client, 2)) and stored_versions() == [90_000, 1]
+
+    scenes.revoke(ada, leftover)
+    expect lift(ada, leftover, 2).status() == 303 and offer(leftover.client, 2).status() == 401
+  })
+}
+
+test "in any order, a lift that's sent twice never lifts a later reset's fence" {
+  set_time_limit(5m)
+  with_server(() => {
+    Rebuild { ada, leftover, .. } = set_up()
+    reset_fencing(ada, 1, [leftover])
+    (repeat, _) = simulate(
+      only: [],
+      () => tasks.all(
+        () => lift(ada, leftover, 2).status(),
+        () => {
+          expect lift(ada, leftover, 2).status() == 303
+          reset_fencing(ada, 2, [leftover])
+        },
+      ),
+    )
+
+    expect repeat is 303 | 409
+    expect fence_on(ada, leftover) == "Fenced by entry 3" and is_fenced(offer(leftover.client, 3))
   })
 }

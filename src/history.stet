@@ -96,6 +96,10 @@ pub fn reset(edit tx: Tx, _: Engineer, service: Service, wanted: Reset) {
   })
 }
 
+pub fn lift(edit tx: Tx, _: Engineer, service: Service, key_id: Str, seen: Fence) {
+  update_tail(edit tx, service, [key_id], tail => tail.lift(key_id, seen))
+}
+
 // Locks the service's current version, history and fences until the transaction ends, and saves
 // what `change` makes of them. A history only grows, so this loads just its current version, a
 // vacant row for the next entry, and the fences on the keys that have these ids.

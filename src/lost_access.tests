@@ -141,6 +141,7 @@ table AdminWrite   | status_if_saved: Int | takes_password: Bool {
   register_service | 303                  | false
   issue_key        | 200                  | true
   revoke_key       | 303                  | false
+  lift_fence       | 303                  | true
   invite           | 200                  | true
   remove_engineer  | 303                  | false
   remove_admin     | 303                  | true
@@ -153,6 +154,11 @@ fn AdminWrite.prepare(self, ada: TestClient) -> Text {
     :register_service => "/services"
     :issue_key => "/services/billing/keys"
     :revoke_key => "/services/billing/keys/{scenes.first_key_id(ada, "billing")}/revoke"
+    :lift_fence => {
+      key = scenes.add_key(ada, "old")
+      expect scenes.open_form(ada).filled_in(1).fencing([key]).send(ada).status() == 303
+      "/services/billing/keys/{key.id}/lift"
+    }
     :invite => "/engineers"
     :remove_engineer => {
       _ = scenes.invite_bob(ada)
@@ -168,7 +174,7 @@ fn AdminWrite.prepare(self, ada: TestClient) -> Text {
 // Each of those writes adds or deletes one of these.
 fn saved_names() -> List<List<Text?>> {
   test_db.rows("""
-    select name from service union all select name from st_key
+    select name from service union all select name from st_key union all select key_id from fence
     union all select name from st_member where name <> 'ada' order by name
     """)
 }
@@ -183,7 +189,12 @@ test "in any order, an admin's write is saved before their removal is answered, 
     ada = scenes.admin()
     path = write.prepare(ada)
     grace = scenes.add_admin("grace")
-    fields: [(Str, Str)] = [("name", "new"), ("label", "new"), ("password", scenes.admin_password)]
+    fields: [(Str, Str)] = [
+      ("name", "new"),
+      ("label", "new"),
+      ("fenced_by", "1"),
+      ("password", scenes.admin_password),
+    ]
 
     at_first = saved_names()
     (status, when_answered) = simulate(

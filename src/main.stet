@@ -52,7 +52,13 @@ claim never uses members.remove_account except [engineers.remove]
 claim before arbiter.Tail.append inside history.keep_rules { true }
 
 // There's no other way to change a history.
-claim never uses history.update_tail except [history.announce, history.lock, history.reset]
+claim never uses history.update_tail except [
+  history.announce,
+  history.lock,
+  history.reset,
+  history.lift,
+]
+
 claim never uses db_group.update_several except [history.update_tail]
 claim never uses arbiter.Tail.reset except [history.reset]
 claim never uses Db.write except [history.update_tail, history.record_refusal, services.add_service]

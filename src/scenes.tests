@@ -130,7 +130,7 @@ pub fn issue_key(
 }
 
 pub fn first_key_id(engineer: TestClient, name: Str) -> Text {
-  between(engineer.get("/services/{name}/keys").body, "/keys/", "/revoke")
+  table_rows(engineer.get("/services/{name}/keys"))[0][3]
 }
 
 pub fn with_key(key: Str) -> TestClient {
@@ -159,6 +159,24 @@ pub fn add_key(engineer: TestClient, label: Str, service: Str = "billing") -> Te
 
 pub fn revoke(engineer: TestClient, key: TestKey) {
   expect submit(engineer, "/services/billing/keys/{key.id}/revoke", []).status() == 303
+}
+
+// Returns what the Keys page says of a key's fence.
+pub fn fence_on(engineer: TestClient, key: TestKey, service: Str = "billing") -> Text {
+  rows = table_rows(engineer.get("/services/{service}/keys"))
+  row = rows.first_where(cells => cells[3] == key.id) else panic("the key is listed")
+  copy row[4].trim().cut('\n').0
+}
+
+pub fn lift(
+  engineer: TestClient,
+  key: TestKey,
+  fenced_by: Int,
+  password: Str = admin_password,
+  service: Str = "billing",
+) -> Reply {
+  path = "/services/{service}/keys/{key.id}/lift"
+  submit(engineer, path, [("fenced_by", "{fenced_by}"), ("password", password)])
 }
 
 // Returns how each of a service's entries was added, oldest first.

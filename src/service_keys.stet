@@ -1,5 +1,5 @@
-// Engineers issue and revoke the keys that services sign in with. A key belongs to its service, so
-// it keeps working whatever happens to the engineer who issued it.
+// Engineers issue and revoke the keys that services sign in with, and lift their fences. A key
+// belongs to its service, so it keeps working whatever happens to the engineer who issued it.
 import markup
 import server/account { Password }
 import server/api_keys_sql { Key }
@@ -11,23 +11,36 @@ import server/members
 import server/members_sql
 import server/verbs { Verbs }
 import ./access { Engineer }
+import ./arbiter { Fence }
+import ./history
 import ./layout
 
 pub fn add_routes(edit router: http.Router<Text>) {
   router.read_with_access("GET /services/:name/keys", list_keys)
-  router.with(members.slow, group => group.write("POST /services/:name/keys", add_key))
+  router.with(members.slow, group => {
+    group.write("POST /services/:name/keys", add_key)
+    group.write("POST /services/:name/keys/:id/lift", lift_fence)
+  })
+
   router.write("POST /services/:name/keys/:id/revoke", revoke_key)
 }
 
 fn list_keys(engineer: Engineer, name: Str) -> Response {
-  service = db.snapshot(tx => access.find_service(edit tx, engineer, name))
-  rows = api_keys_sql.list_device_keys(service.device_id()).map(key => key_row(name, key))
+  (device_id, fences) = db.snapshot(tx => {
+    service = access.find_service(edit tx, engineer, name)
+    keys = access.live_keys(edit tx, engineer, service)
+    (service.device_id(), Map.of(keys, live => (live.key.id, live.fenced_by)))
+  })
+
+  rows = api_keys_sql.list_device_keys(device_id)
+    .map(key => { key_row(name, key, fenced_by: fences.get(key.id) else none) })
+
   layout.service_page(
     name,
     "Keys",
     """
       <table>
-        <tr><th>Label</th><th>Issued</th><th>Last used</th><th>Identifier</th><th></th></tr>
+        <tr><th>Label</th><th>Issued</th><th>Last used</th><th>Identifier</th><th>Fence</th><th></th></tr>
         {rows}
       </table>
       <h2>Issue a key</h2>
@@ -40,7 +53,7 @@ fn list_keys(engineer: Engineer, name: Str) -> Response {
   )
 }
 
-fn key_row(service_name: Str, key: Key) -> Html {
+fn key_row(service_name: Str, key: Key, fenced_by: Int?) -> Html {
   issuer = members_sql.get(key.creator)?.name else "a former engineer"
   """
     <tr>
@@ -48,8 +61,21 @@ fn key_row(service_name: Str, key: Key) -> Html {
       <td>{layout.when(key.created_at)} by {issuer}</td>
       <td>{layout.when_or_never(key.last_used_at)}</td>
       <td><code>{key.id}</code></td>
+      <td>{fence_cell(service_name, key, fenced_by)}</td>
       <td><form method="post" action="/services/{service_name}/keys/{key.id}/revoke"><button>Revoke</button></form></td>
     </tr>
+    """
+}
+
+fn fence_cell(service_name: Str, key: Key, fenced_by: Int?) -> Html {
+  number = fenced_by else return "None"
+  """
+    <b>Fenced by entry {number}</b>
+    <form method="post" action="/services/{service_name}/keys/{key.id}/lift">
+      <input type="hidden" name="fenced_by" value="{number}">
+      <label>Your password <input name="password" type="password" autocomplete="current-password" required></label>
+      <button>Lift the fence</button>
+    </form>
     """
 }
 
@@ -80,6 +106,18 @@ fn revoke_key(engineer: Engineer, request: Request, name: Str, id: Str) -> Respo
   idempotency_sql.write(request, engineer, tx => {
     service = access.find_service(edit tx, engineer, name)
     api_keys_sql.revoke_device_keys(edit tx, service.device_id(), id)
+    http.redirect("/services/{name}/keys")
+  })
+}
+
+data Lifting is http.Form { fenced_by: Int, password: Password }
+
+// This gives a key its access back, so it takes the password as issuing one does.
+fn lift_fence(engineer: Engineer, request: Request, name: Str, id: Str, form: Lifting) -> Response {
+  members.confirm_password(request, engineer, form.password, access.accounts)
+  idempotency_sql.write(request, engineer, tx => {
+    service = access.find_service(edit tx, engineer, name)
+    history.lift(edit tx, engineer, service, id, Fence { entry_number: form.fenced_by })
     http.redirect("/services/{name}/keys")
   })
 }
