@@ -188,5 +188,17 @@ pub Migrations is db.Schema {
           where fenced_by is not null
         """,
     ),
+
+    // A copy of an older build that's still serving records no key, so it may be the fenced one.
+    db_rules.on_insert(
+      "fenced_key_adds_no_entry",
+      "history",
+      """
+        new.reset_by is not null or not exists (
+          select 1 from fence
+          where fence.service_id = new.service_id
+            and (fence.key_id = new.key_id or new.key_id is null))
+        """,
+    ),
   ]
 }

@@ -13,11 +13,11 @@ with scenarios, Keys, KeyChecks = scenes.test_keys()
 // ## The database's own rules
 // These go behind the server's back, as a later bug or another program might.
 
-fn add_entry(number: Int, version: Int, reset_by: Text?) {
+fn add_entry(number: Int, version: Int, reset_by: Text?, key_id: Text? = none) {
   run_sql([
     """
-      insert into history (service_id, number, version, endpoints, reset_by, reset_reason)
-      select id, {number}, {version}::bigint, '[]', {reset_by}, {reset_by} from service
+      insert into history (service_id, number, version, endpoints, reset_by, reset_reason, key_id)
+      select id, {number}, {version}::bigint, '[]', {reset_by}, {reset_by}, {key_id} from service
       """,
     "update current_version set number = {number}, version = {version}::bigint",
   ])
@@ -36,6 +36,27 @@ test "the database refuses an entry that breaks a rule" {
     add_entry(2, 2_147_483_646, reset_by: none)
     add_entry(3, 1, reset_by: "ada")
     expect stored_versions() == [4_294_967_295, 2_147_483_646, 1]
+  })
+}
+
+test "the database refuses an entry by a fenced key, or by a build that knows of no fences" {
+  with_server(() => {
+    ada = admin()
+    billing = add_service(ada, "billing")
+    leftover = scenes.add_key(ada, "old")
+    expect scenes.open_form(ada).filled_in(1).fencing([leftover]).send(ada).status() == 303
+
+    expect add_entry(2, 2, reset_by: none, key_id: leftover.id) fails error.Error {
+      status: 500,
+      ..,
+    }
+
+    expect add_entry(2, 2, reset_by: none) fails error.Error { status: 500, .. }
+    expect offer(billing, 2).status() == 201
+
+    expect scenes.lift(ada, leftover, fenced_by: 1).status() == 303
+    add_entry(3, 3, reset_by: none, key_id: leftover.id)
+    expect stored_versions() == [1, 2, 3]
   })
 }
 
