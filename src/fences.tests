@@ -1,7 +1,8 @@
 // A reset fences keys, which then can't announce.
 import keys { KeyChecks }
 import tasks
-import server/scenarios { Reply, TestClient, anonymous, wait }
+import time
+import server/scenarios { Reply, TestClient, anonymous, kill, start, wait }
 import server/test_db
 import ./scenes {
   TestKey, add_key, admin, announce, fence_on, form_on, key_choices, lift, offer, open_form,
@@ -325,5 +326,88 @@ test "in any order, a lift that's sent twice never lifts a later reset's fence" 
 
     expect repeat is 303 | 409
     expect fence_on(ada, leftover) == "Fenced by entry 3" and is_fenced(offer(leftover.client, 3))
+  })
+}
+
+// ## A whole rebuild
+
+test "a leftover is fenced, let back in and fenced again, and the console says who did what" {
+  with_server(() => {
+    Rebuild { ada, leftover, rebuilt } = set_up()
+    (old_name, new_name) = (leftover.name(), rebuilt.name())
+    by_old = "Announced by {old_name}"
+    fencing_old = "Reset by ada: RebuiltFenced {old_name}"
+
+    // The leftover goes on announcing while the form is open.
+    expect offer(rebuilt.client, 1).text_at("code") == "stale"
+    first_refusal = "{new_name}: stale 1 against 90000 (entry 1) x 1"
+    expect origins(ada) == [by_old] and refusals(ada) == [first_refusal]
+    page = ada.get("/services/billing/reset")
+    expect key_choices(page) == ["[] {old_name} announced the current entry", "[] {new_name}"]
+    for version in [90_001, 90_002] { expect offer(leftover.client, version).status() == 201 }
+    expect form_on(page).filled_in(1, "new:1").fencing([leftover]).send(ada).status() == 303
+    expect origins(ada) == [by_old, by_old, by_old, fencing_old]
+
+    // Its tries make one row, which has the last one's endpoints and time.
+    expect announce(rebuilt.client, "billing", 2, ["new:1"]).status() == 201
+    for version in [90_003, 2, 2_147_483_650, 90_004] {
+      wait(1m)
+      expect is_fenced(offer(leftover.client, version))
+    }
+
+    expect refusals(ada) == ["{old_name}: fenced 90004 against 2 (entry 5) x 4", first_refusal]
+    row = scenes.table_rows(ada.get("/services/billing/refusals"))[0]
+    expect row[3] == "host-90004:80"
+    expect time.parse(row[5]) is some(last_try) and Clock.now() - last_try < 2s
+    expect leftover.client.get("/api/services/billing").body
+      == `{"name":"billing","version":2,"endpoints":["new:1"]}`
+    kill()
+    start([])
+    expect is_fenced(offer(leftover.client, 90_005))
+    expect refusals(ada) == ["{old_name}: fenced 90005 against 2 (entry 5) x 5", first_refusal]
+
+    // Another key's entry still puts a form out of date.
+    typed = open_form(ada).filled_in(10, "new:2", "Second try")
+    expect offer(rebuilt.client, 3).status() == 201
+    refused = typed.send(ada)
+    expect refused.status() == 409 and refused.contains("Version 3 is on record")
+    expect form_on(refused) == scenes.OpenForm { ..typed, last_entry: "6" }
+    expect form_on(refused).send(ada).status() == 303
+    expect fence_on(ada, leftover) == "Fenced by entry 4"
+
+    // The fence is lifted.
+    expect lift(ada, leftover, 4, "a guess").status() == 403
+    expect is_fenced(offer(leftover.client, 11))
+    expect lift(ada, leftover, 4).status() == 303 and fence_on(ada, leftover) == "None"
+    expect origins(ada).size == 7 and origins(ada)[3] == fencing_old
+    expect offer(leftover.client, 9).text_at("code") == "stale"
+    expect offer(leftover.client, 11).status() == 201
+
+    // It's fenced anew, and then revoked.
+    reset_fencing(ada, 1, [leftover])
+    expect lift(ada, leftover, 4).status() == 409 and is_fenced(offer(leftover.client, 12))
+    scenes.revoke(ada, leftover)
+    expect offer(leftover.client, 13).status() == 401
+
+    by_new = "Announced by {new_name}"
+    expect stored_versions() == [90_000, 90_001, 90_002, 1, 2, 3, 10, 11, 1]
+    expect origins(ada) == [
+      by_old,
+      by_old,
+      by_old,
+      fencing_old,
+      by_new,
+      by_new,
+      "Reset by ada: Second try",
+      by_old,
+      fencing_old,
+    ]
+
+    expect refusals(ada) == [
+      "{old_name}: fenced 12 against 1 (entry 9) x 1",
+      "{old_name}: stale 9 against 10 (entry 7) x 1",
+      "{old_name}: fenced 11 against 10 (entry 7) x 6",
+      first_refusal,
+    ]
   })
 }
