@@ -4,7 +4,7 @@ import concurrency_check { Timing }
 import json
 import keys { KeyChecks }
 import tasks
-import server/scenarios { Reply, TestClient }
+import server/scenarios { Reply, TestClient, wait }
 import ./scenes { TestKey, admin, table_rows, with_server }
 
 with scenarios, Keys, KeyChecks = scenes.test_keys()
@@ -12,11 +12,32 @@ with scenarios, Keys, KeyChecks = scenes.test_keys()
 // ## Requests
 
 type Service = billing | search
-type Write = announce | reset | reset_from_older_form | announce_with_other_key | announce_malformed
-type Read = look_up | show_history | show_refusals
+type Label = first | second  // Each service has two keys.
 
-// `last_entry` is how many entries the history had when a reset's form was opened.
-data Update { kind: Write, version: Int, endpoints: List<Text>, last_entry: Int }
+type Write =
+  | announce
+  | reset
+  | reset_from_older_form
+  | announce_with_other_key
+  | announce_malformed
+  | reset_naming_other_key
+  | lift
+  | lift_from_older_page
+
+type Read = look_up | show_history | show_refusals | show_fences
+
+// `last_entry` is how many entries the history had when a reset's form was opened. `key` announces
+// or has its fence lifted, and `fenced_by` is the entry that the Keys page showed for that fence.
+data Update {
+  kind: Write,
+  version: Int,
+  endpoints: List<Text>,
+  last_entry: Int,
+  key: Label = :first,
+  ticked: List<Label> = [],
+  fenced_by: Int = 0,
+}
+
 type Request = write(Service, Update) | read(Service, Read)
 
 // The lines that the model and the server have to agree on.
@@ -24,7 +45,7 @@ type Answer = List<Text>
 
 // ## The model
 
-data Entry { version: Int, endpoints: List<Text>, how: Text }
+data Entry { version: Int, endpoints: List<Text>, how: Text, key: Label? }
 
 data Refusal {
   entry: Int,
@@ -33,10 +54,19 @@ data Refusal {
   endpoints: List<Text>,
   tries: Int,
   last_try: Int,
+  key: Label = :first,
+  fenced_by: Int? = none,
 }
 
 // `refusals` is in the order of first tries. `clock` counts tries, to say which came last.
-data Records { entries: List<Entry> = [], refusals: List<Refusal> = [], clock: Int = 0 }
+// `fences` has the entry that each key is fenced by.
+data Records {
+  entries: List<Entry> = [],
+  refusals: List<Refusal> = [],
+  clock: Int = 0,
+  fences: List<Int?> = [none, none],
+}
+
 data Model { services: List<Records> = [Records {}, Records {}] }
 
 const space = 4_294_967_296
@@ -54,6 +84,8 @@ fn Records.write(edit self, update: Update) -> Text {
     :reset | :reset_from_older_form => @reset(update)
     :announce_with_other_key => "403 wrong_service"
     :announce_malformed => "400"
+    :reset_naming_other_key => "409"
+    :lift | :lift_from_older_page => @lift(update)
   }
 }
 
@@ -64,13 +96,17 @@ fn Records.announce(edit self, update: Update) -> Text {
     1
   }
 
-  if 0 < ahead < space / 2 {
-    how = "Announced by first"
-    @entries.push(Entry { version: update.version, endpoints: update.endpoints, how })
+  key = update.key
+  fenced_by = @fences[Int(key)]
+  if fenced_by is none and 0 < ahead < space / 2 {
+    how = "Announced by {key}"
+    @entries.push(Entry { version: update.version, endpoints: update.endpoints, how, key })
     return "201 {update.version}"
   }
 
-  code: Text = if ahead == 0 {
+  code: Text = if fenced_by is not none {
+    "fenced"
+  } else if ahead == 0 {
     "duplicate"
   } else if ahead == space / 2 {
     "undecidable"
@@ -87,10 +123,14 @@ fn Records.announce(edit self, update: Update) -> Text {
     endpoints: update.endpoints,
     tries: 1,
     last_try: @clock,
+    key,
+    fenced_by,
   }
 
   match @refusals.find_where(
-    earlier => earlier.entry == entry and earlier.version == update.version
+    earlier => earlier.key == key
+      and earlier.fenced_by == fenced_by
+      and (fenced_by is not none or (earlier.entry == entry and earlier.version == update.version))
   ) {
     some(at) => @refusals[at] = Refusal { ..first_try, tries: @refusals[at].tries + 1 }
     none => {
@@ -105,16 +145,31 @@ fn Records.announce(edit self, update: Update) -> Text {
     }
   }
 
-  "409 {code}"
+  "{if fenced_by is none { 409 } else { 403 }} {code}"
 }
 
 fn Records.reset(edit self, update: Update) -> Text {
-  if update.last_entry != @entries.size or @entries.last()?.version == update.version {
+  if not (0 <= update.last_entry <= @entries.size) or @entries.last()?.version == update.version {
     return "409"
   }
 
-  how = "Reset by ada: {reason_for(update)}"
-  @entries.push(Entry { version: update.version, endpoints: update.endpoints, how })
+  for unseen in @entries[update.last_entry..] {
+    if not (unseen.key is some(key) and update.ticked.has(key)) { return "409" }
+  }
+
+  how = "Reset by ada: {reason_for(update)}{update.ticked.map(key => "Fenced {key}").join("")}"
+  @entries.push(Entry { version: update.version, endpoints: update.endpoints, how, key: none })
+  for key in update.ticked {
+    if @fences[Int(key)] is none { @fences[Int(key)] = @entries.size }
+  }
+
+  "303"
+}
+
+fn Records.lift(edit self, update: Update) -> Text {
+  fenced_by = @fences[Int(update.key)] else return "303"
+  if fenced_by != update.fenced_by { return "409" }
+  @fences[Int(update.key)] = none
   "303"
 }
 
@@ -133,8 +188,11 @@ fn Records.read(self, kind: Read) -> Answer {
     :show_refusals => for refusal in @refusals.reversed() {
       on_record = "{@entries[refusal.entry - 1].version} (entry {refusal.entry})"
       lines.push(
-        "{refusal.version} | {on_record} | {refusal.code} | {shown(refusal.endpoints)} | {refusal.tries}"
+        "{refusal.version} | {on_record} | {refusal.code} | {shown(refusal.endpoints)} | {refusal.tries} | {refusal.key}"
       )
+    }
+    :show_fences => for fence in @fences {
+      lines.push(if fence is some(number) { "Fenced by entry {number}" } else { "None" })
     }
   }
 
@@ -147,12 +205,17 @@ fn shown(endpoints: [Text]) -> Text {
 
 // ## The server
 
-data Clients { ada: TestClient, keys: List<TestKey> }
+data Clients { ada: TestClient, keys: List<List<TestKey>> }
 
 fn set_up() -> Clients {
   ada = admin()
   for service in Service.all { _ = scenes.register(ada, service.name) }
-  Clients { ada, keys: Service.all.map(service => scenes.add_key(ada, "first", service.name)) }
+  keys = Service.all.map(service => Label.all.map(label => {
+    wait(1s)  // Keys are listed oldest first.
+    scenes.add_key(ada, label.name, service.name)
+  }))
+
+  Clients { ada, keys }
 }
 
 fn Clients.answer(self, request: Request) -> Answer {
@@ -164,26 +227,36 @@ fn Clients.answer(self, request: Request) -> Answer {
 
 // The model knows a key by its label. A wrong identifier would stay in the line.
 fn Clients.without_ids(self, service: Service, line: Str) -> Text {
-  key = @keys[Int(service)]
-  line.replace(key.name(), key.label)
+  var plain: Text = line
+  for key in @keys[Int(service)] { plain = plain.replace(key.name(), key.label) }
+  plain
 }
 
 fn Clients.write(self, service: Service, update: Update) -> Text {
-  if update.kind is :reset | :reset_from_older_form {
-    fields: [(Str, Str)] = [
-      ("last_entry", "{update.last_entry}"),
-      ("version", "{update.version}"),
-      ("endpoints", update.endpoints.join("\r\n")),
-      ("reason", reason_for(update)),
-    ]
+  own_keys = @keys[Int(service)]
+  (key, other_key) = (own_keys[Int(update.key)], @keys[1 - Int(service)][Int(update.key)])
+  if update.kind is :reset | :reset_from_older_form | :reset_naming_other_key {
+    var form = scenes.OpenForm {
+      path: "/services/{service}/reset",
+      last_entry: "{update.last_entry}",
+      version: "{update.version}",
+      endpoints: update.endpoints.join("\r\n"),
+      reason: reason_for(update),
+      ticked: update.ticked.map(label => own_keys[Int(label)].id),
+    }
 
-    return "{scenes.submit(@ada, "/services/{service}/reset", fields).status()}"
+    if update.kind is :reset_naming_other_key { form.ticked.push(other_key.id) }
+    return "{form.send(@ada).status()}"
   }
 
-  holder = if update.kind is :announce_with_other_key { 1 - Int(service) } else { Int(service) }
+  if update.kind is :lift | :lift_from_older_page {
+    return "{scenes.lift(@ada, key, update.fenced_by, service: service.name).status()}"
+  }
+
+  sender = if update.kind is :announce_with_other_key { other_key } else { key }
   version = if update.kind is :announce_malformed { update.version + space } else { update.version }
   body = json.object().put("version", version).put("endpoints", update.endpoints).finish()
-  reply = @keys[holder].client.post("/api/services/{service}/announcements", body)
+  reply = sender.client.post("/api/services/{service}/announcements", body)
   match reply.status() {
     201 => "201 {reply.int_at("version")}"
     403 | 409 => "{reply.status()} {reply.text_at("code")}"
@@ -195,13 +268,15 @@ fn Clients.write(self, service: Service, update: Update) -> Text {
 fn Clients.read(self, service: Service, kind: Read) -> Answer {
   match kind {
     :look_up => {
-      reply = @keys[0].client.get("/api/services/{service}")
+      reply = @keys[0][0].client.get("/api/services/{service}")
       [reply.json_at("version"), reply.json_at("endpoints")]
     }
     :show_history => table_rows(@ada.get("/services/{service}")).map(row => row[..4].join(" | "))
     :show_refusals => scenes.all_table_rows(@ada, "/services/{service}/refusals").map(row => {
-      "{row[0]} | {row[1]} | {row[2].cut(',').0} | {row[3]} | {row[4]}"
+      "{row[0]} | {row[1]} | {row[2].cut(',').0.cut('.').0} | {row[3]} | {row[4]} | {row[6]}"
     })
+    :show_fences =>
+      table_rows(@ada.get("/services/{service}/keys")).map(row => copy row[4].trim().cut('\n').0)
   }
 }
 
@@ -219,14 +294,25 @@ table Jump       | by: Int {
 
 // A step is sent once or twice, since a repeat has rules of its own. The second try lists its
 // endpoints in another order.
-data Step { service: Service, kind: Write, jump: Jump, endpoint_count: Few, is_repeated: Bool }
+data Step {
+  service: Service,
+  kind: Write,
+  jump: Jump,
+  endpoint_count: Few,
+  is_repeated: Bool,
+  key: Label,
+  ticked: Set<Label>,
+}
+
 type Few = Int where 0 <= it <= 3
 
-fn Step.requests(self, from_version: Int, entry_count: Int) -> List<Request> {
+fn Step.requests(self, from_version: Int, entry_count: Int, fence: Int) -> List<Request> {
   version = (from_version + @jump.by) % space
   last_entry = if @kind is :reset_from_older_form { entry_count - 1 } else { entry_count }
   endpoints = List.filled_by(@endpoint_count, i => "{@service}-{@jump}-{i}:80")
-  first = Update { kind: @kind, version, endpoints, last_entry }
+  ticked = Label.all.filter(label => @ticked.has(label))
+  fenced_by = if @kind is :lift_from_older_page { fence - 1 } else { fence }
+  first = Update { kind: @kind, version, endpoints, last_entry, key: @key, ticked, fenced_by }
   second = Update { ..first, endpoints: endpoints.reversed() }
   updates: List<Update> = if @is_repeated { [first, second] } else { [first] }
   updates.map(update => Request.write(@service, update))
@@ -267,7 +353,8 @@ fn compare_in_turn(first: u32, steps: [Step], old_refusals: Int = 0) {
 
     for step in steps {
       entries = copy model.services[Int(step.service)].entries
-      writes = step.requests(entries.last()?.version else first, entries.size)
+      fence = model.services[Int(step.service)].fences[Int(step.key)] else entries.size
+      writes = step.requests(entries.last()?.version else first, entries.size, fence)
       for request in writes + [Request.read(step.service, :look_up)] {
         expect clients.answer(request) == model.answer(request)
       }
@@ -295,8 +382,34 @@ test "the server agrees with the plain model on every jump, by every kind of wri
   for kind in Write.all {
     for jump in Jump.all {
       for service in Service.all {
-        steps.push(Step { service, kind, jump, endpoint_count: 2, is_repeated: service is :search })
+        steps.push(Step { ..plain_step(kind, jump), service, is_repeated: service is :search })
       }
+    }
+  }
+
+  compare_in_turn(4_294_967_295, steps)
+}
+
+fn plain_step(kind: Write, jump: Jump, key: Label = :first, ticked: [Label] = []) -> Step {
+  Step {
+    service: :billing,
+    kind,
+    jump,
+    endpoint_count: 2,
+    is_repeated: false,
+    key,
+    ticked: Set.of(ticked),
+  }
+}
+
+test "the server agrees with the plain model on every jump by each key, as fences come and go" {
+  set_time_limit(5m)
+  ticked = each<List<Label>>([], [:first], [:second], [:first, :second])
+  var steps: List<Step> = [plain_step(:announce, :next)]
+  for kind in [Write.reset_from_older_form, :reset, :lift_from_older_page, :lift, :reset] {
+    steps.push(plain_step(kind, :back, ticked: ticked))
+    for key in Label.all {
+      steps.extend(Jump.all.map(jump => plain_step(:announce, jump, key)))
     }
   }
 
@@ -305,7 +418,8 @@ test "the server agrees with the plain model on every jump, by every kind of wri
 
 // ## Simultaneous callers
 
-// Each caller takes a step from the first version, and then reads what it has done.
+// Each caller takes a step from the first version, and then reads what it has done. Any fence that
+// it lifts is the one that the next entry would make.
 data Caller { step: Step, then: Read }
 
 // Expects that the model gives every answer, if it takes the requests one at a time in some order.
@@ -320,7 +434,7 @@ fn compare_at_once(first: u32, callers: [Caller]) {
 
     var calls = simulate(only: [], () => tasks.map(callers, caller => {
       step = caller.step
-      clients.record(step.requests(first, 1) + [Request.read(step.service, caller.then)])
+      clients.record(step.requests(first, 1, fence: 2) + [Request.read(step.service, caller.then)])
     }))
 
     calls.push(clients.record(all_reads()))
@@ -343,15 +457,20 @@ test "simultaneous callers get the plain model's answers" (first: u32, callers: 
 
 test "simultaneous tries of one version are all counted, while the history moves on" {
   set_time_limit(5m)
-  stale = Step {
-    service: :billing,
-    kind: :announce,
-    jump: :back,
-    endpoint_count: 2,
-    is_repeated: true,
-  }
-
+  stale = Step { ..plain_step(:announce, :back), is_repeated: true }
   rival = Step { ..stale, kind: each(Write.announce, :reset), jump: each(Jump.next, :back) }
   steps = [stale, Step { ..stale, endpoint_count: 3 }, Step { ..stale, endpoint_count: 0 }, rival]
   compare_at_once(0, steps.map(step => Caller { step, then: :show_refusals }))
+}
+
+test "announcements, a reset that fences one key, and its lifting agree with the model in any order" {
+  set_time_limit(5m)
+  steps = [
+    Step { ..plain_step(:announce, :next), is_repeated: true },
+    plain_step(:announce, :almost_half, each(Label.all)),
+    plain_step(:reset, :back, ticked: [:first]),
+    plain_step(:lift, :nowhere),
+  ]
+
+  compare_at_once(0, steps.map(step => Caller { step, then: :show_fences }))
 }
