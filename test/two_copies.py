@@ -1,6 +1,6 @@
 #!/usr/bin/env python3
-"""Runs two copies of the built server on one database, races announcements and removals between them,
-and sends the largest input that each limit allows."""
+"""Runs two copies of the built server on one database, races announcements, resets and removals
+between them, and sends the largest input that each limit allows."""
 import http.client, json, os, re, subprocess, time
 from concurrent.futures import ThreadPoolExecutor
 from urllib.parse import urlencode
@@ -23,7 +23,7 @@ def call(port, method, path, body=None, headers={}):
 
 def submit(port, cookie, path, **fields):
     headers = {"content-type": "application/x-www-form-urlencoded", **cookie}
-    return call(port, "POST", path, urlencode(fields), headers)
+    return call(port, "POST", path, urlencode(fields, doseq=True), headers)
 
 
 def sign_in(port, name="ada", password=PASSWORD):
@@ -34,7 +34,11 @@ def sign_in(port, name="ada", password=PASSWORD):
 
 def add_service(cookie, name):
     assert submit(PORTS[0], cookie, "/services", name=name).status == 303
-    shown = submit(PORTS[1], cookie, f"/services/{name}/keys", label="ci", password=PASSWORD)
+    return add_key(cookie, name)
+
+
+def add_key(cookie, name, label="ci", issuing_port=PORTS[1]):
+    shown = submit(issuing_port, cookie, f"/services/{name}/keys", label=label, password=PASSWORD)
     key = re.search(r'<output id="key">(.*?)<', shown.text)[1]
     headers = {"authorization": f"Bearer {key}", "content-type": "application/json"}
 
@@ -109,6 +113,47 @@ def flood_with_refusals(cookie):
     assert read_versions(cookie, "/services/search/refusals") == [7]
 
 
+def keys_to_tick(cookie, name):
+    page = call(PORTS[0], "GET", f"/services/{name}/reset", headers=cookie).text
+    return re.findall(r'name="fence" value="(\w+)"', page)
+
+
+def fence_a_busy_leftover(cookie):
+    announce = add_service(cookie, "leftover")
+    assert announce(PORTS[0], 90_000) == 201
+    fields = dict(last_entry=1, version=1, endpoints="", reason="Rebuilt", fence=keys_to_tick(cookie, "leftover"))
+    with ThreadPoolExecutor(8) as pool:
+        replies = {v: pool.submit(announce, PORTS[v % 2], v) for v in range(90_001, 90_201)}
+        replies[90_050].result()
+        assert submit(PORTS[0], cookie, "/services/leftover/reset", **fields).status == 303
+
+    statuses = {version: reply.result() for version, reply in replies.items()}
+    assert set(statuses.values()) <= {201, 409, 403} and announce(PORTS[1], 90_201) == 403, statuses
+    accepted = [version for version, status in statuses.items() if status == 201]
+    assert read_versions(cookie, "/services/leftover") == [90_000, *accepted, 1]
+
+
+def fence_the_most_keys(cookie):
+    assert submit(PORTS[0], cookie, "/services", name="fleet").status == 303
+    with ThreadPoolExecutor(2) as pool:
+        fleet = list(pool.map(lambda i: add_key(cookie, "fleet", '"' * 200, PORTS[i % 2]), range(1000)))
+
+    # A full page of the history has the largest entries.
+    ids = keys_to_tick(cookie, "fleet")
+    fields = dict(endpoints="\r\n".join(['"' * 1000] * 250), reason="\U0001f527" * 1000, fence=ids)
+    refused = submit(PORTS[0], cookie, "/services/fleet/reset", last_entry=1, version=1, **fields)
+    assert refused.status == 409 and refused.text.count(" checked") == len(ids) == 1000
+    for number in range(25):
+        assert submit(PORTS[0], cookie, "/services/fleet/reset", last_entry=number, version=number, **fields).status == 303
+
+    assert call(PORTS[0], "GET", "/services/fleet", headers=cookie).text.count("<li>Fenced") == 25_000
+    assert call(PORTS[0], "GET", "/services/fleet/keys", headers=cookie).text.count("Fenced by entry 1<") == 1000
+    assert submit(PORTS[0], cookie, f"/services/fleet/keys/{ids[0]}/lift", fenced_by=1, password=PASSWORD).status == 303
+    with ThreadPoolExecutor(8) as pool:
+        statuses = pool.map(lambda i: fleet[i](PORTS[i % 2], 25), range(1000))
+    assert sorted(statuses) == [201] + [403] * 999
+
+
 def end_a_session_on_the_other_copy(cookie):
     phone = sign_in(PORTS[1])
     assert call(PORTS[1], "GET", "/", headers=phone).status == 200
@@ -156,6 +201,8 @@ try:
     count_simultaneous_tries(laptop)
     send_the_largest_inputs(laptop)
     flood_with_refusals(laptop)
+    fence_a_busy_leftover(laptop)
+    fence_the_most_keys(laptop)
     end_a_session_on_the_other_copy(laptop)
     have_the_admins_remove_each_other()
 finally:
