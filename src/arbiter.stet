@@ -148,6 +148,18 @@ pub fn Tail.reset(edit self, reset: Reset) {
       and entry.fenced_keys.value == reset.keys_to_fence
   }
 
+  // Each of its keys that had no fence gets this entry's, and every other key is left as it was.
+  claim every id: Text {
+    if succeeds {
+      @fences.get(id)
+        == if (old @fences).get(id) == some(none) and names(reset.keys_to_fence, id) {
+          some(some(Fence { entry_number: @last_number() }))
+        } else {
+          (old @fences).get(id)
+        }
+    }
+  }
+
   claim if fails { identical(self, old self) }
 
   // Otherwise a form that was left open, or sent twice, could undo later announcements. Those by
@@ -175,8 +187,21 @@ pub fn Tail.reset(edit self, reset: Reset) {
   }
 }
 
+pub spec fn names(keys: [Key], id: Str) -> Bool {
+  any key in keys { key.id == id }
+}
+
 // Lifts the key's fence, if it has one. `seen` is the fence that the engineer's page showed.
 pub fn Tail.lift(edit self, key_id: Str, seen: Fence) {
+  claim fails == ((old @fences).get(key_id) is some(some(fence)) and fence != seen)
+  claim if fails { identical(self, old self) }
+  claim if succeeds { @fences.get(key_id) == some(none) }
+  claim every other: Text {
+    if other != key_id { @fences.get(other) == (old @fences).get(other) }
+  }
+
+  claim @current == old @current and @added == old @added
+
   if @fence_on(key_id) is some(fence) and fence != seen {
     fail error.conflict(
       "Another reset has fenced this key since you opened the page. Check it, and try again."

@@ -79,6 +79,8 @@ fn record_refusal(edit tx: Tx, announcer: Announcer, offered: Announcement, refu
 // Stops the history from changing until the transaction ends, for a caller who has to read it
 // first.
 pub fn lock(edit tx: Tx, _: Engineer, service: Service) {
+  claim if succeeds { update_tail(_, service, _, _) returned _ }
+
   update_tail(edit tx, service, [], _ => ())
 }
 
@@ -97,6 +99,9 @@ pub fn reset(edit tx: Tx, _: Engineer, service: Service, wanted: Reset) {
 }
 
 pub fn lift(edit tx: Tx, _: Engineer, service: Service, key_id: Str, seen: Fence) {
+  claim before update_tail(_, locked, _, _) { locked == service }
+  claim before Tail.lift(_, lifted, compared) { lifted == key_id and compared == seen }
+
   update_tail(edit tx, service, [key_id], tail => tail.lift(key_id, seen))
 }
 
@@ -169,6 +174,35 @@ fn keep_rules<T: Owned>(edit tail: Tail, change: pure fn(edit Tail) -> T fails e
   // Nothing passes for a reset without saying why.
   claim if succeeds and tail.added is some(entry) and entry.reset_by is not none {
     entry.reset_reason is some(reason) and not reason.is_blank()
+  }
+
+  // Any other entry is a key's, whose fence was looked for under the lock, and which had none.
+  claim if succeeds and tail.added is some(entry) and entry.reset_by is none {
+    entry.key_id is some(id) and (old tail.fences).get(id) == some(none)
+  }
+
+  // Every key that an entry says it fenced is fenced.
+  claim if succeeds and tail.added is some(entry) {
+    every key in entry.fenced_keys.value { tail.fences.get(key.id) is some(some(_)) }
+  }
+
+  // A new fence comes with its reset's entry, which names the key.
+  claim every id: Text {
+    if succeeds
+        and tail.fences.get(id) is some(some(fence))
+        and (old tail.fences).get(id) != some(some(fence)) {
+      tail.added is some(entry)
+        and entry.reset_by is not none
+        and entry.number == fence.entry_number
+        and arbiter.names(entry.fenced_keys.value, id)
+    }
+  }
+
+  // Neither an announcement nor a reset lifts a fence or replaces one.
+  claim every id: Text {
+    if succeeds and tail.added is not none and (old tail.fences).get(id) is some(some(fence)) {
+      tail.fences.get(id) == some(some(fence))
+    }
   }
 
   if tail.added is not none { fail error.other("a new entry's id is already in use") }

@@ -44,6 +44,10 @@ claim before history.reset(_, engineer, _, wanted) inside db.change {
 // enough. A reply only hands one out if the password was confirmed in the same request.
 claim before http.Response.with_token inside http.run_route { members.confirm_password returned _ }
 
+// Nor is one enough to lift a fence.
+claim before history.lift inside http.run_route { members.confirm_password returned _ }
+claim never uses arbiter.Tail.lift except [history.lift]
+
 // An admin can only be removed under this permission, so a session alone never removes one.
 claim before members.allowed_by_app inside http.run_route { members.confirm_password returned _ }
 claim never uses members.remove_account except [engineers.remove]

@@ -123,6 +123,20 @@ fn force_reset(engineer: Engineer, edit tx: Tx, name: Str, form: ResetForm) {
       and (last access.find_service(_, _, name) returned named and service == named)
   }
 
+  // It fences the ticked keys, and only their entries since the form's last one are excused.
+  claim before history.reset(_, _, service, wanted) {
+    (last access.live_keys(_, _, service) returned keys
+        and last pick_keys(keys, form.fence) returned ticked
+        and wanted.keys_to_fence == ticked)
+      and (last access.count_entries_by(
+        _, _, service, wanted.keys_to_fence, form.last_entry,
+      ) returned count and wanted.excused_entries == count)
+  }
+
+  claim before access.count_entries_by(_, _, service, _, _) {
+    history.lock(_, _, service) returned _
+  }
+
   claim if succeeds { history.reset returned _ }
 
   content = Announcement {
@@ -144,6 +158,16 @@ fn force_reset(engineer: Engineer, edit tx: Tx, name: Str, form: ResetForm) {
 }
 
 fn pick_keys(keys: [LiveKey], ids: [Text]) -> List<Key> {
+  claim succeeds == every id in ids {
+    any live in keys { live.key.id == id }
+  }
+
+  claim if succeeds {
+    (every id in ids { arbiter.names(result, id) }) and every key in result {
+      ids.has(key.id) and any live in keys { live.key == key }
+    }
+  }
+
   ticked = Set.of(ids)
   live_ids = Set.of(keys.map(live => live.key.id))
   if not live_ids.has_all(ticked) {
