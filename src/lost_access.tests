@@ -122,6 +122,19 @@ test "a write that was begun before its key or session ended, and arrives after,
   })
 }
 
+test "a refused reset's form isn't sent back to a session that ended while it was arriving" {
+  version = each(-1, 5)
+  with_server(() => {
+    rivals = set_up(:reset_and_sign_out)
+    (reply, _) = tasks.all(
+      () => scenes.reset(rivals.writer.with_slow_body(1500ms), last_entry: 1, version),
+      () => after(500ms, () => rivals.end_access()),
+    )
+
+    expect reply.status() == 401 and not reply.contains("on record")
+  })
+}
+
 test "in any order, a write is saved before its key or session ends, or not at all" {
   set_time_limit(5m)
   race = each(Race.all)
