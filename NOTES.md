@@ -1,7 +1,7 @@
 # Notes
 
 ## Open questions about the spec
-None.
+- Should an undo that lifts a fence take the engineer's password? The Undo ticket has any engineer press a button that lifts the reset's fences, and mentions no password. But then a stolen session could let a fenced key back in for good, which rule 8 forbids. So such an undo takes the password, and every other takes none. To drop it, rule 8 would have to change.
 
 ## Rules that must always hold
 1. Version a precedes b exactly when (b − a) mod 2³² lies strictly between 0 and 2³¹, so two versions never precede each other.
@@ -11,13 +11,15 @@ None.
 5. Only a service's own live key can announce for it, and only a signed-in engineer can force a reset. Once a revocation, a sign-out, a password change or a removal has been answered, no announcement, reset or lifting of a fence is saved by the key or session that it ended.
 6. Once an engineer has changed their password, none of their other devices is signed in. A thief who has only a session can't prevent that: wrong guesses can put the change off, but signing out everywhere takes no password, and ends the thief's session.
 7. Only engineers can see a service's earlier entries, its resets and its refusals.
-8. A session alone never gets access that outlasts it: issuing a key or an invitation, or lifting a fence, takes the engineer's password.
+8. A session alone never gets access that outlasts it: issuing a key or an invitation, or lifting a fence, even by an undo, takes the engineer's password.
 9. No removal, nor several at once, leaves the registry without an admin, and a session alone never removes one.
 10. Once an admin's removal has been answered, their sessions save nothing more.
 11. Dropping refusals never touches a history, a current version or another service's refusals, even when announcements arrive at once.
 12. After a reset's entry, no key that it fenced adds an entry until that fence is lifted, even by an announcement that was already under way.
 13. A reset and its fences are saved together, or not at all.
 14. A reset never overrides an entry added since its form was opened, unless it fences the key that announced that entry.
+15. An undo's entry and the lifting of its fences are saved together, or not at all.
+16. An undo never overrides an entry that came after the reset that it names.
 
 ## Other rules that a user would notice
 - A service's first announcement may have any version. Until then, a lookup gives a null version and no endpoints.
@@ -36,10 +38,13 @@ None.
 - A reset names its version and endpoints, and can't repeat the current version.
 - A reset needs a reason, which the history shows with the engineer's name. It gets 409 if the history has gained an entry since its form was opened, unless each such entry was announced by a key that it fences.
 - A reset's form lists the service's live keys, marks the one that announced the current entry, and gives each unfenced key a box, unticked at first. The reset fences the ticked keys, which may be all or none, and its entry names them for good. Naming anything but a live key of the service gets 409, and saves nothing.
-- A reset leaves existing fences alone. If it names a key that's already fenced, which the form doesn't offer, its entry names that key too, but the fence stays the earlier entry's.
+- A reset from the form leaves existing fences alone. If it names a key that's already fenced, which the form doesn't offer, its entry names that key too, but the fence stays the earlier entry's.
 - A reset that gets 409, or 400 for its version, endpoints or reason, gets its form back under that status, with the problem, the typed values and the ticks. A key that has been fenced or revoked meanwhile has no box to tick. The form shows what's now on record, and counts as newly opened.
 - A fenced key's well-formed announcements for its own service get 403 `fenced`, whatever their versions, and the reply says nothing of the reset. The key is otherwise live: it can look up services, be revoked, and be listed among removed engineers' keys.
 - The Keys page shows each fenced key with the entry that fenced it. Any engineer may lift a fence there with their password: a missing one gets 400, and a wrong or empty one 403. Lifting adds no entry, and the key's announcements are then judged as usual. It gets 409 if a later reset has fenced the key anew since the page was opened, and changes nothing if the key isn't fenced.
+- If a service's last entry is a reset, and isn't its first, that row of the History page has an Undo button, for any engineer. An undo adds a reset by that engineer, with the version and endpoints of the entry before, and the reason "Undo of entry N". It can be undone in turn, which fences nothing.
+- An undo gets 409, says why and saves nothing if the entry that it names doesn't exist, is no longer the last, isn't a reset or is the service's first.
+- An undo lifts the fences that the undone reset made, and not an earlier reset's, even on a key that both name. If any of them is still on a live key, the button comes with a password field: a missing password gets 400, and a wrong or empty one 403. A password that's sent is always checked, before the entry is.
 - A key is shown once, and its label has up to 200 characters. A service can have up to 1,000. A key works until it's revoked, even if its issuer changes their password or is removed.
 - The Engineers page lists every live key whose issuer has been removed, or says that there are none. A row has the service, linked to its Keys page, the label, and when the key was issued and last used. They're ordered by service name and then oldest first, a page at a time. A key stays listed if someone of the same name is invited again.
 - A new password always ends the engineer's other sessions.
