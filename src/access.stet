@@ -11,7 +11,7 @@ import server/members
 import server/members_sql
 import server/row
 import server/tables
-import ./arbiter { Key }
+import ./arbiter { Key, PastEntry }
 import ./serial { Version }
 
 // ## Callers
@@ -121,6 +121,14 @@ pub fn latest_entry(edit tx: Tx, service: Service) -> LatestEntry? {
 
 pub fn history_of(_: Engineer, service: Service) -> sql.Rows<History> {
   History.rows().where("service_id = {service.id}").read_only()
+}
+
+// Returns them newest first, or fewer if the history is shorter.
+pub fn last_two_entries(edit tx: Tx, engineer: Engineer, service: Service) -> List<PastEntry> {
+  tx.all<PastEntry>("""
+    select number, version, endpoints, reset_by is not null as is_reset
+    from {history_of(engineer, service)} order by number desc limit 2
+    """)
 }
 
 // Counts the entries that these keys have announced since the one numbered `after`.

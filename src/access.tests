@@ -21,12 +21,13 @@ fn set_up_service(name: Str) -> Customer {
   fields = "last_entry=1&version=0&endpoints={name}:81&reason=Rebuilt+{name}"
   expect ada.post("/services/{name}/reset", fields, :form).status() == 303
 
-  // A second key is fenced, and then that fence is lifted.
+  // A second key is fenced, that fence is lifted, and the reset that made it is undone.
   spare = scenes.add_key(ada, "{name}-spare", name)
   fencing = scenes.open_form(ada, name).filled_in(3, "{name}:82", "Fenced {name}").fencing([spare])
   expect fencing.send(ada).status() == 303
   expect scenes.announce(spare.client, name, 4).status() == 403
   expect scenes.lift(ada, spare, fenced_by: 3, service: name).status() == 303
+  expect scenes.undo(ada, 3, name).status() == 303
 
   // One invitee joins and changes their password, and another is removed. The joiner starts with
   // Ada's password, so that their request is an example that works for her too.
@@ -81,7 +82,10 @@ test "a service or a stranger can't tell what's in a history, or what was refuse
 
     for outsider in outsiders {
       for version in 4..=7 { _ = offer(outsider, version) }
-      for last_entry in [2, 3] { _ = reset(outsider, last_entry, version: 0) }
+      for last_entry in [2, 3] {
+        _ = reset(outsider, last_entry, version: 0)
+        _ = scenes.undo(outsider, last_entry)
+      }
     }
   })
 }

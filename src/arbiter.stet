@@ -191,6 +191,44 @@ pub spec fn names(keys: [Key], id: Str) -> Bool {
   any key in keys { key.id == id }
 }
 
+// What an undo needs to know of an entry.
+pub data PastEntry is Row {
+  number: Int,
+  version: Version,
+  endpoints: json.AsText<Endpoints>,
+  is_reset: Bool,
+}
+
+// Returns the reset that undoes the entry with this number. `newest` is the end of the history,
+// newest first, with at least two entries if it has that many.
+pub fn undo_of(number: Int, newest: [PastEntry], engineer_name: Str) -> Reset {
+  undone = newest.first() else fail no_such_entry(number)
+  if not (1 <= number <= undone.number) { fail no_such_entry(number) }
+  if number != undone.number {
+    fail error.conflict("Entry {number} is no longer the last, so it can't be undone.")
+  }
+
+  if not undone.is_reset {
+    fail error.conflict("Entry {number} isn't a reset, so it can't be undone.")
+  }
+
+  earlier = newest.get(1)
+    else fail error.conflict("Entry {number} is the first, so there's nothing to go back to.")
+
+  Reset {
+    last_entry: number,
+    content: Announcement { version: earlier.version, endpoints: earlier.endpoints.value },
+    engineer_name,
+    reason: "Undo of entry {number}",
+    keys_to_fence: [],
+    excused_entries: 0,
+  }
+}
+
+fn no_such_entry(number: Int) -> error.Error {
+  error.conflict("This service has no entry {number}.")
+}
+
 // Lifts the key's fence, if it has one. `seen` is the fence that the engineer's page showed.
 pub fn Tail.lift(edit self, key_id: Str, seen: Fence) {
   claim fails == ((old @fences).get(key_id) is some(some(fence)) and fence != seen)

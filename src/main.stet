@@ -24,6 +24,7 @@ import ./layout
 import ./resets
 import ./service_keys
 import ./services
+import ./undo
 
 // ## Rules for every route, including any that's added later
 
@@ -76,6 +77,7 @@ fn add_routes(edit router: http.Router<Text>) {
   service_keys.add_routes(edit router)
   history_pages.add_routes(edit router)
   resets.add_routes(edit router)
+  undo.add_routes(edit router)
   api.add_routes(edit router)
   router.health("/healthz", () => true)
 }

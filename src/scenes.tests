@@ -270,6 +270,10 @@ pub fn OpenForm.send(self, engineer: TestClient) -> Reply {
   submit(engineer, @path, fields)
 }
 
+pub fn undo(engineer: TestClient, entry: Int, service: Str = "billing") -> Reply {
+  submit(engineer, "/services/{service}/undo", [("entry", "{entry}")])
+}
+
 // Returns the line for each key on a reset's form, with "[]" for a box.
 pub fn key_choices(page: Reply) -> List<Text> {
   page.body.split_text(" class='key'>").list()[1..].map(rest => {

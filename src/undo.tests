@@ -1,0 +1,138 @@
+import keys { KeyChecks }
+import tasks
+import server/scenarios { Reply, TestClient, anonymous }
+import ./scenes {
+  add_key, add_service, admin, alert_on, announce, fence_on, open_form, stored_versions, table_rows,
+  undo, with_server,
+}
+
+with scenarios, Keys, KeyChecks = scenes.test_keys()
+
+fn reset(ada: TestClient, service: Str, version: Int, endpoints: Str = "x:1") {
+  expect open_form(ada, service).filled_in(version, endpoints).send(ada).status() == 303
+}
+
+// Returns each entry's number, version, endpoints and origin, oldest first.
+fn entries(ada: TestClient, service: Str) -> List<Text> {
+  table_rows(ada.get("/services/{service}")).map(row => row[..4].join(" | ")).reversed()
+}
+
+fn look_up(client: TestClient, service: Str) -> Text {
+  reply = client.get("/api/services/{service}")
+  "{reply.json_at("version")} {reply.json_at("endpoints")}"
+}
+
+fn conflict_in(reply: Reply) -> Text {
+  expect reply.status() == 409
+  alert_on(reply).replace("&#39;", "'")
+}
+
+test "an undo brings back the earlier version and endpoints, once, and the service carries on" {
+  with_server(() => {
+    ada = admin()
+    billing = add_service(ada, "billing")
+    expect announce(billing, "billing", 90_000, ["a:1", "b:1"]).status() == 201
+    reset(ada, "billing", 900_000)
+    expect announce(billing, "billing", 90_001).text_at("code") == "stale"
+    earlier = table_rows(ada.get("/services/billing")).map(row => copy row[..5])
+    refusals = table_rows(ada.get("/services/billing/refusals"))
+
+    reply = undo(ada, 2)
+    expect reply.status() == 303 and reply.header("location") == "/services/billing"
+    expect entries(ada, "billing")[2..] == ["3 | 90000 | a:1\nb:1 | Reset by ada: Undo of entry 2"]
+    expect look_up(billing, "billing") == `90000 ["a:1","b:1"]`
+    expect table_rows(ada.get("/services/billing"))[1..].map(row => copy row[..5]) == earlier
+    expect refusals.size == 1 and table_rows(ada.get("/services/billing/refusals")) == refusals
+
+    expect undo(ada, 2).status() == 409
+    expect announce(billing, "billing", 90_001).status() == 201
+    expect stored_versions() == [90_000, 900_000, 90_000, 90_001]
+  })
+}
+
+test "an undo is refused, and says why, unless its entry is the last and is a reset" {
+  with_server(() => {
+    ada = admin()
+    search = add_service(ada, "search")
+    expect announce(search, "search", 50).status() == 201
+    reset(ada, "search", 1)
+    expect announce(search, "search", 2).status() == 201
+
+    expect conflict_in(undo(ada, 2, "search"))
+      == "Entry 2 is no longer the last, so it can't be undone."
+    expect conflict_in(undo(ada, 3, "search")) == "Entry 3 isn't a reset, so it can't be undone."
+    for number in [4, 9, 0, -1, Int.min_value(), Int.max_value()] {
+      expect conflict_in(undo(ada, number, "search")) == "This service has no entry {number}."
+    }
+
+    expect undo(ada, 2, "nothing").status() == 404
+    expect scenes.submit(ada, "/services/search/undo", []).status() == 400
+    expect stored_versions() == [50, 1, 2] and look_up(search, "search") == "2 []"
+  })
+}
+
+test "a service's first entry can't be undone" {
+  with_server(() => {
+    ada = admin()
+    mail = add_service(ada, "mail")
+    expect conflict_in(undo(ada, 1, "mail")) == "This service has no entry 1."
+    reset(ada, "mail", 7)
+    expect conflict_in(undo(ada, 1, "mail"))
+      == "Entry 1 is the first, so there's nothing to go back to."
+    expect stored_versions() == [7] and look_up(mail, "mail") == `7 ["x:1"]`
+  })
+}
+
+test "any engineer can undo a reset, and an undo can be undone" {
+  with_server(() => {
+    ada = admin()
+    (cache, bob) = (add_service(ada, "cache"), scenes.add_bob(ada))
+    expect announce(cache, "cache", 4_294_967_295).status() == 201
+    reset(ada, "cache", 5)
+    expect undo(bob, 2, "cache").status() == 303 and undo(ada, 3, "cache").status() == 303
+    expect entries(ada, "cache")[2..] == [
+      "3 | 4294967295 | None | Reset by bob: Undo of entry 2",
+      "4 | 5 | x:1 | Reset by ada: Undo of entry 3",
+    ]
+  })
+}
+
+test "an undo leaves an earlier reset's fence, even if the undone one names that key too" {
+  names_it_again = each(false, true)
+  with_server(() => {
+    ada = admin()
+    _ = scenes.register(ada, "queue")
+    key = add_key(ada, "old", "queue")
+    expect announce(key.client, "queue", 10).status() == 201
+    expect open_form(ada, "queue").filled_in(1, "q:1").fencing([key]).send(ada).status() == 303
+    second = open_form(ada, "queue").filled_in(20, "q:2")
+    expect (if names_it_again { second.fencing([key]) } else { second }).send(ada).status() == 303
+
+    expect undo(ada, 3, "queue").status() == 303
+    expect entries(ada, "queue")[3..] == ["4 | 1 | q:1 | Reset by ada: Undo of entry 3"]
+    expect fence_on(ada, key, "queue") == "Fenced by entry 2"
+    refused = announce(key.client, "queue", 11)
+    expect refused.status() == 403 and refused.text_at("code") == "fenced"
+  })
+}
+
+test "only an engineer can undo, and of ten undos at once only one is accepted" {
+  with_server(() => {
+    ada = admin()
+    store = add_service(ada, "store")
+    expect announce(store, "store", 30).status() == 201
+    reset(ada, "store", 3)
+    for stranger in [anonymous(), store] { expect undo(stranger, 2, "store").status() == 401 }
+
+    var browser = anonymous().with_cookies()
+    _ = browser.post("/sign-in", scenes.form([
+      ("name", "ada"),
+      ("password", scenes.admin_password),
+    ]))
+    expect browser.post_cross_site("/services/store/undo", "entry=2").status() == 403
+
+    statuses = tasks.map_index(10, _ => undo(ada, 2, "store").status())
+    expect statuses.sorted() == [303] + List.filled(9, 409)
+    expect stored_versions() == [30, 3, 30] and look_up(store, "store") == "30 []"
+  })
+}
