@@ -10,6 +10,7 @@ import ./arbiter { Entry, Key, Reason }
 import ./history
 import ./layout { Paging }
 import ./serial { Version }
+import ./undo
 
 pub fn add_routes(edit router: http.Router<Text>) {
   // A page whose rows all have the most endpoints takes longer than the usual limit to write.
@@ -24,20 +25,28 @@ data DatedEntry is Row { entry: Entry, added_at: Moment }
 fn show_history(engineer: Engineer, edit tx: Tx, name: Str, paging: Paging) -> Response {
   service = access.find_service(edit tx, engineer, name)
   entries = tx.page<DatedEntry>(access.history_of(engineer, service), "number desc", paging.page())
+  var rows = List<Html>()
+  for i, dated in entries.items {
+    entry = dated.entry
+    is_last = i == 0 and paging.page().after is none
+    can_undo = is_last and entry.number > 1 and entry.reset_by is not none
+    rows.push(entry_row(dated, if can_undo { undo.button(name, entry.number) } else { "" }))
+  }
+
   layout.service_page(
     name,
     "History",
     """
       <table>
-        <tr><th>Entry</th><th>Version</th><th>Endpoints</th><th>How</th><th>Added</th></tr>
-        {entries.items.map(entry_row)}
+        <tr><th>Entry</th><th>Version</th><th>Endpoints</th><th>How</th><th>Added</th><th></th></tr>
+        {rows}
       </table>
       {layout.next_page_link(entries.next)}
       """,
   )
 }
 
-fn entry_row(dated: DatedEntry) -> Html {
+fn entry_row(dated: DatedEntry, button: Html) -> Html {
   entry = dated.entry
   how: Html = match (entry.reset_by, entry.reset_reason) {
     (some(engineer), some(reason)) =>
@@ -52,6 +61,7 @@ fn entry_row(dated: DatedEntry) -> Html {
       <td>{layout.endpoint_list(entry.endpoints.value)}</td>
       <td>{how}</td>
       <td>{layout.when(dated.added_at)}</td>
+      <td>{button}</td>
     </tr>
     """
 }

@@ -1,4 +1,5 @@
 // Puts a service back as it was just before its last entry, which was a mistaken reset.
+import markup
 import server/db { Tx }
 import server/http { Response }
 import server/verbs { Verbs }
@@ -8,6 +9,15 @@ import ./history
 
 pub fn add_routes(edit router: http.Router<Text>) {
   router.change("POST /services/:name/undo", submit_form)
+}
+
+pub fn button(service_name: Str, entry_number: Int) -> Html {
+  """
+    <form method="post" action="/services/{service_name}/undo">
+      <input type="hidden" name="entry" value="{entry_number}">
+      <button>Undo</button>
+    </form>
+    """
 }
 
 // `entry` is the number of the entry whose button was pressed.

@@ -22,6 +22,16 @@ fn look_up(client: TestClient, service: Str) -> Text {
   "{reply.json_at("version")} {reply.json_at("endpoints")}"
 }
 
+// Returns the number of each row that has an Undo button, whose form has to name that entry.
+fn buttons(page: Reply) -> List<Text> {
+  rows = page.body.split_text("<tr>").filter(row => row.contains("<button>Undo</button>"))
+  rows.map(row => {
+    number = scenes.between(row, "<td>", "<")
+    expect scenes.between(row, `name="entry" value="`, `"`) == number
+    number
+  })
+}
+
 fn conflict_in(reply: Reply) -> Text {
   expect reply.status() == 409
   alert_on(reply).replace("&#39;", "'")
@@ -37,6 +47,9 @@ test "an undo brings back the earlier version and endpoints, once, and the servi
     earlier = table_rows(ada.get("/services/billing")).map(row => copy row[..5])
     refusals = table_rows(ada.get("/services/billing/refusals"))
 
+    page = ada.get("/services/billing")
+    expect buttons(page) == ["2"] and page.contains(`method="post" action="/services/billing/undo"`)
+
     reply = undo(ada, 2)
     expect reply.status() == 303 and reply.header("location") == "/services/billing"
     expect entries(ada, "billing")[2..] == ["3 | 90000 | a:1\nb:1 | Reset by ada: Undo of entry 2"]
@@ -47,6 +60,7 @@ test "an undo brings back the earlier version and endpoints, once, and the servi
     expect undo(ada, 2).status() == 409
     expect announce(billing, "billing", 90_001).status() == 201
     expect stored_versions() == [90_000, 900_000, 90_000, 90_001]
+    expect buttons(ada.get("/services/billing")).is_empty()
   })
 }
 
@@ -56,6 +70,7 @@ test "an undo is refused, and says why, unless its entry is the last and is a re
     search = add_service(ada, "search")
     expect announce(search, "search", 50).status() == 201
     reset(ada, "search", 1)
+    expect buttons(ada.get("/services/search")) == ["2"]
     expect announce(search, "search", 2).status() == 201
 
     expect conflict_in(undo(ada, 2, "search"))
@@ -77,6 +92,7 @@ test "a service's first entry can't be undone" {
     mail = add_service(ada, "mail")
     expect conflict_in(undo(ada, 1, "mail")) == "This service has no entry 1."
     reset(ada, "mail", 7)
+    expect buttons(ada.get("/services/mail")).is_empty()
     expect conflict_in(undo(ada, 1, "mail"))
       == "Entry 1 is the first, so there's nothing to go back to."
     expect stored_versions() == [7] and look_up(mail, "mail") == `7 ["x:1"]`
@@ -89,11 +105,23 @@ test "any engineer can undo a reset, and an undo can be undone" {
     (cache, bob) = (add_service(ada, "cache"), scenes.add_bob(ada))
     expect announce(cache, "cache", 4_294_967_295).status() == 201
     reset(ada, "cache", 5)
-    expect undo(bob, 2, "cache").status() == 303 and undo(ada, 3, "cache").status() == 303
+    expect buttons(bob.get("/services/cache")) == ["2"] and undo(bob, 2, "cache").status() == 303
+    expect buttons(ada.get("/services/cache")) == ["3"] and undo(ada, 3, "cache").status() == 303
     expect entries(ada, "cache")[2..] == [
       "3 | 4294967295 | None | Reset by bob: Undo of entry 2",
       "4 | 5 | x:1 | Reset by ada: Undo of entry 3",
     ]
+  })
+}
+
+test "a reset at the top of a later page has no button" {
+  with_server(() => {
+    ada = admin()
+    _ = scenes.register(ada, "billing")
+    for version in 1..=3 { reset(ada, "billing", version) }
+    first = ada.get("/services/billing?limit=1")
+    rest = ada.get("/services/billing{scenes.next_page(first)}")
+    expect buttons(first) == ["3"] and table_rows(rest)[0][0] == "2" and buttons(rest).is_empty()
   })
 }
 
