@@ -229,24 +229,27 @@ fn no_such_entry(number: Int) -> error.Error {
   error.conflict("This service has no entry {number}.")
 }
 
-// Lifts the key's fence, if it has one. `seen` is the fence that the engineer's page showed.
-pub fn Tail.lift(edit self, key_id: Str, seen: Fence) {
-  claim fails == ((old @fences).get(key_id) is some(some(fence)) and fence != seen)
+// Lifts the fence of each of these keys that has one. `seen` is the fence that the engineer meant.
+pub fn Tail.lift(edit self, key_ids: [Text], seen: Fence) {
+  claim fails == any id in key_ids { (old @fences).get(id) is some(some(fence)) and fence != seen }
   claim if fails { identical(self, old self) }
-  claim if succeeds { @fences.get(key_id) == some(none) }
+  claim if succeeds {
+    every id in key_ids { @fences.get(id) == some(none) }
+  }
+
   claim every other: Text {
-    if other != key_id { @fences.get(other) == (old @fences).get(other) }
+    if not key_ids.has(other) { @fences.get(other) == (old @fences).get(other) }
   }
 
   claim @current == old @current and @added == old @added
 
-  if @fence_on(key_id) is some(fence) and fence != seen {
+  if key_ids.any(id => @fence_on(id) is some(fence) and fence != seen) {
     fail error.conflict(
       "Another reset has fenced this key since you opened the page. Check it, and try again."
     )
   }
 
-  @fences[key_id] = none
+  for id in key_ids { @fences[id] = none }
 }
 
 fn Tail.fence_on(self, key_id: Str) -> Fence? {

@@ -98,11 +98,11 @@ pub fn reset(edit tx: Tx, _: Engineer, service: Service, wanted: Reset) {
   })
 }
 
-pub fn lift(edit tx: Tx, _: Engineer, service: Service, key_id: Str, seen: Fence) {
+pub fn lift(edit tx: Tx, _: Engineer, service: Service, key_ids: [Text], seen: Fence) {
   claim before update_tail(_, locked, _, _) { locked == service }
-  claim before Tail.lift(_, lifted, compared) { lifted == key_id and compared == seen }
+  claim before Tail.lift(_, lifted, compared) { lifted == key_ids and compared == seen }
 
-  update_tail(edit tx, service, [key_id], tail => tail.lift(key_id, seen))
+  update_tail(edit tx, service, key_ids, tail => tail.lift(key_ids, seen))
 }
 
 // Locks the service's current version, history and fences until the transaction ends, and saves

@@ -115,8 +115,8 @@ data Lifting is http.Form { fenced_by: Int, password: Password }
 // This gives a key its access back, so it takes the password as issuing one does.
 fn lift_fence(engineer: Engineer, request: Request, name: Str, id: Str, form: Lifting) -> Response {
   // The key is the one in the path, and the fence is the one that the page showed.
-  claim before history.lift(_, _, service, key_id, seen) {
-    key_id == id
+  claim before history.lift(_, _, service, key_ids, seen) {
+    key_ids == [id]
       and seen.entry_number == form.fenced_by
       and (last access.find_service(_, _, name) returned named and service == named)
       and members.confirm_password(_, engineer, _, _) returned _
@@ -125,7 +125,7 @@ fn lift_fence(engineer: Engineer, request: Request, name: Str, id: Str, form: Li
   members.confirm_password(request, engineer, form.password, access.accounts)
   idempotency_sql.write(request, engineer, tx => {
     service = access.find_service(edit tx, engineer, name)
-    history.lift(edit tx, engineer, service, id, Fence { entry_number: form.fenced_by })
+    history.lift(edit tx, engineer, service, [id], Fence { entry_number: form.fenced_by })
     http.redirect("/services/{name}/keys")
   })
 }
