@@ -53,6 +53,6 @@
 - An engineer's name has up to 64 bytes, and its case doesn't matter.
 - Only an admin invites and removes engineers. Whoever holds an invitation's code can use it, once, within a week, unless the invitee is removed first. Removing the admin who gave it out doesn't end it.
 - Any admin may remove any other, by giving their own password. A missing one gets 400 and a wrong one 403. Removing an ordinary engineer takes none. An admin who asks to remove themselves gets 403, and if two remove each other at once, exactly one remains. The other gets 401, or 403 if they were removed just before their password was checked.
-- A repeat of a removal under its `Idempotency-Key` gets 409, and changes nothing.
+- A repeat of a removal or an undo under its `Idempotency-Key` gets 409, and changes nothing.
 - A removal ends the engineer's sessions, and the history keeps their name on their resets. Giving a removed admin's name in `ADMIN_NAME` doesn't bring them back.
 - An engineer who forgets their password is removed and invited again. For a lost admin's password, start the server with a new `ADMIN_NAME`.

@@ -18,5 +18,5 @@ limits src/main.stet
   only src/engineers may use password_reset.invite_by_hand, members.allowed_by_app
   only src/service_keys may use api_keys_sql.device_key_rights, api_keys_sql.list_device_keys
   only src/service_keys may use api_keys_sql.revoke_device_keys
-  only src/api, src/engineers, src/service_keys may use idempotency_sql.write
+  only src/api, src/engineers, src/service_keys, src/undo may use idempotency_sql.write
   nobody may use other opt-outs

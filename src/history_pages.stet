@@ -15,14 +15,18 @@ import ./undo
 pub fn add_routes(edit router: http.Router<Text>) {
   // A page whose rows all have the most endpoints takes longer than the usual limit to write.
   router.with(http.Options { cpu: 5s }, group => {
-    group.query("GET /services/:name", show_history)
+    group.read_with_access("GET /services/:name", show_history)
     group.query("GET /services/:name/refusals", show_refusals)
   })
 }
 
 data DatedEntry is Row { entry: Entry, added_at: Moment }
 
-fn show_history(engineer: Engineer, edit tx: Tx, name: Str, paging: Paging) -> Response {
+fn show_history(engineer: Engineer, name: Str, paging: Paging) -> Response {
+  db.snapshot(tx => history_page(edit tx, engineer, name, paging))
+}
+
+fn history_page(edit tx: Tx, engineer: Engineer, name: Str, paging: Paging) -> Response {
   service = access.find_service(edit tx, engineer, name)
   entries = tx.page<DatedEntry>(access.history_of(engineer, service), "number desc", paging.page())
   var rows = List<Html>()
@@ -30,7 +34,8 @@ fn show_history(engineer: Engineer, edit tx: Tx, name: Str, paging: Paging) -> R
     entry = dated.entry
     is_last = i == 0 and paging.page().after is none
     can_undo = is_last and entry.number > 1 and entry.reset_by is not none
-    rows.push(entry_row(dated, if can_undo { undo.button(name, entry.number) } else { "" }))
+    button: Html = if can_undo { undo.button(edit tx, engineer, service, entry.number) } else { "" }
+    rows.push(entry_row(dated, button))
   }
 
   layout.service_page(

@@ -274,6 +274,15 @@ pub fn undo(engineer: TestClient, entry: Int, service: Str = "billing") -> Reply
   submit(engineer, "/services/{service}/undo", [("entry", "{entry}")])
 }
 
+pub fn undo_with_password(
+  engineer: TestClient,
+  entry: Int,
+  password: Str = admin_password,
+  service: Str = "billing",
+) -> Reply {
+  submit(engineer, "/services/{service}/undo", [("entry", "{entry}"), ("password", password)])
+}
+
 // Returns the line for each key on a reset's form, with "[]" for a box.
 pub fn key_choices(page: Reply) -> List<Text> {
   page.body.split_text(" class='key'>").list()[1..].map(rest => {

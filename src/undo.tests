@@ -2,8 +2,8 @@ import keys { KeyChecks }
 import tasks
 import server/scenarios { Reply, TestClient, anonymous }
 import ./scenes {
-  add_key, add_service, admin, alert_on, announce, fence_on, open_form, stored_versions, table_rows,
-  undo, with_server,
+  TestKey, undo_with_password, add_key, add_service, admin, alert_on, announce, fence_on, open_form,
+  stored_versions, table_rows, undo, with_server,
 }
 
 with scenarios, Keys, KeyChecks = scenes.test_keys()
@@ -162,5 +162,114 @@ test "only an engineer can undo, and of ten undos at once only one is accepted" 
     statuses = tasks.map_index(10, _ => undo(ada, 2, "store").status())
     expect statuses.sorted() == [303] + List.filled(9, 409)
     expect stored_versions() == [30, 3, 30] and look_up(store, "store") == "30 []"
+  })
+}
+
+// ## Fences
+
+// "billing" has announced 90000. Entry 2 has reset it to 1, and fenced both of its keys.
+data Mistake { ada: TestClient, first: TestKey, second: TestKey }
+
+fn set_up() -> Mistake {
+  ada = admin()
+  _ = scenes.register(ada, "billing")
+  (first, second) = (add_key(ada, "first"), add_key(ada, "second"))
+  expect scenes.offer(first.client, 90_000).status() == 201
+  expect open_form(ada).filled_in(1).fencing([first, second]).send(ada).status() == 303
+  Mistake { ada, first, second }
+}
+
+fn Mistake.fences(self) -> List<Text> { [fence_on(@ada, @first), fence_on(@ada, @second)] }
+
+fn asks_for_password(ada: TestClient) -> Bool {
+  ada.get("/services/billing").contains(`name="password"`)
+}
+
+test "an undo lifts the reset's fences, but only with the engineer's own password" {
+  with_server(() => {
+    scene = set_up()
+    Mistake { ada, first, second } = scene
+    bob = scenes.add_bob(ada)
+    expect scenes.offer(first.client, 90_001).text_at("code") == "fenced"
+    (origins, refusals) = (scenes.origins(ada), scenes.refusals(ada))
+    expect asks_for_password(bob) and bob.get("/services/billing").contains("to lift 2 fences")
+
+    refused = undo(bob, 2)
+    expect refused.status() == 400
+    expect alert_on(refused) == "Undoing entry 2 lifts a fence, so it takes your password."
+    for password in ["", scenes.admin_password] {
+      expect undo_with_password(bob, 2, password).status() == 403
+    }
+
+    expect stored_versions() == [90_000, 1]
+    expect scene.fences() == ["Fenced by entry 2", "Fenced by entry 2"]
+
+    expect undo_with_password(bob, 2, scenes.bobs_password).status() == 303
+    expect scene.fences() == ["None", "None"] and scenes.refusals(ada) == refusals
+    expect scenes.origins(ada) == origins + ["Reset by bob: Undo of entry 2"]
+    expect undo(bob, 2).status() == 409 and undo_with_password(ada, 2).status() == 409
+
+    // Undoing the undo fences nothing.
+    expect not asks_for_password(ada) and undo(ada, 3).status() == 303
+    expect scene.fences() == ["None", "None"]
+    expect scenes.offer(first.client, 2).status() == 201
+    expect scenes.offer(second.client, 3).status() == 201
+    expect stored_versions() == [90_000, 1, 90_000, 1, 2, 3]
+  })
+}
+
+test "an undo lifts no fence but the undone entry's, of this service or another" {
+  with_server(() => {
+    scene = set_up()
+    Mistake { ada, first, second } = scene
+    _ = scenes.register(ada, "search")
+    other = add_key(ada, "other", "search")
+    for version in [1, 2] { reset(ada, "search", version) }
+    expect open_form(ada, "search").filled_in(3).fencing([other]).send(ada).status() == 303
+
+    expect scenes.lift(ada, second, 2).status() == 303
+    expect open_form(ada).filled_in(2).fencing([first, second]).send(ada).status() == 303
+    expect ada.get("/services/billing").contains("to lift 1 fence ")
+    expect undo_with_password(ada, 3).status() == 303
+    expect scene.fences() == ["Fenced by entry 2", "None"]
+    expect fence_on(ada, other, "search") == "Fenced by entry 3"
+  })
+}
+
+test "an undo takes no password once the reset's keys have been unfenced or revoked" {
+  with_server(() => {
+    Mistake { ada, first, second } = set_up()
+    expect scenes.lift(ada, first, 2).status() == 303
+    expect asks_for_password(ada) and undo(ada, 2).status() == 400
+    scenes.revoke(ada, second)
+    expect not asks_for_password(ada) and undo(ada, 2).status() == 303
+    expect scenes.offer(second.client, 90_001).status() == 401
+    expect scenes.offer(first.client, 90_001).status() == 201
+  })
+}
+
+test "an undo that comes too late lifts nothing" {
+  with_server(() => {
+    scene = set_up()
+    expect scenes.offer(add_key(scene.ada, "new").client, 2).status() == 201
+    expect undo(scene.ada, 2).status() == 409 and undo_with_password(scene.ada, 2).status() == 409
+    expect scene.fences() == ["Fenced by entry 2", "Fenced by entry 2"]
+  })
+}
+
+test "of ten undos at once that have the password, only one is accepted" {
+  with_server(() => {
+    scene = set_up()
+    statuses = tasks.map_index(10, _ => undo_with_password(scene.ada, 2).status())
+    expect statuses.sorted() == [303] + List.filled(9, 409)
+    expect stored_versions() == [90_000, 1, 90_000] and scene.fences() == ["None", "None"]
+  })
+}
+
+test "a repeat under an Idempotency-Key gets 409, and undoes nothing more" {
+  with_server(() => {
+    ada = set_up().ada.with_header("idempotency-key", "a")
+    expect undo_with_password(ada, 2).status() == 303 and undo_with_password(ada, 2).status() == 409
+    expect stored_versions() == [90_000, 1, 90_000]
   })
 }
