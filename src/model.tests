@@ -23,11 +23,15 @@ type Write =
   | reset_naming_other_key
   | lift
   | lift_from_older_page
+  | undo
+  | undo_with_password
+  | undo_from_older_page
 
 type Read = look_up | show_history | show_refusals | show_fences
 
 // `last_entry` is how many entries the history had when a reset's form was opened. `key` announces
 // or has its fence lifted, and `fenced_by` is the entry that the Keys page showed for that fence.
+// `undone` is the entry that an undo names.
 data Update {
   kind: Write,
   version: Int,
@@ -36,6 +40,7 @@ data Update {
   key: Label = :first,
   ticked: List<Label> = [],
   fenced_by: Int = 0,
+  undone: Int = 0,
 }
 
 type Request = write(Service, Update) | read(Service, Read)
@@ -86,6 +91,7 @@ fn Records.write(edit self, update: Update) -> Text {
     :announce_malformed => "400"
     :reset_naming_other_key => "409"
     :lift | :lift_from_older_page => @lift(update)
+    :undo | :undo_with_password | :undo_from_older_page => @undo(update)
   }
 }
 
@@ -173,6 +179,24 @@ fn Records.lift(edit self, update: Update) -> Text {
   "303"
 }
 
+fn Records.can_undo(self, number: Int) -> Bool {
+  number == @entries.size and number >= 2 and @entries[number - 1].how.starts_with("Reset")
+}
+
+fn Records.undo(edit self, update: Update) -> Text {
+  number = update.undone
+  if not @can_undo(number) { return "409" }
+  if @fences.has(number) and update.kind is not :undo_with_password { return "400" }
+
+  how = "Reset by ada: Undo of entry {number}"
+  @entries.push(Entry { ..@entries[number - 2], how, key: none })
+  for edit fence in @fences {
+    if fence == number { fence = none }
+  }
+
+  "303"
+}
+
 fn reason_for(update: Update) -> Text { "Rebuilt after entry {update.last_entry}" }
 
 fn Records.read(self, kind: Read) -> Answer {
@@ -183,7 +207,11 @@ fn Records.read(self, kind: Read) -> Answer {
       return ["{last.version}", json.encode(last.endpoints)]
     }
     :show_history => for i, entry in reverse @entries {
-      lines.push("{i + 1} | {entry.version} | {shown(entry.endpoints)} | {entry.how}")
+      has_button = @can_undo(i + 1)
+      asks_for_password = has_button and @fences.has(i + 1)
+      lines.push(
+        "{i + 1} | {entry.version} | {shown(entry.endpoints)} | {entry.how} | {has_button} {asks_for_password}"
+      )
     }
     :show_refusals => for refusal in @refusals.reversed() {
       on_record = "{@entries[refusal.entry - 1].version} (entry {refusal.entry})"
@@ -253,6 +281,14 @@ fn Clients.write(self, service: Service, update: Update) -> Text {
     return "{scenes.lift(@ada, key, update.fenced_by, service: service.name).status()}"
   }
 
+  if update.kind is :undo | :undo_from_older_page {
+    return "{scenes.undo(@ada, update.undone, service.name).status()}"
+  }
+
+  if update.kind is :undo_with_password {
+    return "{scenes.undo_with_password(@ada, update.undone, service: service.name).status()}"
+  }
+
   sender = if update.kind is :announce_with_other_key { other_key } else { key }
   version = if update.kind is :announce_malformed { update.version + space } else { update.version }
   body = json.object().put("version", version).put("endpoints", update.endpoints).finish()
@@ -271,7 +307,9 @@ fn Clients.read(self, service: Service, kind: Read) -> Answer {
       reply = @keys[0][0].client.get("/api/services/{service}")
       [reply.json_at("version"), reply.json_at("endpoints")]
     }
-    :show_history => table_rows(@ada.get("/services/{service}")).map(row => row[..4].join(" | "))
+    :show_history => table_rows(@ada.get("/services/{service}")).map(row => {
+      "{row[..4].join(" | ")} | {row[5].contains("Undo")} {row[5].contains("password")}"
+    })
     :show_refusals => scenes.all_table_rows(@ada, "/services/{service}/refusals").map(row => {
       "{row[0]} | {row[1]} | {row[2].cut(',').0.cut('.').0} | {row[3]} | {row[4]} | {row[6]}"
     })
@@ -306,13 +344,30 @@ data Step {
 
 type Few = Int where 0 <= it <= 3
 
-fn Step.requests(self, from_version: Int, entry_count: Int, fence: Int) -> List<Request> {
+fn Step.requests(
+  self,
+  from_version: Int,
+  entry_count: Int,
+  fence: Int,
+  to_undo: Int,
+) -> List<Request> {
   version = (from_version + @jump.by) % space
   last_entry = if @kind is :reset_from_older_form { entry_count - 1 } else { entry_count }
   endpoints = List.filled_by(@endpoint_count, i => "{@service}-{@jump}-{i}:80")
   ticked = Label.all.filter(label => @ticked.has(label))
   fenced_by = if @kind is :lift_from_older_page { fence - 1 } else { fence }
-  first = Update { kind: @kind, version, endpoints, last_entry, key: @key, ticked, fenced_by }
+  undone = if @kind is :undo_from_older_page { to_undo - 1 } else { to_undo }
+  first = Update {
+    kind: @kind,
+    version,
+    endpoints,
+    last_entry,
+    key: @key,
+    ticked,
+    fenced_by,
+    undone,
+  }
+
   second = Update { ..first, endpoints: endpoints.reversed() }
   updates: List<Update> = if @is_repeated { [first, second] } else { [first] }
   updates.map(update => Request.write(@service, update))
@@ -354,7 +409,7 @@ fn compare_in_turn(first: u32, steps: [Step], old_refusals: Int = 0) {
     for step in steps {
       entries = copy model.services[Int(step.service)].entries
       fence = model.services[Int(step.service)].fences[Int(step.key)] else entries.size
-      writes = step.requests(entries.last()?.version else first, entries.size, fence)
+      writes = step.requests(entries.last()?.version else first, entries.size, fence, entries.size)
       for request in writes + [Request.read(step.service, :look_up)] {
         expect clients.answer(request) == model.answer(request)
       }
@@ -416,10 +471,28 @@ test "the server agrees with the plain model on every jump by each key, as fence
   compare_in_turn(4_294_967_295, steps)
 }
 
+test "the server agrees with the plain model on undoing a reset, whichever keys it and an earlier one fenced" {
+  set_time_limit(5m)
+  earlier = each<List<Label>>([], [:first])
+  ticked = each<List<Label>>([], [:first], [:first, :second])
+  var steps: List<Step> = [
+    plain_step(:announce, :next),
+    plain_step(:reset, :half, ticked: earlier),
+    plain_step(:reset, :back, ticked: ticked),
+  ]
+
+  for kind in [Write.undo_from_older_page, :undo, :undo_with_password, :undo] {
+    steps.push(plain_step(kind, :nowhere))
+  }
+
+  for key in Label.all { steps.push(plain_step(:announce, :next, key)) }
+  compare_in_turn(4_294_967_295, steps)
+}
+
 // ## Simultaneous callers
 
 // Each caller takes a step from the first version, and then reads what it has done. Any fence that
-// it lifts is the one that the next entry would make.
+// it lifts is the one that the next entry would make, and that's the entry that it undoes.
 data Caller { step: Step, then: Read }
 
 // Expects that the model gives every answer, if it takes the requests one at a time in some order.
@@ -434,7 +507,8 @@ fn compare_at_once(first: u32, callers: [Caller]) {
 
     var calls = simulate(only: [], () => tasks.map(callers, caller => {
       step = caller.step
-      clients.record(step.requests(first, 1, fence: 2) + [Request.read(step.service, caller.then)])
+      writes = step.requests(first, 1, fence: 2, to_undo: 2)
+      clients.record(writes + [Request.read(step.service, caller.then)])
     }))
 
     calls.push(clients.record(all_reads()))
@@ -473,4 +547,16 @@ test "announcements, a reset that fences one key, and its lifting agree with the
   ]
 
   compare_at_once(0, steps.map(step => Caller { step, then: :show_fences }))
+}
+
+test "a reset, two undos of it and an announcement agree with the model in any order" {
+  set_time_limit(5m)
+  steps = [
+    plain_step(:reset, :back, ticked: [:first]),
+    Step { ..plain_step(:undo_with_password, :nowhere), is_repeated: true },
+    Step { ..plain_step(:undo, :nowhere), is_repeated: true },
+    Step { ..plain_step(:announce, :next, each(Label.all)), is_repeated: true },
+  ]
+
+  compare_at_once(0, steps.map(step => Caller { step, then: :show_history }))
 }
