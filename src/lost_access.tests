@@ -9,7 +9,7 @@ import ./scenes { bobs_password, submit, with_server }
 
 with scenarios, Keys, KeyChecks = scenes.test_keys()
 
-// The history begins with version 5, so 4 only adds a refusal.
+// The history begins with version 5, so 4 only adds a refusal, and an undo goes back to 5.
 table Race                      | version: Int | status_if_saved: Int {
   announcement_and_revocation   | 6            | 201
   refusal_and_revocation        | 4            | 409
@@ -18,10 +18,17 @@ table Race                      | version: Int | status_if_saved: Int {
   reset_and_admins_removal      | 0            | 303
   reset_and_sign_out            | 0            | 303
   reset_and_sign_out_everywhere | 0            | 303
+  undo_and_password_change      | 5            | 303
+  undo_and_removal              | 5            | 303
+  undo_and_sign_out             | 5            | 303
 }
 
 fn Race.is_by_key(self) -> Bool {
   self is :announcement_and_revocation | :refusal_and_revocation
+}
+
+fn Race.is_undo(self) -> Bool {
+  self is :undo_and_password_change | :undo_and_removal | :undo_and_sign_out
 }
 
 // `ender` posts `fields` to `path`, which ends `writer`'s access.
@@ -36,7 +43,11 @@ fn set_up(race: Race) -> Rivals {
     return Rivals { race, writer: billing, ender: ada, path }
   }
 
-  if race is :reset_and_removal {
+  if race.is_undo() {
+    expect scenes.open_form(ada).filled_in(9, reason: "Mistake").send(ada).status() == 303
+  }
+
+  if race is :reset_and_removal | :undo_and_removal {
     bob = scenes.add_bob(ada)
     return Rivals { race, writer: bob, ender: ada, path: scenes.removal_of_bob(ada) }
   }
@@ -47,7 +58,7 @@ fn set_up(race: Race) -> Rivals {
     return Rivals { race, writer: ada, ender: grace, path: scenes.removal_of("ada"), fields }
   }
 
-  if race is :reset_and_sign_out {
+  if race is :reset_and_sign_out | :undo_and_sign_out {
     return Rivals { race, writer: ada, ender: ada, path: "/sign-out" }
   }
 
@@ -63,18 +74,22 @@ fn set_up(race: Race) -> Rivals {
 fn Rivals.write(self, delay: Duration = 0s) -> Int {
   writer = @writer.with_slow_body(delay)
   if @race.is_by_key() { return scenes.offer(writer, @race.version).status() }
+  if @race.is_undo() { return scenes.undo(writer, 2).status() }
   scenes.reset(writer, last_entry: 1, @race.version).status()
 }
 
 // Returns whether the write had been saved when this was answered.
 fn Rivals.end_access(self) -> Bool {
   status = @ender.post(@path, @fields, :form).status()
-  expect status == if @race is :reset_and_password_change { 200 } else { 303 }
+  expect status == if @path == "/account/password" { 200 } else { 303 }
   is_write_saved()
 }
 
 fn is_write_saved() -> Bool {
-  not test_db.rows("select id from history where number > 1 union all select id from refusal")
+  not test_db.rows("""
+    select id from history where number > 1 and reset_reason is distinct from 'Mistake'
+    union all select id from refusal
+    """)
     .is_empty()
 }
 
@@ -155,6 +170,7 @@ table AdminWrite   | status_if_saved: Int | takes_password: Bool {
   issue_key        | 200                  | true
   revoke_key       | 303                  | false
   lift_fence       | 303                  | true
+  undo_fencing     | 303                  | true
   invite           | 200                  | true
   remove_engineer  | 303                  | false
   remove_admin     | 303                  | true
@@ -171,6 +187,12 @@ fn AdminWrite.prepare(self, ada: TestClient) -> Text {
       key = scenes.add_key(ada, "old")
       expect scenes.open_form(ada).filled_in(1).fencing([key]).send(ada).status() == 303
       "/services/billing/keys/{key.id}/lift"
+    }
+    :undo_fencing => {
+      key = scenes.add_key(ada, "old")
+      expect scenes.offer(key.client, 5).status() == 201
+      expect scenes.open_form(ada).filled_in(1).fencing([key]).send(ada).status() == 303
+      "/services/billing/undo"
     }
     :invite => "/engineers"
     :remove_engineer => {
@@ -206,6 +228,7 @@ test "in any order, an admin's write is saved before their removal is answered, 
       ("name", "new"),
       ("label", "new"),
       ("fenced_by", "1"),
+      ("entry", "2"),
       ("password", scenes.admin_password),
     ]
 

@@ -273,3 +273,71 @@ test "a repeat under an Idempotency-Key gets 409, and undoes nothing more" {
     expect stored_versions() == [90_000, 1, 90_000]
   })
 }
+
+// ## Races and faults
+
+test "in any order, an undo never overrides an announcement or a reset that came after its entry" {
+  set_time_limit(5m)
+  rival_is_reset = each(false, true)
+  with_server(() => {
+    scene = set_up()
+    ada = scene.ada
+    (rebuilt, opened) = (add_key(ada, "new"), open_form(ada).filled_in(2))
+    (status, rivals_status) = simulate(
+      only: [],
+      () => tasks.all(
+        () => undo_with_password(ada, 2).status(),
+        () => (if rival_is_reset {
+          opened.send(ada)
+        } else {
+          scenes.offer(rebuilt.client, 2)
+        }).status(),
+      ),
+    )
+
+    if status == 303 {
+      expect rivals_status == 409 and stored_versions() == [90_000, 1, 90_000]
+      expect scene.fences() == ["None", "None"]
+    } else {
+      expect status == 409 and rivals_status == if rival_is_reset { 303 } else { 201 }
+      expect stored_versions() == [90_000, 1, 2]
+      expect scene.fences() == ["Fenced by entry 2", "Fenced by entry 2"]
+    }
+  })
+}
+
+test "in any order, an undo with no password never lifts the fences of a reset that it races" {
+  set_time_limit(5m)
+  with_server(() => {
+    scene = set_up()
+    Mistake { ada, second, .. } = scene
+    expect scenes.lift(ada, second, 2).status() == 303
+    opened = open_form(ada).filled_in(2).fencing([second])
+    (status, _) = simulate(
+      only: [],
+      () => tasks.all(
+        () => undo(ada, 3).status(),
+        () => { expect opened.send(ada).status() == 303 },
+      ),
+    )
+
+    expect status is 400 | 409
+    expect stored_versions() == [90_000, 1, 2]
+    expect scene.fences() == ["Fenced by entry 2", "Fenced by entry 3"]
+  })
+}
+
+test "whatever fails, an undo's entry and the lifting of its fences are saved together or not at all" {
+  set_time_limit(5m)
+  with_server(() => {
+    Mistake { ada, first, second } = set_up()
+    reply = simulate(() => undo_with_password(ada, 2))
+
+    // These wait for the history's lock, so the undo is over by then.
+    codes = [first, second].map(key => scenes.offer(key.client, 90_000).text_at("code"))
+    is_saved = stored_versions() == [90_000, 1, 90_000]
+    expect codes == if is_saved { ["duplicate", "duplicate"] } else { ["fenced", "fenced"] }
+    expect is_saved or stored_versions() == [90_000, 1]
+    if reply.end is :status(303) { expect is_saved }
+  })
+}
