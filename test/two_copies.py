@@ -1,6 +1,6 @@
 #!/usr/bin/env python3
-"""Runs two copies of the built server on one database, races announcements, resets and removals
-between them, and sends the largest input that each limit allows."""
+"""Runs two copies of the built server on one database, races announcements, resets, undos and
+removals between them, and sends the largest input that each limit allows."""
 import http.client, json, os, re, subprocess, time
 from concurrent.futures import ThreadPoolExecutor
 from urllib.parse import urlencode
@@ -133,24 +133,40 @@ def fence_a_busy_leftover(cookie):
     assert read_versions(cookie, "/services/leftover") == [90_000, *accepted, 1]
 
 
-def fence_the_most_keys(cookie):
+def undo_the_largest_reset(cookie, fields):
+    for number, fence in enumerate([[], fields["fence"]]):
+        form = {**fields, "last_entry": number, "version": number, "fence": fence}
+        assert submit(PORTS[0], cookie, "/services/fleet/reset", **form).status == 303
+
+    assert "to lift 1,000 fences" in call(PORTS[0], "GET", "/services/fleet", headers=cookie).text
+    assert submit(PORTS[0], cookie, "/services/fleet/undo", entry=2).status == 400
+    with ThreadPoolExecutor(10) as pool:
+        undos = pool.map(lambda port: submit(port, cookie, "/services/fleet/undo", entry=2, password=PASSWORD), PORTS * 5)
+    assert sorted(reply.status for reply in undos) == [303] + [409] * 9
+    assert read_versions(cookie, "/services/fleet") == [0, 1, 0]
+    assert keys_to_tick(cookie, "fleet") == fields["fence"]
+
+
+def fence_and_unfence_the_most_keys(cookie):
     assert submit(PORTS[0], cookie, "/services", name="fleet").status == 303
-    with ThreadPoolExecutor(2) as pool:
+    with ThreadPoolExecutor(4) as pool:
         fleet = list(pool.map(lambda i: add_key(cookie, "fleet", '"' * 200, PORTS[i % 2]), range(1000)))
 
-    # A full page of the history has the largest entries.
     ids = keys_to_tick(cookie, "fleet")
     fields = dict(endpoints="\r\n".join(['"' * 1000] * 250), reason="\U0001f527" * 1000, fence=ids)
     refused = submit(PORTS[0], cookie, "/services/fleet/reset", last_entry=1, version=1, **fields)
     assert refused.status == 409 and refused.text.count(" checked") == len(ids) == 1000
-    for number in range(25):
+    undo_the_largest_reset(cookie, fields)
+
+    # A full page of the history has the largest entries.
+    for number in range(3, 28):
         assert submit(PORTS[0], cookie, "/services/fleet/reset", last_entry=number, version=number, **fields).status == 303
 
     assert call(PORTS[0], "GET", "/services/fleet", headers=cookie).text.count("<li>Fenced") == 25_000
-    assert call(PORTS[0], "GET", "/services/fleet/keys", headers=cookie).text.count("Fenced by entry 1<") == 1000
-    assert submit(PORTS[0], cookie, f"/services/fleet/keys/{ids[0]}/lift", fenced_by=1, password=PASSWORD).status == 303
+    assert call(PORTS[0], "GET", "/services/fleet/keys", headers=cookie).text.count("Fenced by entry 4<") == 1000
+    assert submit(PORTS[0], cookie, f"/services/fleet/keys/{ids[0]}/lift", fenced_by=4, password=PASSWORD).status == 303
     with ThreadPoolExecutor(8) as pool:
-        statuses = pool.map(lambda i: fleet[i](PORTS[i % 2], 25), range(1000))
+        statuses = pool.map(lambda i: fleet[i](PORTS[i % 2], 28), range(1000))
     assert sorted(statuses) == [201] + [403] * 999
 
 
@@ -202,7 +218,7 @@ try:
     send_the_largest_inputs(laptop)
     flood_with_refusals(laptop)
     fence_a_busy_leftover(laptop)
-    fence_the_most_keys(laptop)
+    fence_and_unfence_the_most_keys(laptop)
     end_a_session_on_the_other_copy(laptop)
     have_the_admins_remove_each_other()
 finally:
