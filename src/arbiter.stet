@@ -202,6 +202,22 @@ pub data PastEntry is Row {
 // Returns the reset that undoes the entry with this number. `newest` is the end of the history,
 // newest first, with at least two entries if it has that many.
 pub fn undo_of(number: Int, newest: [PastEntry], engineer_name: Str) -> Reset {
+  // Only the last entry can be undone, and it can be if it's a reset that has one before it.
+  claim succeeds
+    == (newest.size >= 2 and number >= 1 and newest[0].number == number and newest[0].is_reset)
+
+  claim if succeeds {
+    result.content.version == newest[1].version
+      and result.content.endpoints == newest[1].endpoints.value
+      and result.engineer_name == engineer_name
+      and result.reason == "Undo of entry {number}"
+  }
+
+  // It fences nothing, and excuses no entry after the undone one, so `Tail.reset` overrides none.
+  claim if succeeds {
+    result.last_entry == number and result.excused_entries == 0 and result.keys_to_fence.is_empty()
+  }
+
   undone = newest.first() else fail no_such_entry(number)
   if not (1 <= number <= undone.number) { fail no_such_entry(number) }
   if number != undone.number {

@@ -102,7 +102,14 @@ pub fn lift(edit tx: Tx, _: Engineer, service: Service, key_ids: [Text], seen: F
   claim before update_tail(_, locked, _, _) { locked == service }
   claim before Tail.lift(_, lifted, compared) { lifted == key_ids and compared == seen }
 
-  update_tail(edit tx, service, key_ids, tail => tail.lift(key_ids, seen))
+  // It only succeeds if the fences were lifted under the lock.
+  claim if succeeds { update_tail returned _ }
+
+  update_tail(edit tx, service, key_ids, tail => {
+    claim if succeeds { Tail.lift returned _ }
+
+    tail.lift(key_ids, seen)
+  })
 }
 
 // Locks the service's current version, history and fences until the transaction ends, and saves
@@ -198,7 +205,7 @@ fn keep_rules<T: Owned>(edit tail: Tail, change: pure fn(edit Tail) -> T fails e
     }
   }
 
-  // Neither an announcement nor a reset lifts a fence or replaces one.
+  // No update that adds an entry lifts a fence or replaces one. An undo lifts its own afterwards.
   claim every id: Text {
     if succeeds and tail.added is not none and (old tail.fences).get(id) is some(some(fence)) {
       tail.fences.get(id) == some(some(fence))

@@ -37,6 +37,11 @@ pub fn button(edit tx: Tx, engineer: Engineer, service: Service, entry_number: I
 // Returns the ids of the keys whose fences this entry made. The keys that it names won't do, since
 // one may have had an earlier fence, or have had its fence lifted since.
 fn fenced_by(keys: [LiveKey], entry_number: Int) -> List<Text> {
+  claim every id: Text {
+    result.has(id)
+      == any live in keys { live.key.id == id and live.fenced_by == some(entry_number) }
+  }
+
   keys.filter(live => live.fenced_by == entry_number).map(live => live.key.id)
 }
 
@@ -47,6 +52,14 @@ UndoForm is http.Form { null_is_none = false }
 // Lifting a fence gives a key its access back, so an undo that lifts one takes the password, as the
 // Keys page does.
 fn submit_form(engineer: Engineer, request: Request, name: Str, form: UndoForm) -> Response {
+  // The undo is the one on the form, and only the caller's own password lets it lift a fence.
+  claim before undo_entry(by, _, named, number, may_lift) {
+    by.id == engineer.id
+      and named == name
+      and number == form.entry
+      and (not may_lift or members.confirm_password(_, engineer, _, _) returned _)
+  }
+
   if form.password is some(password) {
     members.confirm_password(request, engineer, password, access.accounts)
   }
@@ -58,6 +71,29 @@ fn submit_form(engineer: Engineer, request: Request, name: Str, form: UndoForm) 
 }
 
 fn undo_entry(engineer: Engineer, edit tx: Tx, name: Str, entry_number: Int, may_lift: Bool) {
+  // The reset is the undo of that entry, for the service in the path, under the caller's own name.
+  claim before history.reset(_, _, service, wanted) {
+    (last access.find_service(_, _, name) returned named and service == named)
+      and last access.name_of(_, engineer) returned own_name
+      and last access.last_two_entries(_, _, service) returned newest
+      and last arbiter.undo_of(entry_number, newest, own_name) returned undoing
+      and wanted == undoing
+  }
+
+  // Only an undo that's been accepted lifts a fence, and only one that the undone entry made.
+  claim before history.lift(_, _, service, _, seen) {
+    may_lift and seen.entry_number == entry_number and history.reset(_, _, service, _) returned _
+  }
+
+  // It only succeeds whole, with its entry added and all of those fences lifted.
+  claim if succeeds {
+    last access.find_service(_, _, name) returned service
+      and history.reset(_, _, service, _) returned _
+      and last access.live_keys(_, _, service) returned keys
+      and last fenced_by(keys, entry_number) returned key_ids
+      and (key_ids.is_empty() or history.lift(_, _, service, key_ids, _) returned _)
+  }
+
   engineer_name = access.name_of(edit tx, engineer)
   service = access.find_service(edit tx, engineer, name)
   history.lock(edit tx, engineer, service)
