@@ -1,8 +1,5 @@
 # Notes
 
-## Open questions about the spec
-- Should an undo that lifts a fence take the engineer's password? The Undo ticket has any engineer press a button that lifts the reset's fences, and mentions no password. But then a stolen session could let a fenced key back in for good, which rule 8 forbids. So such an undo takes the password, and every other takes none. To drop it, rule 8 would have to change.
-
 ## Rules that must always hold
 1. Version a precedes b exactly when (b − a) mod 2³² lies strictly between 0 and 2³¹, so two versions never precede each other.
 2. An update exactly 2³¹ from the current version is refused as undecidable.
@@ -43,6 +40,7 @@
 - A fenced key's well-formed announcements for its own service get 403 `fenced`, whatever their versions, and the reply says nothing of the reset. The key is otherwise live: it can look up services, be revoked, and be listed among removed engineers' keys.
 - The Keys page shows each fenced key with the entry that fenced it. Any engineer may lift a fence there with their password: a missing one gets 400, and a wrong or empty one 403. Lifting adds no entry, and the key's announcements are then judged as usual. It gets 409 if a later reset has fenced the key anew since the page was opened, and changes nothing if the key isn't fenced.
 - If a service's last entry is a reset, and isn't its first, that row of the History page has an Undo button, for any engineer. An undo adds a reset by that engineer, with the version and endpoints of the entry before, and the reason "Undo of entry N". It can be undone in turn, which fences nothing.
+- If the entry whose version an Undo button would bring back names keys as fenced that are now live and unfenced, the button has a warning. It gives each key's label and identifier, and says that the undo won't fence them, and that the Reset page can.
 - An undo gets 409, says why and saves nothing if the entry that it names doesn't exist, is no longer the last, isn't a reset or is the service's first.
 - An undo lifts the fences that the undone reset made, and not an earlier reset's, even on a key that both name. If any of them is still on a live key, the button comes with a password field: a missing password gets 400, and a wrong or empty one 403. A password that's sent is always checked, before the entry is.
 - A key is shown once, and its label has up to 200 characters. A service can have up to 1,000. A key works until it's revoked, even if its issuer changes their password or is removed.
