@@ -53,6 +53,17 @@ test "removing an invitee ends their invitation, even if the name is invited aga
   })
 }
 
+test "inviting an invitee again is refused, and their first code still works" {
+  with_server(() => {
+    ada = admin()
+    code = scenes.invite(ada, "sam")
+    refused = try_invite(ada, "Sam")
+    expect refused.status() == 409 and not refused.contains(`id="code"`)
+    expect refused.contains("Remove that invitee first")
+    expect try_join(code).status() == 303 and try_sign_in("sam", bobs_password).status() == 303
+  })
+}
+
 test "a new ADMIN_NAME adds an admin, and a session alone removes no admin" {
   with_server(() => {
     (ada, cy) = (admin(), add_admin("cy"))
