@@ -17,6 +17,7 @@
 14. A reset never overrides an entry added since its form was opened, unless it fences the key that announced that entry.
 15. An undo's entry and the lifting of its fences are saved together, or not at all.
 16. An undo never overrides an entry that came after the reset that it names.
+17. An invitation's code works for its week, unless it's used or its invitee is removed.
 
 ## Other rules that a user would notice
 - A service's first announcement may have any version. Until then, a lookup gives a null version and no endpoints.
@@ -50,6 +51,7 @@
 - A password has at least 8 characters and at most 4,096 bytes, and can't be a well-known one. After several wrong guesses, even the right one has to wait or gets 429.
 - An engineer's name has up to 64 bytes, and its case doesn't matter.
 - Only an admin invites and removes engineers. Whoever holds an invitation's code can use it, once, within a week, unless the invitee is removed first. Removing the admin who gave it out doesn't end it.
+- Inviting a name that the Engineers page lists, in any case of its letters, gets 409 and changes nothing. If it's an invitee's, the reply says to remove them first, even once their week is over. Of two invitations for a new name at once, only one gets a code.
 - Any admin may remove any other, by giving their own password. A missing one gets 400 and a wrong one 403. Removing an ordinary engineer takes none. An admin who asks to remove themselves gets 403, and if two remove each other at once, exactly one remains. The other gets 401, or 403 if they were removed just before their password was checked.
 - A repeat of a removal or an undo under its `Idempotency-Key` gets 409, and changes nothing.
 - A removal ends the engineer's sessions, and the history keeps their name on their resets. Giving a removed admin's name in `ADMIN_NAME` doesn't bring them back.

@@ -4,7 +4,7 @@ import error
 import markup
 import server/account { Password }
 import server/auth
-import server/db
+import server/db { Tx }
 import server/http { Anyone, NoLimit, Request, Response }
 import server/idempotency_sql
 import server/members { Member }
@@ -109,24 +109,34 @@ data Invitation is http.Form { name: Text, password: Password }
 fn invite(admin: Admin, request: Request, invitation: Invitation) -> Response {
   caller = http.caller_of_staff(admin)
   members.confirm_password(request, caller, invitation.password, access.accounts)
-  idempotency_sql.write(request, caller, tx => {
-    code = auth.new_token()
-    invitee = password_reset.invite_by_hand(
-      edit tx,
-      invitation.name,
-      code,
-      members.as_staff(admin),
-      access.accounts,
-    )
+  idempotency_sql.write(
+    request,
+    caller,
+    tx => add_invitee(admin, edit tx, invitation.name),
+  ) catch e {
+    if e.client_code() == "taken" and members_sql.by_name(invitation.name)?.invited == true {
+      fail error.conflict("That name has already been invited. Remove that invitee first.")
+    }
 
-    layout.console_page(
-      "Invitation for {invitee.name}",
-      """
-        <p>Give them this code to enter at <a href="/join">/join</a>. It works once, within a week, and won't be shown again.</p>
-        <p><output id="code"></output></p>
-        """,
-    ).with_token("code", code)
-  })
+    fail e
+  }
+}
+
+fn add_invitee(admin: Admin, edit tx: Tx, name: Str) -> Response {
+  // `invite_by_hand` would end an earlier invitee's code. Adding the account first fails if anyone
+  // has the name, even by an invitation that's being saved at the same time.
+  _ = members.add_account(edit tx, name, members.no_password(), access.accounts)
+  code = auth.new_token()
+  invitee =
+    password_reset.invite_by_hand(edit tx, name, code, members.as_staff(admin), access.accounts)
+
+  layout.console_page(
+    "Invitation for {invitee.name}",
+    """
+      <p>Give them this code to enter at <a href="/join">/join</a>. It works once, within a week, and won't be shown again.</p>
+      <p><output id="code"></output></p>
+      """,
+  ).with_token("code", code)
 }
 
 data Confirmation is http.Form { password: Password }

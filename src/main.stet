@@ -10,6 +10,7 @@ import server/db { Db }
 import server/db_group
 import server/http
 import server/members
+import server/password_reset
 import server/session
 import server/session_sql
 import ./access
@@ -52,6 +53,11 @@ claim never uses arbiter.Tail.lift except [history.lift]
 // An admin can only be removed under this permission, so a session alone never removes one.
 claim before members.allowed_by_app inside http.run_route { members.confirm_password returned _ }
 claim never uses members.remove_account except [engineers.remove]
+
+// An invitation is only for an account that was added with it, so it ends no earlier one's code.
+claim before password_reset.invite_by_hand(_, invited, _, _, _, _) inside db.change {
+  members.add_account(_, invited, _, _) returned _
+}
 
 // Every entry is added under the rules in history.stet.
 claim before arbiter.Tail.append inside history.keep_rules { true }
