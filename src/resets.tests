@@ -168,3 +168,48 @@ test "markup that was typed in a refused form stays text" {
     expect refused.body.count("&lt;script&gt;") == 3
   })
 }
+
+// ## The warning that the history has changed
+
+test "a form with a typo also says that a colleague has reset the service" {
+  with_server(() => {
+    ada = admin()
+    (billing, bob) = (add_service(ada, "billing"), scenes.add_bob(ada))
+    expect offer(billing, 90_000).status() == 201
+    typed = open_form(ada).filled_in(1, "a :1")
+    expect open_form(bob).filled_in(5).send(bob).status() == 303
+
+    refused = typed.send(ada)
+    expect refused.status() == 400 and alert_on(refused).starts_with("endpoints: ")
+    expect refused.contains("The history has changed")
+    expect form_on(refused) == OpenForm { ..typed, last_entry: "2" }
+    expect billing.get("/api/services/billing").int_at("version") == 5
+
+    expect OpenForm { ..form_on(refused), endpoints: "a:1" }.send(ada).status() == 303
+    expect stored_versions() == [90_000, 5, 1]
+  })
+}
+
+test "a refused form excuses a ticked key's entries only while that key is live" {
+  with_server(() => {
+    ada = admin()
+    _ = scenes.register(ada, "billing")
+    leftover = scenes.add_key(ada, "old")
+    expect offer(leftover.client, 90_000).status() == 201
+    typed = open_form(ada).filled_in(1, "a :1")
+    expect offer(leftover.client, 90_001).status() == 201
+
+    ticked = typed.fencing([leftover]).send(ada)
+    expect ticked.status() == 400 and not ticked.contains("history has changed")
+
+    unticked = typed.send(ada)
+    expect unticked.status() == 400 and alert_on(unticked).starts_with("endpoints: ")
+    expect unticked.contains("The history has changed")
+
+    scenes.revoke(ada, leftover)
+    revoked = typed.filled_in(1, "a:1").fencing([leftover]).send(ada)
+    expect revoked.status() == 409 and alert_on(revoked).starts_with("A key that you ticked")
+    expect revoked.contains("The history has changed")
+    expect stored_versions() == [90_000, 90_001]
+  })
+}
