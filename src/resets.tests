@@ -213,3 +213,112 @@ test "a refused form excuses a ticked key's entries only while that key is live"
     expect stored_versions() == [90_000, 90_001]
   })
 }
+
+// What may happen while a form is open. Nothing is fenced, so every announcement is accepted.
+type Event = announcement(Label) | reset | entry_of_unrecorded_key | revocation(Label)
+type Label = first | second
+type Events = List<Event> where it.size <= 4
+
+table Flaw        | status: Int | problem: Str {
+  version         | 400         | "version: "
+  endpoints       | 400         | "endpoints: "
+  reason          | 400         | "reason: "
+  unknown_key     | 409         | "A key that you ticked"
+  current_version | 409         | "That's already the current version"
+}
+
+fn with_flaw(good: OpenForm, flaw: Flaw, current_version: Int) -> OpenForm {
+  match flaw {
+    :version => OpenForm { ..good, version: "one" }
+    :endpoints => OpenForm { ..good, endpoints: "a :1" }
+    :reason => OpenForm { ..good, reason: " " }
+    :unknown_key => OpenForm { ..good, ticked: good.ticked + ["0123456789abcdef"] }
+    :current_version => OpenForm { ..good, version: "{current_version}" }
+  }
+}
+
+test "whatever a form is refused for, it warns of exactly the entries that no ticked live key announced" (
+  events: Events,
+) {
+  set_time_limit(5m)
+  with_server(() => {
+    ada = admin()
+    _ = scenes.register(ada, "billing")
+    keys = Label.all.map(label => scenes.add_key(ada, label.name))
+    expect offer(keys[0].client, 1).status() == 201
+    opened = open_form(ada).filled_in(0)
+
+    // Each entry's version is its number.
+    var announcers = List<Label?>(), revoked = Set<Label>()
+    for event in events {
+      next = announcers.size + 2
+      match event {
+        :announcement(label) => if not revoked.has(label) {
+          expect offer(keys[Int(label)].client, next).status() == 201
+          announcers.push(label)
+        }
+        :reset => {
+          expect open_form(ada).filled_in(next).send(ada).status() == 303
+          announcers.push(none)
+        }
+        :entry_of_unrecorded_key => {
+          scenes.run_sql([
+            "insert into history (service_id, number, version, endpoints) values (1, {next}, {next}::bigint, '[]')",
+            "update current_version set number = {next}, version = {next}::bigint",
+          ])
+
+          announcers.push(none)
+        }
+        :revocation(label) => {
+          scenes.revoke(ada, keys[Int(label)])
+          revoked.add(label)
+        }
+      }
+    }
+
+    last = announcers.size + 1
+    choices: [List<Label>] = [[], [:first], [:second], [:first, :second]]
+    for ticked in choices {
+      live = ticked.filter(label => not revoked.has(label))
+      has_changed = announcers.any(by => not (by is some(label) and live.has(label)))
+      good = opened.fencing(ticked.map(label => keys[Int(label)]))
+      for flaw in Flaw.all {
+        refused = with_flaw(good, flaw, current_version: last).send(ada)
+        expect refused.status() == flaw.status and form_on(refused).last_entry == "{last}"
+        expect refused.body.count("The history has changed") == if has_changed { 1 } else { 0 }
+
+        // The version is only compared once the keys and the history have passed.
+        if flaw is not :current_version or (live == ticked and not has_changed) {
+          expect refused.contains(flaw.problem)
+        }
+      }
+    }
+  })
+}
+
+test "in any order, a refused form warns exactly if the entry that it now counts as seen is new to it" {
+  set_time_limit(5m)
+  with_server(() => {
+    ada = admin()
+    billing = add_service(ada, "billing")
+    leftover = scenes.add_key(ada, "old")
+    expect offer(leftover.client, 1).status() == 201
+    typed = open_form(ada).filled_in(0, "a :1").fencing([leftover])
+
+    // Entries 2 and 4 are the ticked key's, and entry 3 isn't.
+    (refused, _) = simulate(
+      only: [],
+      () => tasks.all(
+        () => typed.send(ada),
+        () => {
+          for i, client in [leftover.client, billing, leftover.client] {
+            expect offer(client, i + 2).status() == 201
+          }
+        },
+      ),
+    )
+
+    expect refused.status() == 400
+    expect refused.contains("The history has changed") == (form_on(refused).last_entry >= "3")
+  })
+}
