@@ -18,6 +18,7 @@
 15. An undo's entry and the lifting of its fences are saved together, or not at all.
 16. An undo never overrides an entry that came after the reset that it names.
 17. An invitation's code works for its week, unless it's used or its invitee is removed.
+18. A refused reset's form always warns of a new entry that no ticked live key announced.
 
 ## Other rules that a user would notice
 - A service's first announcement may have any version. Until then, a lookup gives a null version and no endpoints.
@@ -37,7 +38,7 @@
 - A reset needs a reason, which the history shows with the engineer's name. It gets 409 if the history has gained an entry since its form was opened, unless each such entry was announced by a key that it fences.
 - A reset's form lists the service's live keys, marks the one that announced the current entry, and gives each unfenced key a box, unticked at first. The reset fences the ticked keys, which may be all or none, and its entry names them for good. Naming anything but a live key of the service gets 409, and saves nothing.
 - A reset from the form leaves existing fences alone. If it names a key that's already fenced, which the form doesn't offer, its entry names that key too, but the fence stays the earlier entry's.
-- A reset that gets 409, or 400 for its version, endpoints or reason, gets its form back under that status, with the problem, the typed values and the ticks. A key that has been fenced or revoked meanwhile has no box to tick. The form shows what's now on record, and counts as newly opened.
+- A reset that gets 409, or 400 for its version, endpoints or reason, gets its form back under that status, with the problem, the typed values and the ticks. A key that has been fenced or revoked meanwhile has no box to tick. The form shows what's now on record, and counts as newly opened. So whatever its problem is, it also says that the history has changed if there's a new entry that no ticked live key announced.
 - A fenced key's well-formed announcements for its own service get 403 `fenced`, whatever their versions, and the reply says nothing of the reset. The key is otherwise live: it can look up services, be revoked, and be listed among removed engineers' keys.
 - The Keys page shows each fenced key with the entry that fenced it. Any engineer may lift a fence there with their password: a missing one gets 400, and a wrong or empty one 403. Lifting adds no entry, and the key's announcements are then judged as usual. It gets 409 if a later reset has fenced the key anew since the page was opened, and changes nothing if the key isn't fenced.
 - If a service's last entry is a reset, and isn't its first, that row of the History page has an Undo button, for any engineer. An undo adds a reset by that engineer, with the version and endpoints of the entry before, and the reason "Undo of entry N". It can be undone in turn, which fences nothing.

@@ -165,9 +165,7 @@ pub fn Tail.reset(edit self, reset: Reset) {
   // Otherwise a form that was left open, or sent twice, could undo later announcements. Those by
   // the keys that it fences are excused, or a leftover could block its own fencing.
   if reset.last_entry != @last_number() - reset.excused_entries {
-    fail error.conflict(
-      "The history has changed since you opened the form. Check it, and try again."
-    )
+    fail history_changed()
   }
 
   if @current?.version == reset.content.version {
@@ -185,6 +183,10 @@ pub fn Tail.reset(edit self, reset: Reset) {
   for key in reset.keys_to_fence {
     if @fence_on(key.id) is none { @fences[key.id] = fence }
   }
+}
+
+pub fn history_changed() -> error.Error {
+  error.conflict("The history has changed since you opened the form. Check it, and try again.")
 }
 
 pub spec fn names(keys: [Key], id: Str) -> Bool {

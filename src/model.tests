@@ -89,7 +89,7 @@ fn Records.write(edit self, update: Update) -> Text {
     :reset | :reset_from_older_form => @reset(update)
     :announce_with_other_key => "403 wrong_service"
     :announce_malformed => "400"
-    :reset_naming_other_key => "409"
+    :reset_naming_other_key => if @is_out_of_date(update) { "409 changed" } else { "409" }
     :lift | :lift_from_older_page => @lift(update)
     :undo | :undo_with_password | :undo_from_older_page => @undo(update)
   }
@@ -154,14 +154,16 @@ fn Records.announce(edit self, update: Update) -> Text {
   "{if fenced_by is none { 409 } else { 403 }} {code}"
 }
 
-fn Records.reset(edit self, update: Update) -> Text {
-  if not (0 <= update.last_entry <= @entries.size) or @entries.last()?.version == update.version {
-    return "409"
-  }
+fn Records.is_out_of_date(self, update: Update) -> Bool {
+  if not (0 <= update.last_entry <= @entries.size) { return true }
+  @entries[update.last_entry..].any(
+    unseen => not (unseen.key is some(key) and update.ticked.has(key))
+  )
+}
 
-  for unseen in @entries[update.last_entry..] {
-    if not (unseen.key is some(key) and update.ticked.has(key)) { return "409" }
-  }
+fn Records.reset(edit self, update: Update) -> Text {
+  if @is_out_of_date(update) { return "409 changed" }
+  if @entries.last()?.version == update.version { return "409" }
 
   how = "Reset by ada: {reason_for(update)}{update.ticked.map(key => "Fenced {key}").join("")}"
   @entries.push(Entry { version: update.version, endpoints: update.endpoints, how, key: none })
@@ -274,7 +276,8 @@ fn Clients.write(self, service: Service, update: Update) -> Text {
     }
 
     if update.kind is :reset_naming_other_key { form.ticked.push(other_key.id) }
-    return "{form.send(@ada).status()}"
+    reply = form.send(@ada)
+    return "{reply.status()}{if reply.contains("The history has changed") { " changed" } else { "" }}"
   }
 
   if update.kind is :lift | :lift_from_older_page {

@@ -42,22 +42,35 @@ fn form_page(edit tx: Tx, engineer: Engineer, name: Str, refused: Refused?) -> R
   typed = refused?.form
   endpoints = typed?.endpoints else on_record.join("\n")
   ticked = Set.of(typed?.fence else [])
-  alert: Html = if refused is some(last_try) {
-    "<p role='alert'>{last_try.problem.public_message()}</p>"
-  } else {
-    ""
+  last_entry = latest?.number else 0
+
+  // Sending this form will override every entry up to `last_entry`, whatever it was refused for.
+  var problems = List<Text>()
+  if refused is some(Refused { form, problem }) {
+    problems.push(problem.public_message())
+    excused = keys.map(live => live.key.id).filter(id => ticked.has(id))
+    if access.has_entry_by_others(
+      edit tx,
+      engineer,
+      service,
+      excused,
+      form.last_entry,
+      last_entry,
+    ) {
+      problems.push_unique(arbiter.history_changed().public_message())
+    }
   }
 
   layout.service_page(
     name,
     "Force a reset",
     """
-      {alert}
+      {problems.map(alert)}
       {describe_record(latest)}
       <p>A reset replaces it even with a version that isn't newer.
       The service's next announcement has to be newer than the version that you give here.</p>
       <form method="post" action="/services/{name}/reset">
-        <input type="hidden" name="last_entry" value="{latest?.number else 0}">
+        <input type="hidden" name="last_entry" value="{last_entry}">
         <label>Version <input name="version" value="{typed?.version else ""}" type="number" min="0" max="4294967295" required></label>
         <label>Endpoints, one on each line <textarea name="endpoints" rows="4">{endpoints}</textarea></label>
         <label>Reason <input name="reason" value="{typed?.reason else ""}" maxlength="1000" required></label>
@@ -72,6 +85,8 @@ fn form_page(edit tx: Tx, engineer: Engineer, name: Str, refused: Refused?) -> R
     status: refused?.problem.status else 200,
   )
 }
+
+fn alert(problem: Str) -> Html { "<p role='alert'>{problem}</p>" }
 
 fn describe_record(latest: LatestEntry?) -> Html {
   entry = latest else return "<p>No version is on record.</p>"
