@@ -131,6 +131,13 @@ pub fn last_two_entries(edit tx: Tx, engineer: Engineer, service: Service) -> Li
     """)
 }
 
+// Returns the keys that an entry names as fenced, whatever has become of them since.
+pub fn keys_named_by(edit tx: Tx, engineer: Engineer, service: Service, number: Int) -> List<Key> {
+  row.required(tx.one<json.AsText<List<Key>>>("""
+    select fenced_keys from {history_of(engineer, service)} where number = {number}
+    """)).value
+}
+
 // Counts the entries that these keys have announced since the one numbered `after`.
 pub fn count_entries_by(
   edit tx: Tx,

@@ -50,7 +50,7 @@ type Answer = List<Text>
 
 // ## The model
 
-data Entry { version: Int, endpoints: List<Text>, how: Text, key: Label? }
+data Entry { version: Int, endpoints: List<Text>, how: Text, key: Label?, fenced: List<Label> = [] }
 
 data Refusal {
   entry: Int,
@@ -166,7 +166,14 @@ fn Records.reset(edit self, update: Update) -> Text {
   if @entries.last()?.version == update.version { return "409" }
 
   how = "Reset by ada: {reason_for(update)}{update.ticked.map(key => "Fenced {key}").join("")}"
-  @entries.push(Entry { version: update.version, endpoints: update.endpoints, how, key: none })
+  @entries.push(Entry {
+    version: update.version,
+    endpoints: update.endpoints,
+    how,
+    key: none,
+    fenced: update.ticked,
+  })
+
   for key in update.ticked {
     if @fences[Int(key)] is none { @fences[Int(key)] = @entries.size }
   }
@@ -191,7 +198,7 @@ fn Records.undo(edit self, update: Update) -> Text {
   if @fences.has(number) and update.kind is not :undo_with_password { return "400" }
 
   how = "Reset by ada: Undo of entry {number}"
-  @entries.push(Entry { ..@entries[number - 2], how, key: none })
+  @entries.push(Entry { ..@entries[number - 2], how, key: none, fenced: [] })
   for edit fence in @fences {
     if fence == number { fence = none }
   }
@@ -211,8 +218,10 @@ fn Records.read(self, kind: Read) -> Answer {
     :show_history => for i, entry in reverse @entries {
       has_button = @can_undo(i + 1)
       asks_for_password = has_button and @fences.has(i + 1)
+      once_fenced = if has_button { copy @entries[i - 1].fenced } else { [] }
+      warned_of = once_fenced.filter(key => @fences[Int(key)] is none)
       lines.push(
-        "{i + 1} | {entry.version} | {shown(entry.endpoints)} | {entry.how} | {has_button} {asks_for_password}"
+        "{i + 1} | {entry.version} | {shown(entry.endpoints)} | {entry.how} | {has_button} {asks_for_password} {warned_of}"
       )
     }
     :show_refusals => for refusal in @refusals.reversed() {
@@ -311,7 +320,8 @@ fn Clients.read(self, service: Service, kind: Read) -> Answer {
       [reply.json_at("version"), reply.json_at("endpoints")]
     }
     :show_history => table_rows(@ada.get("/services/{service}")).map(row => {
-      "{row[..4].join(" | ")} | {row[5].contains("Undo")} {row[5].contains("password")}"
+      warned_of = Label.all.filter(label => row[5].contains(@keys[Int(service)][Int(label)].name()))
+      "{row[..4].join(" | ")} | {row[5].contains("Undo")} {row[5].contains("password")} {warned_of}"
     })
     :show_refusals => scenes.all_table_rows(@ada, "/services/{service}/refusals").map(row => {
       "{row[0]} | {row[1]} | {row[2].cut(',').0.cut('.').0} | {row[3]} | {row[4]} | {row[6]}"
@@ -413,9 +423,8 @@ fn compare_in_turn(first: u32, steps: [Step], old_refusals: Int = 0) {
       entries = copy model.services[Int(step.service)].entries
       fence = model.services[Int(step.service)].fences[Int(step.key)] else entries.size
       writes = step.requests(entries.last()?.version else first, entries.size, fence, entries.size)
-      for request in writes + [Request.read(step.service, :look_up)] {
-        expect clients.answer(request) == model.answer(request)
-      }
+      reads = [Read.look_up, :show_history].map(kind => Request.read(step.service, kind))
+      for request in writes + reads { expect clients.answer(request) == model.answer(request) }
     }
 
     for request in all_reads() { expect clients.answer(request) == model.answer(request) }

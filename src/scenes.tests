@@ -62,7 +62,7 @@ pub fn table_rows(page: Reply) -> List<List<Text>> {
   )
 }
 
-fn strip_tags(markup: Str) -> Text {
+pub fn strip_tags(markup: Str) -> Text {
   markup.split('<').map(part => part.cut('>').1 else part).join("")
 }
 

@@ -8,15 +8,18 @@ import server/idempotency_sql
 import server/members
 import server/verbs { Verbs }
 import ./access { Engineer, LiveKey, Service }
-import ./arbiter { Fence }
+import ./arbiter { Fence, Key }
 import ./history
+import ./layout
 
 pub fn add_routes(edit router: http.Router<Text>) {
   router.with(members.slow, group => group.write("POST /services/:name/undo", submit_form))
 }
 
 pub fn button(edit tx: Tx, engineer: Engineer, service: Service, entry_number: Int) -> Html {
-  to_lift = fenced_by(access.live_keys(edit tx, engineer, service), entry_number)
+  keys = access.live_keys(edit tx, engineer, service)
+  once_fenced = access.keys_named_by(edit tx, engineer, service, entry_number - 1)
+  to_lift = fenced_by(keys, entry_number)
   confirmation: Html = if to_lift.is_empty() {
     ""
   } else {
@@ -28,10 +31,34 @@ pub fn button(edit tx: Tx, engineer: Engineer, service: Service, entry_number: I
   """
     <form method="post" action="/services/{service.name}/undo">
       <input type="hidden" name="entry" value="{entry_number}">
+      {warning(service, entry_number - 1, unfenced_among(once_fenced, keys))}
       {confirmation}
       <button>Undo</button>
     </form>
     """
+}
+
+// An undo brings back an entry's version without its fences, so a leftover could take over again.
+fn warning(service: Service, restored_entry: Int, unfenced: [Key]) -> Html {
+  if unfenced.is_empty() { return "" }
+  """
+    <p>The undo brings back entry {restored_entry}'s version, but won't fence the keys that it fenced.
+    The <a href="/services/{service.name}/reset">Reset page</a> can. These are now unfenced:</p>
+    <ul>{unfenced.map(key_item)}</ul>
+    """
+}
+
+fn key_item(key: Key) -> Html { "<li>{layout.key_name(key.label, key.id)}</li>" }
+
+// Returns those of the named keys that are live, and have no fence.
+fn unfenced_among(named: [Key], keys: [LiveKey]) -> List<Key> {
+  claim every key: Key {
+    result.has(key)
+      == (named.has(key) and any live in keys { live.key.id == key.id and live.fenced_by is none })
+  }
+
+  unfenced = Set.of(keys.filter(live => live.fenced_by is none).map(live => live.key.id))
+  named.filter(key => unfenced.has(key.id))
 }
 
 // Returns the ids of the keys whose fences this entry made. The keys that it names won't do, since

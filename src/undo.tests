@@ -274,6 +274,57 @@ test "a repeat under an Idempotency-Key gets 409, and undoes nothing more" {
   })
 }
 
+// ## The warning that an undo fences nothing
+
+// Returns the keys that are named beside the Undo button. Its entry is the only one on the page.
+fn warned_of(ada: TestClient) -> List<Text> {
+  page = ada.get("/services/billing?limit=1")
+  cell = scenes.between(page.body, `action="/services/billing/undo"`, "</form>")
+  names =
+    cell.split_text("<li>").list()[1..].map(item => scenes.strip_tags(item.cut_text("</li>").0))
+  for words in ["won't fence", `<a href="/services/billing/reset">Reset page</a> can`] {
+    expect cell.contains(words) == not names.is_empty()
+  }
+
+  names.sorted()
+}
+
+test "undoing an undo comes with a warning of each key that won't be fenced, until it's revoked" {
+  with_server(() => {
+    Mistake { ada, first, second } = set_up()
+    _ = add_key(ada, "never fenced")
+    expect warned_of(ada).is_empty() and undo_with_password(ada, 2).status() == 303
+    expect warned_of(ada) == [first.name(), second.name()]
+    scenes.revoke(ada, first)
+    expect warned_of(ada) == [second.name()]
+    scenes.revoke(ada, second)
+    expect warned_of(ada).is_empty() and undo(ada, 3).status() == 303
+    expect stored_versions() == [90_000, 1, 90_000, 1]
+  })
+}
+
+test "the Undo button only warns of a key once its fence has been lifted" {
+  with_server(() => {
+    Mistake { ada, first, .. } = set_up()
+    reset(ada, "billing", 20)
+    expect warned_of(ada).is_empty()
+    expect scenes.lift(ada, first, 2).status() == 303
+    expect warned_of(ada) == [first.name()]
+  })
+}
+
+test "markup in a label stays text in the Undo button's warning" {
+  with_server(() => {
+    ada = admin()
+    _ = scenes.register(ada, "billing")
+    key = add_key(ada, "<script>")
+    expect open_form(ada).filled_in(1).fencing([key]).send(ada).status() == 303
+    reset(ada, "billing", 2)
+    expect scenes.lift(ada, key, 1).status() == 303
+    expect warned_of(ada) == ["&lt;script&gt; ({key.id})"]
+  })
+}
+
 // ## Races and faults
 
 test "in any order, an undo never overrides an announcement or a reset that came after its entry" {
