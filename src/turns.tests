@@ -1,5 +1,6 @@
 // Keeps a history locked for a while, and checks who waits, and what's recorded of those that do.
 import keys { KeyChecks }
+import sql
 import tasks
 import time
 import server/db
@@ -9,18 +10,21 @@ import ./scenes { add_service, admin, with_server }
 
 with scenarios, Keys, KeyChecks = scenes.test_keys()
 
-// Keeps each history that has an entry locked, as a copy of the server does if it freezes during
-// their updates. It repeats its statement, since a transaction that's idle for 3 s is ended.
-fn freeze_histories(seconds: Int) {
+// It repeats its statement, since a transaction that's idle for 3 s is ended.
+fn hold_locks(locking: sql.Statement, seconds: Int) {
   with db.Pool = db.new_pool(), db.Db = test_db.of_scene() {
     db.transaction_no_retry(tx => {
       for _ in 0..seconds {
-        _ = tx.execute_and_count("select from st_group for update")
+        _ = tx.execute_and_count(locking)
         _ = tasks.sleep(1s)
       }
     })
   }
 }
+
+// Keeps each history that has an entry locked, as a copy of the server does if it freezes during
+// their updates.
+fn freeze_histories(seconds: Int) { hold_locks("select from st_group for update", seconds) }
 
 fn announce(client: TestClient, name: Str, version: Int) -> Reply {
   client.post("/api/services/{name}/announcements", "\{\"version\":{version},\"endpoints\":[]\}")
@@ -107,6 +111,31 @@ test "an announcement that waits behind the reset that fences it is refused, and
     )
 
     expect statuses == [201, 303, 403] and scenes.stored_versions() == [90_000, 90_001, 1]
+  })
+}
+
+test "the 257th service's stall doesn't hold up the 640th" {
+  with_server(() => {
+    ada = admin()
+    scenes.run_sql(["insert into service (name) select 's' || n from generate_series(1, 641) n"])
+    names: [Str] = ["s257", "s640", "s641"]
+    clients = names.map(name => scenes.with_key(scenes.issue_key(ada, name)))
+    for i, name in names { expect announce(clients[i], name, 1).status() == 201 }
+
+    _ = tasks.all(
+      () => hold_locks("select from current_version where service_id = 257 for update", 12),
+      () => {
+        _ = tasks.sleep(500ms)
+        sent_at = Clock.now()
+        expect announce(clients[0], "s257", 2).status() == 201 and Clock.now() - sent_at > 11s
+      },
+      () => {
+        _ = tasks.sleep(1s)
+        for i in 1..3 {
+          expect announce(clients[i].with_timeout(1s), names[i], 2).end is :status(201)
+        }
+      },
+    )
   })
 }
 
