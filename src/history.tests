@@ -1,6 +1,7 @@
 import error
 import keys { KeyChecks }
 import sql
+import tasks
 import server/db { Schema }
 import server/scenarios
 import server/test_db
@@ -138,5 +139,40 @@ test "an upgrade restores a current version that had been deleted" {
     billing = scenes.with_key(scenes.issue_key(admin(), "billing"))
     expect offer(billing, 2).text_at("code") == "stale" and offer(billing, 4).status() == 201
     expect stored_versions() == [4_294_967_295, 3, 4]
+  })
+}
+
+// ## Locks
+
+// Takes each service's lock as an update does, and holds them all for a minute. Returns when it had
+// them all.
+fn hold_histories(service_ids: [Int]) -> Moment {
+  with db.Pool = db.new_pool(), db.Db = test_db.of_scene() {
+    db.transaction_no_retry(tx => {
+      for id in service_ids {
+        update_tail(edit tx, Service { id, name: "s{id}" }, [], _ => ())
+      }
+
+      locked_at = Clock.now()
+
+      // A transaction that's idle for 3 s is ended.
+      for _ in 0..60 {
+        _ = tasks.sleep(1s)
+        _ = tx.execute_and_count("select 1")
+      }
+
+      locked_at
+    })
+  }
+}
+
+// Each of 500 services is tried against each of 500 others, at the cost of 1,000 locks.
+test "no two services share a lock, whatever their ids" (first: u32, gap: u16) {
+  set_time_limit(5m)
+  with_server(() => {
+    ids = List.filled_by(1_000, i => 1 + Int(first) + i * (Int(gap) + 1))
+    run_sql(["insert into service select id, 's' || id from unnest({ids}::int8[]) id"])
+    (ours, theirs) = tasks.all(() => hold_histories(ids[..500]), () => hold_histories(ids[500..]))
+    expect (ours - theirs).seconds().abs() < 30
   })
 }
