@@ -9,10 +9,10 @@ limits src/main.stet
   only src/access may use server/tables
 
   // Only history.stet writes a history, under its lock.
-  only src/history may use server/db_group
+  only src/history may use src/access.lock_history
 
-  // A group's key needs this, and so does reading the library's table of keys.
-  only src/access, src/history may use db.unchecked
+  // Reading the library's table of keys needs this.
+  only src/access may use db.unchecked
 
   only src/access may use members_sql.member_names, sql.any_read_only_table
   only src/engineers may use password_reset.invite_by_hand, members.allowed_by_app

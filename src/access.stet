@@ -94,7 +94,7 @@ pub fn find_service(edit tx: Tx, _: http.SignedIn<Text>, name: Str) -> Service {
     else fail error.new(404, "No service has that name.", code: "no_such_service")
 }
 
-// Only history.stet writes to these three, through db_group.
+// Only history.stet writes to these three, through `lock_history`.
 pub type History {}
 History is tables.Shared { name = "history" }
 
@@ -103,6 +103,30 @@ CurrentVersions is tables.Shared { name = "current_version" }
 
 pub type Fences {}
 Fences is tables.Shared { name = "fence" }
+
+// One service's rows of those tables.
+pub type LockedHistory {
+  pub readonly service_id: Int,
+  pub readonly entries: sql.Writable<History, sql.Everyone>,
+  pub readonly current: sql.Writable<CurrentVersions, sql.Everyone>,
+  pub readonly fences: sql.Writable<Fences, sql.Everyone>,
+}
+
+// Waits for the service's lock, and holds it until the transaction ends. The lock is the service's
+// own row. server/db_group won't do, since it lets unrelated services share one.
+pub fn lock_history(edit tx: Tx, service: Service) -> LockedHistory {
+  tx.must_change("select from {Service.rows()} where id = {service.id} for no key update")
+
+  // A copy of an older release doesn't take that lock, but it takes this one to add an entry.
+  current = CurrentVersions.rows().where("service_id = {service.id}")
+  tx.execute("select from {current} for no key update")
+  LockedHistory {
+    service_id: service.id,
+    entries: History.rows().where("service_id = {service.id}"),
+    current,
+    fences: Fences.rows().where("service_id = {service.id}"),
+  }
+}
 
 // An entry without the keys that it fenced, which a lookup shouldn't have to read.
 pub data LatestEntry is Row {
@@ -152,7 +176,8 @@ pub fn count_entries_by(
     """))
 }
 
-// Returns whether an entry after the one numbered `after`, and up to `last`, is by none of these keys.
+// Returns whether an entry after the one numbered `after`, and up to `last`, is by none of these
+// keys.
 pub fn has_entry_by_others(
   edit tx: Tx,
   engineer: Engineer,
@@ -165,7 +190,8 @@ pub fn has_entry_by_others(
     select number from {history_of(engineer, service)}
     where number > {after} and number <= {last} and (key_id is null or key_id <> all({key_ids}))
     limit 1
-    """) is not none
+    """)
+    is not none
 }
 
 pub fn current_versions(_: Engineer) -> sql.Rows<CurrentVersions> {

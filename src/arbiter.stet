@@ -164,9 +164,7 @@ pub fn Tail.reset(edit self, reset: Reset) {
 
   // Otherwise a form that was left open, or sent twice, could undo later announcements. Those by
   // the keys that it fences are excused, or a leftover could block its own fencing.
-  if reset.last_entry != @last_number() - reset.excused_entries {
-    fail history_changed()
-  }
+  if reset.last_entry != @last_number() - reset.excused_entries { fail history_changed() }
 
   if @current?.version == reset.content.version {
     fail error.conflict("That's already the current version. Choose another.")

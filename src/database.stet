@@ -22,7 +22,7 @@ pub Migrations is db.Schema {
     members_sql.create_table,
     session_sql.create_table,
     api_keys_sql.create_table,
-    db_group.create_table,
+    db_group.create_table,  // Only older releases use it.
     db.step(
       "create_history",
       """

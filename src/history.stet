@@ -3,9 +3,8 @@ import error
 import json
 import sql
 import server/db { Tx }
-import server/db_group
 import server/row
-import ./access { Announcer, Engineer, Service }
+import ./access { Announcer, Engineer, LockedHistory, Service }
 import ./arbiter { Announcement, Current, Entry, Fence, Refusal, Reset, Tail }
 import ./serial
 
@@ -113,46 +112,74 @@ pub fn lift(edit tx: Tx, _: Engineer, service: Service, key_ids: [Text], seen: F
 }
 
 // Locks the service's current version, history and fences until the transaction ends, and saves
-// what `change` makes of them. A history only grows, so this loads just its current version, a
-// vacant row for the next entry, and the fences on the keys that have these ids.
+// what `change` makes of them. A history only grows, so this loads just its current version, and
+// the fences on the keys that have these ids.
 fn update_tail<T: Owned>(
   edit tx: Tx,
   service: Service,
   key_ids: [Text],
   change: pure fn(edit Tail) -> T fails error.Error,
 ) -> T {
-  entry_id = db_group.next_id(edit tx, "history (id)")
-  current_key = db_group.key(["{service.id}"])
-  entry_key = db_group.key(["{service.id}", "{entry_id}"])
+  locked = access.lock_history(edit tx, service)
+  loaded = load_tail(edit tx, locked, key_ids, added: none)
+  var tail = copy loaded
+  result = keep_rules(edit tail, change)
+  if tail == loaded { return result }
 
-  (result, _) = db_group.update_several(
-    edit tx,
-    Tail { fences: Map.of(key_ids, id => (id, none)) },
-    (tail, groups) => {
-      groups.add(current_key, edit tail.current, current_table, _ => true)
-      groups.add(entry_key, edit tail.added, history_table, _ => true)
-      for key_id, edit fence in tail.fences {
-        groups.add(db_group.key(["{service.id}", key_id]), edit fence, fence_table, _ => true)
-      }
-    },
-    tail => keep_rules(edit tail, change),
-  )
+  // The rules are proved of `tail`, so nothing else may be committed.
+  save_tail(edit tx, locked, loaded, tail)
+  if load_tail(edit tx, locked, key_ids, added: tail.added?.number) != tail {
+    fail tx.doom(error.other("a history's rows differ from what was saved"))
+  }
 
   result
 }
 
-fn current_table(edit current: Current?, edit tables: db_group.Tables) {
-  tables.row("current_version (service_id)", edit current)
+// The current version, beside one of the fences if there are any.
+data TailRow is sql.Row { current: Current, key_id: Text?, fenced_by: Int? }
+
+// `added` is the number of the entry that this transaction has added.
+fn load_tail(edit tx: Tx, locked: LockedHistory, key_ids: [Text], added: Int?) -> Tail {
+  rows = tx.all<TailRow>("""
+    select number, version, key_id, entry_number as fenced_by
+    from {locked.current} left join {locked.fences} on key_id = any({key_ids})
+    """)
+
+  var tail = Tail { current: rows.first()?.current, fences: Map.of(key_ids, id => (id, none)) }
+  for found in rows {
+    if found.key_id is some(id) and found.fenced_by is some(entry_number) {
+      tail.fences[id] = Fence { entry_number }
+    }
+  }
+
+  if added is some(number) {
+    tail.added = tx.one<Entry>("select * from {locked.entries} where number = {number}")
+  }
+
+  tail
 }
 
-fn history_table(edit entry: Entry?, edit tables: db_group.Tables) {
-  tables.row("history (service_id, id)", edit entry)
-  tables.lock_by(["service_id"])
-}
+data StoredEntry is sql.Row { service_id: Int, entry: Entry }
+data StoredFence is sql.Row { service_id: Int, key_id: Text, fence: Fence }
 
-fn fence_table(edit fence: Fence?, edit tables: db_group.Tables) {
-  tables.row("fence (service_id, key_id)", edit fence)
-  tables.lock_by(["service_id"])
+fn save_tail(edit tx: Tx, locked: LockedHistory, loaded: Tail, tail: Tail) {
+  service_id = locked.service_id
+  if tail.added is some(entry) {
+    tx.insert(locked.entries, StoredEntry { service_id, entry })
+    tx.execute("""
+      insert into {locked.current} (service_id, number, version)
+      values ({service_id}, {entry.number}, {entry.version})
+      on conflict (service_id) do update set number = excluded.number, version = excluded.version
+      """)
+  }
+
+  for key_id, fence in tail.fences {
+    if loaded.fences.get(key_id) == some(fence) { continue }
+    match fence {
+      some(made) => tx.insert(locked.fences, StoredFence { service_id, key_id, fence: made })
+      none => tx.execute("delete from {locked.fences} where key_id = {key_id}")
+    }
+  }
 }
 
 // These claims are proved for each `change` that the program passes, including any added later.
@@ -212,6 +239,6 @@ fn keep_rules<T: Owned>(edit tail: Tail, change: pure fn(edit Tail) -> T fails e
     }
   }
 
-  if tail.added is not none { fail error.other("a new entry's id is already in use") }
+  if tail.added is not none { fail error.other("a history was loaded with a new entry") }
   change(edit tail)
 }

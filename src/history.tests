@@ -176,3 +176,29 @@ test "no two services share a lock, whatever their ids" (first: u32, gap: u16) {
     expect (ours - theirs).seconds().abs() < 30
   })
 }
+
+// ## Saving
+
+test "nothing is committed if the rows aren't what the rules were proved of" {
+  trigger = each<sql.Statement>(
+    "create trigger t before insert on history for each row execute function lose_endpoints()",
+    "create trigger t before insert on fence for each row execute function lose_row()",
+  )
+
+  with_server(() => {
+    ada = admin()
+    _ = scenes.register(ada, "billing")
+    key = scenes.add_key(ada, "old")
+    run_sql([
+      """
+        create function lose_endpoints() returns trigger language plpgsql
+        as 'begin new.endpoints = jsonb_build_array(); return new; end'
+        """,
+      "create function lose_row() returns trigger language plpgsql as 'begin return null; end'",
+      trigger,
+    ])
+
+    expect scenes.open_form(ada).filled_in(1).fencing([key]).send(ada).status() == 500
+    expect stored_versions().is_empty()
+  })
+}

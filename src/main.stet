@@ -7,7 +7,6 @@ import system
 import server/account
 import server/config
 import server/db { Db }
-import server/db_group
 import server/http
 import server/members
 import server/password_reset
@@ -70,7 +69,7 @@ claim never uses history.update_tail except [
   history.lift,
 ]
 
-claim never uses db_group.update_several except [history.update_tail]
+claim never uses access.lock_history except [history.update_tail]
 claim never uses arbiter.Tail.reset except [history.reset]
 claim never uses Db.write except [history.update_tail, history.record_refusal, services.add_service]
 

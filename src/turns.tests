@@ -24,7 +24,12 @@ fn hold_locks(locking: sql.Statement, seconds: Int) {
 
 // Keeps each history that has an entry locked, as a copy of the server does if it freezes during
 // their updates.
-fn freeze_histories(seconds: Int) { hold_locks("select from st_group for update", seconds) }
+fn freeze_histories(seconds: Int) {
+  hold_locks(
+    "select from service where id in (select service_id from current_version) for no key update",
+    seconds,
+  )
+}
 
 fn announce(client: TestClient, name: Str, version: Int) -> Reply {
   client.post("/api/services/{name}/announcements", "\{\"version\":{version},\"endpoints\":[]\}")
