@@ -144,6 +144,46 @@ test "the 257th service's stall doesn't hold up the 640th" {
   })
 }
 
+// ## Engineers' requests
+
+// Keeps just these services' histories locked.
+fn freeze(names: [Text], seconds: Int) {
+  hold_locks("select from service where name = any({names}) for no key update", seconds)
+}
+
+fn after<T>(delay: Duration, step: fn() -> T) -> T {
+  _ = tasks.sleep(delay)
+  step()
+}
+
+// "search" has no entry yet, and isn't locked.
+fn expect_the_rest_at_once(ada: TestClient, search: TestClient) {
+  (engineer, service) = (ada.with_timeout(1s), search.with_timeout(1s))
+  expect service.get("/api/services/search").end is :status(200)
+  expect announce(service, "search", 1).end is :status(201)
+  expect scenes.open_form(engineer, "search").filled_in(0).send(engineer).end is :status(303)
+  expect engineer.get("/").end is :status(200)
+}
+
+test "undos that wait for one service's lock hold up nothing else, and one of them is accepted" {
+  with_server(() => {
+    ada = admin()
+    (store, search) = (add_service(ada, "store"), add_service(ada, "search"))
+    expect announce(store, "store", 30).status() == 201
+    expect scenes.open_form(ada, "store").filled_in(3).send(ada).status() == 303
+
+    (_, statuses, _) = tasks.all(
+      () => freeze(["store"], seconds: 12),
+      () => after(500ms, () => tasks.map_index(20, _ => scenes.undo(ada, 2, "store").status())),
+      () => after(2500ms, () => expect_the_rest_at_once(ada, search)),
+    )
+
+    expect statuses.sorted() == [303] + List.filled(19, 409)
+    expect scenes.origins(ada, "store").size == 3
+    expect store.get("/api/services/store").int_at("version") == 30
+  })
+}
+
 // ## The times on the console
 
 // Returns the time in the top row of one of billing's pages.
