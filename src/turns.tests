@@ -6,7 +6,7 @@ import time
 import server/db
 import server/scenarios { Reply, TestClient }
 import server/test_db
-import ./scenes { add_service, admin, with_server }
+import ./scenes { TestKey, add_service, admin, bobs_password, with_server }
 
 with scenarios, Keys, KeyChecks = scenes.test_keys()
 
@@ -182,6 +182,133 @@ test "undos that wait for one service's lock hold up nothing else, and one of th
     expect scenes.origins(ada, "store").size == 3
     expect store.get("/api/services/store").int_at("version") == 30
   })
+}
+
+// Its key has announced 30, and entry 2 has reset it to 3.
+data Stuck { name: Text, key: TestKey }
+
+fn add_stuck(ada: TestClient, name: Str) -> Stuck {
+  expect scenes.register(ada, name).status() == 303
+  key = scenes.add_key(ada, "ci", name)
+  expect announce(key.client, name, 30).status() == 201
+  expect scenes.open_form(ada, name).filled_in(3).send(ada).status() == 303
+  Stuck { name, key }
+}
+
+// A revocation waits for the key's announcement, and the others for the history.
+type Update = reset | undo | lift | revocation
+
+fn Update.send(self, engineer: TestClient, password: Str, stuck: Stuck) -> Reply {
+  path = "/services/{stuck.name}"
+  match self {
+    :reset => engineer.post("{path}/reset", "last_entry=2&version=9&endpoints=&reason=a", :form)
+    :undo => scenes.undo(engineer, 2, stuck.name)
+    :lift => scenes.lift(engineer, stuck.key, 2, password, stuck.name)
+    :revocation => scenes.submit(engineer, "{path}/keys/{stuck.key.id}/revoke", [])
+  }
+}
+
+// An update holds its engineer's account while it waits, so these wait for it in turn.
+type Ending = sign_out | sign_out_everywhere | password_change | removal
+
+fn Ending.send(self, ada: TestClient, bob: TestClient, removal: Str) -> Reply {
+  match self {
+    :sign_out => scenes.submit(bob, "/sign-out", [])
+    :sign_out_everywhere => scenes.submit(bob, "/account/sign-out-everywhere", [])
+    :password_change => scenes.submit(bob, "/account/password", [
+      ("old_password", bobs_password),
+      ("password", "a better password"),
+    ])
+    :removal => scenes.submit(ada, removal, [])
+  }
+}
+
+// And any of that engineer's writes waits for an ending.
+type Follower = registration | new_key | reset_of_another_service | sign_in
+
+fn Follower.send(self, bob: TestClient, i: Int) -> Reply {
+  match self {
+    :registration => scenes.register(bob, "new-{i}")
+    :new_key =>
+      scenes.submit(bob, "/services/search/keys", [("label", "ci"), ("password", bobs_password)])
+    :reset_of_another_service =>
+      bob.post("/services/spare-{i}/reset", "last_entry=0&version=1&endpoints=&reason=a", :form)
+    :sign_in => scenes.try_sign_in("bob", bobs_password)
+  }
+}
+
+// Each locked service has two announcements waiting, and `copies` of each of bob's updates. Then
+// come 16 of the ending, and 16 of each follower.
+data Pileup {
+  services: Services,
+  updates: Set<Update>,
+  copies: Instances,
+  ending: Ending? = none,
+  followers: Set<Follower> = Set(),
+}
+
+fn expect_only_the_pileup_to_wait(pileup: Pileup) {
+  with_server(() => {
+    ada = admin()
+    (bob, search) = (scenes.add_bob(ada), add_service(ada, "search"))
+    removal = scenes.removal_of("bob")
+    scenes.run_sql([
+      "insert into service (name) select 'spare-' || n from generate_series(0, 15) n",
+    ])
+    locked = List.filled_by(pileup.services, i => add_stuck(ada, "locked-{i}"))
+    updates = pileup.updates.keys().flat_map(update => List.filled(pileup.copies, update))
+
+    _ = tasks.all(
+      () => freeze(locked.map(stuck => stuck.name), seconds: 12),
+      () => tasks.map(
+        locked,
+        stuck => tasks.all(
+          () => after(
+            500ms,
+            () => tasks.map_index(2, _ => announce(stuck.key.client, stuck.name, 4)),
+          ),
+          () => after(
+            1s,
+            () => tasks.map(updates, update => update.send(bob, bobs_password, stuck)),
+          ),
+        ),
+      ),
+      () => after(3s, () => if pileup.ending is some(ending) {
+        _ = tasks.map_index(16, _ => ending.send(ada, bob, removal))
+      }),
+      () => after(4s, () => tasks.map(pileup.followers.keys(), follower => {
+        tasks.map_index(16, i => follower.send(bob, i))
+      })),
+      () => after(6s, () => {
+        expect_the_rest_at_once(ada, search)
+        expect search.with_timeout(1s).get("/api/services/locked-0").int_at("version") == 3
+        for page in ["", "/refusals", "/keys", "/reset"] {
+          expect ada.with_timeout(1s).get("/services/locked-0{page}").end is :status(200)
+        }
+      }),
+    )
+  })
+}
+
+test "updates of every kind that wait for six services hold up nothing else" {
+  set_time_limit(5m)
+  expect_only_the_pileup_to_wait(Pileup { services: 6, updates: Set.of(Update.all), copies: 5 })
+}
+
+test "nor does the end of their engineer's access, or what waits behind that" {
+  set_time_limit(5m)
+  expect_only_the_pileup_to_wait(Pileup {
+    services: each(1, 6),
+    updates: Set.of([Update.reset]),
+    copies: 1,
+    ending: each(Ending.all),
+    followers: Set.of(Follower.all),
+  })
+}
+
+test "whatever waits for a few locked services, the rest is answered at once" (pileup: Pileup) {
+  set_time_limit(5m)
+  expect_only_the_pileup_to_wait(pileup)
 }
 
 // ## The times on the console
