@@ -19,11 +19,14 @@
 16. An undo never overrides an entry that came after the reset that it names.
 17. An invitation's code works for its week, unless it's used or its invitee is removed.
 18. A refused reset's form always warns of a new entry that no ticked live key announced.
+19. Requests that wait for a few locked services never hold up a lookup or a page.
 
 ## Other rules that a user would notice
 - A service's first announcement may have any version. Until then, a lookup gives a null version and no endpoints.
 - Any service's key may look up any service's current version and endpoints.
-- While a service's history is locked, its updates wait, but lookups and other services' updates don't. An announcement that hasn't begun after 20 seconds gets 503, and isn't judged.
+- While a service's history is locked, its updates wait. However many requests wait for up to six locked services, lookups, the console's pages and other services' updates don't, whichever services they are. A request that hasn't begun after 20 seconds gets 503, and saves nothing.
+- A service's resets, undos, lifts and revocations begin one at a time on each copy of the server, and never queue behind its announcements. A revocation waits for its key's announcements that have begun.
+- A sign-out, a password change or a removal waits for that engineer's updates that have begun, and meanwhile their other writes wait too, even for other services.
 - An announcement of the current version is refused, even if its endpoints differ.
 - An announcement or a reset has 0 to 250 endpoints, each of 1 to 1,000 visible ASCII characters. The registry doesn't interpret or call them.
 - Each announced entry and each refusal shows its key's label and identifier, even after the key is revoked. The identifier is 16 hex digits that say nothing of the secret, and is on the Keys page too. Entries and refusals from before keys were recorded say so.

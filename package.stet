@@ -14,9 +14,12 @@ limits src/main.stet
   // Reading the library's table of keys needs this.
   only src/access may use db.unchecked
 
+  // A write waits for its turn before it takes a connection.
+  only src/turns may use idempotency_sql.write
+  nobody may use verbs.Verbs.change
+
   only src/access may use members_sql.member_names, sql.any_read_only_table
   only src/engineers may use password_reset.invite_by_hand, members.allowed_by_app
   only src/service_keys may use api_keys_sql.device_key_rights, api_keys_sql.list_device_keys
   only src/service_keys may use api_keys_sql.revoke_device_keys
-  only src/api, src/engineers, src/service_keys, src/undo may use idempotency_sql.write
   nobody may use other opt-outs

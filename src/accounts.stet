@@ -1,7 +1,6 @@
 // An engineer's own account: signing in and out, and changing their password.
 import markup
 import server/account { Password }
-import server/db { Tx }
 import server/http { Anyone, NoLimit, Request, Response }
 import server/members
 import server/members_sql
@@ -9,15 +8,19 @@ import server/rules
 import server/verbs { Verbs }
 import ./access { Engineer }
 import ./layout
+import ./turns
 
 pub fn add_routes(edit router: http.Router<Text>) {
   router.read(
     "GET /sign-in",
     (_: Anyone) => layout.public_page(200, "Sign in", layout.sign_in_form),
   )
-  router.write("POST /sign-out", sign_out)
   router.read("GET /account", show_account)
-  router.change("POST /account/sign-out-everywhere", sign_out_everywhere)
+  router.with(turns.may_wait, group => {
+    group.write("POST /sign-out", sign_out)
+    group.write("POST /account/sign-out-everywhere", sign_out_everywhere)
+  })
+
   router.with(members.slow, group => {
     group.write("POST /sign-in", sign_in)
     group.write("POST /account/password", change_password)
@@ -33,15 +36,19 @@ fn sign_in(_: Anyone<NoLimit>, request: Request, given: Credentials) -> Response
 }
 
 fn sign_out(engineer: Engineer, request: Request) -> Response {
-  members.log_out(request, engineer, access.accounts, http.redirect("/sign-in"))
+  turns.run(:ending(engineer.id), engineer, () => {
+    members.log_out(request, engineer, access.accounts, http.redirect("/sign-in"))
+  })
 }
 
 // A thief who has one of the sessions can use up the tries at the password, and so hold off a
 // change of it. So this takes no password. It ends the caller's session too, or the thief could use
 // it to keep the engineer out.
-fn sign_out_everywhere(engineer: Engineer, edit tx: Tx) -> Response {
-  members.end_sessions(edit tx, engineer.id, members.as_self(), access.accounts)
-  http.redirect("/sign-in")
+fn sign_out_everywhere(engineer: Engineer, request: Request) -> Response {
+  turns.write(:ending(engineer.id), request, engineer, tx => {
+    members.end_sessions(edit tx, engineer.id, members.as_self(), access.accounts)
+    http.redirect("/sign-in")
+  })
 }
 
 fn show_account(engineer: Engineer, request: Request) -> Response {
@@ -85,17 +92,20 @@ data PasswordChange is http.Form { old_password: Password, password: Password }
 // All of the engineer's sessions end, and this device gets a new one. So a stolen copy of its own
 // cookie stops working too.
 fn change_password(engineer: Engineer, request: Request, change: PasswordChange) -> Response {
-  members.new_password(
-    request,
-    engineer,
-    change.old_password,
-    change.password,
-    access.accounts,
-    (_, _) => {
-      layout.console_page(
-        "Password changed",
-        "<p>Your sessions on every other device have ended.</p>",
-      )
-    },
-  )
+  // A thief's guesses queue here too, so this isn't with the sign-outs.
+  turns.run(:account(engineer.id), engineer, () => {
+    members.new_password(
+      request,
+      engineer,
+      change.old_password,
+      change.password,
+      access.accounts,
+      (_, _) => {
+        layout.console_page(
+          "Password changed",
+          "<p>Your sessions on every other device have ended.</p>",
+        )
+      },
+    )
+  })
 }

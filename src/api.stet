@@ -1,21 +1,21 @@
 // The JSON routes that services call with their keys.
 import error
 import json { Json }
-import system
 import server/db { Tx }
 import server/http { Attempt, Created, Reply, Request, Response }
-import server/idempotency_sql
-import server/slots
 import server/verbs { Verbs }
 import ./access { Announcer, KeyHolder }
 import ./arbiter { Announcement }
 import ./history
 import ./serial { Version }
+import ./turns
 
 pub fn add_routes(edit router: http.Router<Text>) {
   router.with(http.Options { caller_kinds: ["device"] }, group => {
     group.query("GET /api/services/:name", look_up)
-    group.write("POST /api/services/:name/announcements", announce_in_turn)
+    group.with(turns.may_wait, waiting => {
+      waiting.write("POST /api/services/:name/announcements", announce_in_turn)
+    })
   })
 }
 
@@ -46,9 +46,6 @@ fn look_up(caller: KeyHolder, edit tx: Tx, name: Str) -> Listing {
 
 data Accepted is Json { version: Version }
 
-// An announcement holds a database connection while it waits for its service's lock. So only two
-// of a service's may begin at once, or a lock that's held for long would leave no connection for
-// anyone else. To the library, all of a service's keys are one tenant.
 fn announce_in_turn(
   caller: KeyHolder,
   request: Request,
@@ -59,9 +56,11 @@ fn announce_in_turn(
     by.id == caller.id and named == name and passed_on == offered
   }
 
-  slots.run_when_free("announcements", () => system.no_limit, 20s, max_per_tenant: 2, () => {
-    idempotency_sql.write(request, caller, tx => announce(caller, edit tx, name, offered).respond())
-  }) else fail error.unavailable("an announcement waited too long for its service's turn")
+  turns.write_announcement(
+    request,
+    caller,
+    tx => announce(caller, edit tx, name, offered).respond(),
+  )
 }
 
 fn announce(

@@ -6,13 +6,13 @@ import server/account { Password }
 import server/auth
 import server/db { Tx }
 import server/http { Anyone, NoLimit, Request, Response }
-import server/idempotency_sql
 import server/members { Member }
 import server/members_sql
 import server/password_reset
 import server/verbs { Verbs }
 import ./access { Admin, LeftKey }
 import ./layout { Paging }
+import ./turns
 
 pub fn add_routes(edit router: http.Router<Text>) {
   router.read_with_access("GET /engineers", list_engineers)
@@ -109,11 +109,9 @@ data Invitation is http.Form { name: Text, password: Password }
 fn invite(admin: Admin, request: Request, invitation: Invitation) -> Response {
   caller = http.caller_of_staff(admin)
   members.confirm_password(request, caller, invitation.password, access.accounts)
-  idempotency_sql.write(
-    request,
-    caller,
-    tx => add_invitee(admin, edit tx, invitation.name),
-  ) catch e {
+  turns.write(:account(admin.id), request, caller, tx => {
+    add_invitee(admin, edit tx, invitation.name)
+  }) catch e {
     if e.client_code() == "taken" and members_sql.by_name(invitation.name)?.invited == true {
       fail error.conflict("That name has already been invited. Remove that invitee first.")
     }
@@ -167,7 +165,7 @@ fn remove(admin: Admin, request: Request, id: Str, form: http.Later<Confirmation
     members.as_staff(admin)
   }
 
-  idempotency_sql.write(request, caller, tx => {
+  turns.write(:ending(id), request, caller, tx => {
     members.remove_account(edit tx, id, permission, access.accounts)
     http.redirect("/engineers")
   })

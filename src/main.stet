@@ -8,6 +8,7 @@ import server/account
 import server/config
 import server/db { Db }
 import server/http
+import server/kept_replies
 import server/members
 import server/password_reset
 import server/session
@@ -24,6 +25,7 @@ import ./layout
 import ./resets
 import ./service_keys
 import ./services
+import ./turns
 import ./undo
 
 // ## Rules for every route, including any that's added later
@@ -84,6 +86,7 @@ fn add_routes(edit router: http.Router<Text>) {
   resets.add_routes(edit router)
   undo.add_routes(edit router)
   api.add_routes(edit router)
+  kept_replies.delete_when_expired(edit router)
   router.health("/healthz", () => true)
 }
 
@@ -106,6 +109,7 @@ pub fn main() {
 
   // A service's updates take turns at its lock in history.stet, so they needn't be serializable.
   var opened = db.open_from_settings(db.all_read_committed())
+  opened.set_max_connections(settings.int("SQL_POOL", 1) else turns.connections)
   opened.migrate<database.Migrations>()
 
   account.reserve_hash_memory()

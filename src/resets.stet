@@ -2,17 +2,18 @@
 import error
 import markup
 import server/db { Tx }
-import server/http { Response }
+import server/http { Request, Response }
 import server/verbs { Verbs }
 import ./access { Engineer, LatestEntry, LiveKey }
 import ./arbiter { Announcement, Endpoint, Endpoints, Justification, Key, Reset }
 import ./history
 import ./layout
 import ./serial { Version }
+import ./turns
 
 pub fn add_routes(edit router: http.Router<Text>) {
   router.read_with_access("GET /services/:name/reset", show_form)
-  router.change("POST /services/:name/reset", submit_form)
+  router.with(turns.may_wait, group => group.write("POST /services/:name/reset", submit_in_turn))
 }
 
 // The fields are as they were typed, so that a refused form can be shown again. Each is none only
@@ -107,6 +108,14 @@ fn key_choice(live: LiveKey, latest: LatestEntry?, is_ticked: Bool) -> Html {
   """
     <label class='key'><input type="checkbox" name="fence" value="{live.key.id}" checked={is_ticked}> {name}{mark}</label>
     """
+}
+
+fn submit_in_turn(engineer: Engineer, request: Request, name: Str, form: ResetForm) -> Response {
+  claim before submit_form(by, _, named, passed_on) {
+    by.id == engineer.id and named == name and passed_on == form
+  }
+
+  turns.write(:service(name), request, engineer, tx => submit_form(engineer, edit tx, name, form))
 }
 
 // The library rolls back a change that returns a 4xx.

@@ -14,7 +14,12 @@ pub const admin_password: Str = "the admin's first password"
 // The test database accepts any client, so its password is empty.
 pub fn test_keys() -> FakeKeys { FakeKeys.with_keys([("DATABASE_URL", "".bytes)]) }
 
-pub const settings: [Str] = ["ADMIN_NAME=ada", "ADMIN_PASSWORD=the admin's first password"]
+// test_db would set SQL_POOL, and so hide the server's own default.
+pub const settings: [Str] = [
+  "ADMIN_NAME=ada",
+  "ADMIN_PASSWORD=the admin's first password",
+  "SQL_POOL=",
+]
 
 pub fn with_server(scene: fn()) {
   test_db.run(main.main, database.Migrations.steps, settings: settings, scene)

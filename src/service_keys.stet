@@ -6,7 +6,6 @@ import server/api_keys_sql { Key }
 import server/auth
 import server/db { Tx }
 import server/http { Request, Response }
-import server/idempotency_sql
 import server/members
 import server/members_sql
 import server/verbs { Verbs }
@@ -14,6 +13,7 @@ import ./access { Engineer }
 import ./arbiter { Fence }
 import ./history
 import ./layout
+import ./turns
 
 pub fn add_routes(edit router: http.Router<Text>) {
   router.read_with_access("GET /services/:name/keys", list_keys)
@@ -22,7 +22,10 @@ pub fn add_routes(edit router: http.Router<Text>) {
     group.write("POST /services/:name/keys/:id/lift", lift_fence)
   })
 
-  router.write("POST /services/:name/keys/:id/revoke", revoke_key)
+  router.with(
+    turns.may_wait,
+    group => group.write("POST /services/:name/keys/:id/revoke", revoke_key),
+  )
 }
 
 fn list_keys(engineer: Engineer, name: Str) -> Response {
@@ -84,7 +87,7 @@ data NewKey is http.Form { label: Text, password: Password }
 // A key outlasts the session that issues it, so a stolen session mustn't be enough to get one.
 fn add_key(engineer: Engineer, request: Request, name: Str, new: NewKey) -> Response {
   members.confirm_password(request, engineer, new.password, access.accounts)
-  idempotency_sql.write(request, engineer, tx => {
+  turns.write(:account(engineer.id), request, engineer, tx => {
     service = access.find_service(edit tx, engineer, name)
     token = auth.new_prefixed_token("svc_")
     options = api_keys_sql.Options { sessions: access.accounts.sessions() }
@@ -103,7 +106,7 @@ fn add_key(engineer: Engineer, request: Request, name: Str, new: NewKey) -> Resp
 }
 
 fn revoke_key(engineer: Engineer, request: Request, name: Str, id: Str) -> Response {
-  idempotency_sql.write(request, engineer, tx => {
+  turns.write(:service(name), request, engineer, tx => {
     service = access.find_service(edit tx, engineer, name)
     api_keys_sql.revoke_device_keys(edit tx, service.device_id(), id)
     http.redirect("/services/{name}/keys")
@@ -123,7 +126,7 @@ fn lift_fence(engineer: Engineer, request: Request, name: Str, id: Str, form: Li
   }
 
   members.confirm_password(request, engineer, form.password, access.accounts)
-  idempotency_sql.write(request, engineer, tx => {
+  turns.write(:service(name), request, engineer, tx => {
     service = access.find_service(edit tx, engineer, name)
     history.lift(edit tx, engineer, service, [id], Fence { entry_number: form.fenced_by })
     http.redirect("/services/{name}/keys")

@@ -3,15 +3,16 @@ import error
 import markup
 import sql
 import server/db { Tx }
-import server/http { Response }
+import server/http { Request, Response }
 import server/verbs { Verbs }
 import ./access { Engineer, Service }
 import ./layout { Paging }
 import ./serial { Version }
+import ./turns
 
 pub fn add_routes(edit router: http.Router<Text>) {
   router.query("GET /", list_services)
-  router.change("POST /services", add_service)
+  router.with(turns.may_wait, group => group.write("POST /services", add_in_turn))
 }
 
 data Summary is sql.Row { name: Text, version: Version? }
@@ -63,6 +64,10 @@ type ServiceName = Text
     "must be up to 253 lower-case letters, digits, '-', '_' or '.', and begin with a letter or a digit"
 
 data NewService is http.Form { name: ServiceName }
+
+fn add_in_turn(engineer: Engineer, request: Request, new: NewService) -> Response {
+  turns.write(:account(engineer.id), request, engineer, tx => add_service(engineer, edit tx, new))
+}
 
 fn add_service(engineer: Engineer, edit tx: Tx, new: NewService) -> Response {
   service = tx.execute_one<Service>("""

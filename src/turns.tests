@@ -224,13 +224,14 @@ fn Ending.send(self, ada: TestClient, bob: TestClient, removal: Str) -> Reply {
 }
 
 // And any of that engineer's writes waits for an ending.
-type Follower = registration | new_key | reset_of_another_service | sign_in
+type Follower = registration | new_key | revocation_for_search | reset_of_another_service | sign_in
 
 fn Follower.send(self, bob: TestClient, i: Int) -> Reply {
   match self {
     :registration => scenes.register(bob, "new-{i}")
     :new_key =>
       scenes.submit(bob, "/services/search/keys", [("label", "ci"), ("password", bobs_password)])
+    :revocation_for_search => scenes.submit(bob, "/services/search/keys/{i}/revoke", [])
     :reset_of_another_service =>
       bob.post("/services/spare-{i}/reset", "last_entry=0&version=1&endpoints=&reason=a", :form)
     :sign_in => scenes.try_sign_in("bob", bobs_password)
@@ -247,6 +248,12 @@ data Pileup {
   followers: Set<Follower> = Set(),
 }
 
+// Each is judged in the end, since the locks are released in time.
+fn send_together(delay: Duration, count: Size, send: concurrent fn(Int) -> Reply) {
+  _ = tasks.sleep(delay)
+  for reply in tasks.map_index(count, send) { expect reply.status() < 500 }
+}
+
 fn expect_only_the_pileup_to_wait(pileup: Pileup) {
   with_server(() => {
     ada = admin()
@@ -260,25 +267,18 @@ fn expect_only_the_pileup_to_wait(pileup: Pileup) {
 
     _ = tasks.all(
       () => freeze(locked.map(stuck => stuck.name), seconds: 12),
-      () => tasks.map(
-        locked,
-        stuck => tasks.all(
-          () => after(
-            500ms,
-            () => tasks.map_index(2, _ => announce(stuck.key.client, stuck.name, 4)),
-          ),
-          () => after(
-            1s,
-            () => tasks.map(updates, update => update.send(bob, bobs_password, stuck)),
-          ),
-        ),
-      ),
-      () => after(3s, () => if pileup.ending is some(ending) {
-        _ = tasks.map_index(16, _ => ending.send(ada, bob, removal))
+      () => tasks.map(locked, stuck => {
+        send_together(500ms, 2, _ => announce(stuck.key.client, stuck.name, 4))
       }),
-      () => after(4s, () => tasks.map(pileup.followers.keys(), follower => {
-        tasks.map_index(16, i => follower.send(bob, i))
-      })),
+      () => tasks.map(locked, stuck => {
+        send_together(1s, updates.size, i => updates[i].send(bob, bobs_password, stuck))
+      }),
+      () => if pileup.ending is some(ending) {
+        send_together(3s, 16, _ => ending.send(ada, bob, removal))
+      },
+      () => tasks.map(pileup.followers.keys(), follower => {
+        send_together(4s, 16, i => follower.send(bob, i))
+      }),
       () => after(6s, () => {
         expect_the_rest_at_once(ada, search)
         expect search.with_timeout(1s).get("/api/services/locked-0").int_at("version") == 3
@@ -309,6 +309,59 @@ test "nor does the end of their engineer's access, or what waits behind that" {
 test "whatever waits for a few locked services, the rest is answered at once" (pileup: Pileup) {
   set_time_limit(5m)
   expect_only_the_pileup_to_wait(pileup)
+}
+
+test "an engineer's update that gets no turn in 20 seconds is told to retry, and saves nothing" {
+  update = each(Update.all)
+  with_server(() => {
+    ada = admin()
+    _ = scenes.register(ada, "billing")
+    stuck = Stuck { name: "billing", key: scenes.add_key(ada, "ci") }
+    expect announce(stuck.key.client, "billing", 30).status() == 201
+    expect scenes.open_form(ada).filled_in(3).fencing([stuck.key]).send(ada).status() == 303
+
+    // The undo that's ahead of it is refused, so it changes nothing either.
+    _ = tasks.all(
+      () => freeze(["billing"], seconds: 23),
+      () => after(500ms, () => { expect scenes.undo(ada, 1).status() == 409 }),
+      () => after(1s, () => {
+        sent_at = Clock.now()
+        reply = update.send(ada, scenes.admin_password, stuck)
+        expect reply.status() == 503 and reply.header("retry-after").to_int() is not none
+        expect 20s <= Clock.now() - sent_at < 21s
+      }),
+    )
+
+    expect scenes.stored_versions() == [30, 3]
+    expect scenes.fence_on(ada, stuck.key) == "Fenced by entry 2"
+  })
+}
+
+test "a flood of announcements keeps out neither a reset nor a revocation" {
+  set_time_limit(5m)
+  is_reset = each(true, false)
+  with_server(() => {
+    ada = admin()
+    _ = scenes.register(ada, "billing")
+    (busy, idle) = (scenes.add_key(ada, "busy"), scenes.add_key(ada, "idle"))
+    expect scenes.offer(busy.client, 1).status() == 201
+    opened = scenes.open_form(ada).filled_in(0).fencing([busy])
+
+    (_, statuses, _) = tasks.all(
+      () => freeze(["billing"], seconds: 5),
+      () => after(
+        500ms,
+        () => tasks.map_index(100, i => scenes.offer(busy.client, i + 2).status()),
+      ),
+      () => after(1s, () => {
+        scenes.revoke(ada.with_timeout(1s), idle)
+        if is_reset { expect opened.send(ada).status() == 303 } else { scenes.revoke(ada, busy) }
+      }),
+    )
+
+    // Only the two that had begun were ahead of it.
+    expect statuses.count(status => status is 201 | 409) == 2
+  })
 }
 
 // ## The times on the console

@@ -4,13 +4,13 @@ import markup
 import server/account { Password }
 import server/db { Tx }
 import server/http { Request, Response }
-import server/idempotency_sql
 import server/members
 import server/verbs { Verbs }
 import ./access { Engineer, LiveKey, Service }
 import ./arbiter { Fence, Key }
 import ./history
 import ./layout
+import ./turns
 
 pub fn add_routes(edit router: http.Router<Text>) {
   router.with(members.slow, group => group.write("POST /services/:name/undo", submit_form))
@@ -91,7 +91,7 @@ fn submit_form(engineer: Engineer, request: Request, name: Str, form: UndoForm) 
     members.confirm_password(request, engineer, password, access.accounts)
   }
 
-  idempotency_sql.write(request, engineer, tx => {
+  turns.write(:service(name), request, engineer, tx => {
     undo_entry(engineer, edit tx, name, form.entry, may_lift: form.password is not none)
     http.redirect("/services/{name}")
   })
