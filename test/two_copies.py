@@ -1,7 +1,7 @@
 #!/usr/bin/env python3
 """Runs two copies of the built server on one database, races announcements, resets, undos and
-removals between them, and sends the largest input that each limit allows."""
-import http.client, json, os, re, subprocess, time
+removals between them, sends the largest input that each limit allows, and floods a locked service."""
+import http.client, json, os, re, resource, subprocess, time
 from concurrent.futures import ThreadPoolExecutor
 from urllib.parse import urlencode
 
@@ -12,18 +12,30 @@ NEW_PASSWORD = "a better one"
 SPACE = 2**32
 
 
-def call(port, method, path, body=None, headers={}):
+def send(port, method, path, body=None, headers={}):
     connection = http.client.HTTPConnection("127.0.0.1", port, timeout=60)
     connection.request(method, path, body, headers)
+    return connection
+
+
+def receive(connection):
     reply = connection.getresponse()
     reply.text = reply.read().decode()
     connection.close()
     return reply
 
 
-def submit(port, cookie, path, **fields):
+def call(port, method, path, body=None, headers={}):
+    return receive(send(port, method, path, body, headers))
+
+
+def send_form(port, cookie, path, **fields):
     headers = {"content-type": "application/x-www-form-urlencoded", **cookie}
-    return call(port, "POST", path, urlencode(fields, doseq=True), headers)
+    return send(port, "POST", path, urlencode(fields, doseq=True), headers)
+
+
+def submit(port, cookie, path, **fields):
+    return receive(send_form(port, cookie, path, **fields))
 
 
 def sign_in(port, name="ada", password=PASSWORD):
@@ -46,6 +58,7 @@ def add_key(cookie, name, label="ci", issuing_port=PORTS[1]):
         body = json.dumps({"version": version, "endpoints": endpoints})
         return call(port, "POST", f"/api/services/{name}/announcements", body, headers).status
 
+    announce.headers = headers
     return announce
 
 
@@ -146,6 +159,12 @@ def undo_the_largest_reset(cookie, fields):
     assert read_versions(cookie, "/services/fleet") == [0, 1, 0]
     assert keys_to_tick(cookie, "fleet") == fields["fence"]
 
+    # Undoing that undo would fence none of them. A form from before it has two problems.
+    page = call(PORTS[0], "GET", "/services/fleet", headers=cookie).text
+    assert re.findall(r"<code>(\w+)</code>", page.split("won't fence")[1].split("</form>")[0]) == fields["fence"]
+    refused = submit(PORTS[0], cookie, "/services/fleet/reset", last_entry=2, version=-1, **fields)
+    assert refused.status == 400 and "The history has changed" in refused.text
+
 
 def fence_and_unfence_the_most_keys(cookie):
     assert submit(PORTS[0], cookie, "/services", name="fleet").status == 303
@@ -168,6 +187,34 @@ def fence_and_unfence_the_most_keys(cookie):
     with ThreadPoolExecutor(8) as pool:
         statuses = pool.map(lambda i: fleet[i](PORTS[i % 2], 28), range(1000))
     assert sorted(statuses) == [201] + [403] * 999
+
+
+def flood_a_locked_service(cookie):
+    stuck, free = add_service(cookie, "stuck"), add_service(cookie, "free")
+    port, count = PORTS[0], 700  # The server runs 512 short requests at once, and a few spare.
+    assert stuck(port, 30) == 201
+    resource.setrlimit(resource.RLIMIT_NOFILE, (resource.getrlimit(resource.RLIMIT_NOFILE)[1],) * 2)
+
+    psql = ["psql", "-Atq", os.environ["DATABASE_URL"]]
+    with subprocess.Popen(psql, stdin=subprocess.PIPE, stdout=subprocess.PIPE, text=True) as lock:
+        print("begin; select name from service where name = 'stuck' for no key update;", file=lock.stdin, flush=True)
+        assert lock.stdout.readline() == "stuck\n"
+        body = json.dumps({"version": 30, "endpoints": []})
+        announcements = [send(port, "POST", "/api/services/stuck/announcements", body, stuck.headers) for _ in range(count)]
+        form = dict(last_entry=1, version=30, endpoints="", reason="Rebuilt")
+        resets = [send_form(port, cookie, "/services/stuck/reset", **form) for _ in range(count)]
+        time.sleep(2)
+
+        # These come from the very key and session that are waiting, and the lock is held until they're answered.
+        assert call(port, "GET", "/api/services/stuck", headers=stuck.headers).status == 200
+        assert call(port, "GET", "/", headers=cookie).status == 200
+        assert free(port, 30) == 201
+        assert submit(port, cookie, "/services/free/reset", **{**form, "version": 1}).status == 303
+
+    # Had those waited, the first in each queue would have run out of time. The last may, on a slow machine.
+    for waiting in [announcements, resets]:
+        statuses = [receive(connection).status for connection in waiting]
+        assert statuses[:10] == [409] * 10 and set(statuses) <= {409, 503}, statuses
 
 
 def end_a_session_on_the_other_copy(cookie):
@@ -219,6 +266,7 @@ try:
     flood_with_refusals(laptop)
     fence_a_busy_leftover(laptop)
     fence_and_unfence_the_most_keys(laptop)
+    flood_a_locked_service(laptop)
     end_a_session_on_the_other_copy(laptop)
     have_the_admins_remove_each_other()
 finally:
