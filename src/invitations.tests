@@ -2,7 +2,7 @@
 // unless it's used or its invitee is removed.
 import keys { KeyChecks }
 import tasks
-import server/scenarios { Reply, start, wait }
+import server/scenarios { Reply, move_clock, start }
 import ./scenes { admin, try_invite, try_join, with_server }
 
 with scenarios, Keys, KeyChecks = scenes.test_keys()
@@ -46,7 +46,7 @@ fn Roll.take_step(edit self, step: Step) {
       start(["ADMIN_NAME={person.respelled}", "ADMIN_PASSWORD={scenes.admin_password}"])
     }
     :wait_four_days => {
-      wait(96h)
+      move_clock(96h)
       for _, edit invitation in @listed { invitation.days_old += 4 }
     }
   }
