@@ -91,10 +91,10 @@ test "a service or a stranger can't tell what's in a history, or what was refuse
 }
 
 // The database's rules fail a request with 500, so this also looks for a way to break those.
-// A seed takes some 10 s, so it tries only 12 of the 128.
+// A seed takes some 10 s, so it tries only 16 of the 128.
 test "no generated request breaks a rule or gets a 500" {
   set_time_limit(5m)
-  request_search.run(with_server, u8(each(0..12)), set_up_searcher, requests: 300)
+  request_search.run(with_server, u8(each(0..16)), set_up_searcher, requests: 300)
 }
 
 fn set_up_searcher(name: Str) -> Customer {
