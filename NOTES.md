@@ -1,8 +1,5 @@
 # Notes
 
-## Open questions about the spec
-- Should the Undo button warn in two more cases? As the ticket asks, it looks only at the entry that it brings back, and at keys that are unfenced now. So it says nothing if that entry is itself an undo that brought back a fencing reset's version, since an undo names no keys. Nor does it name a key whose fence the undo is about to lift, though its password field says how many it lifts.
-
 ## Rules that must always hold
 1. Version a precedes b exactly when (b − a) mod 2³² lies strictly between 0 and 2³¹, so two versions never precede each other.
 2. An update exactly 2³¹ from the current version is refused as undecidable.
