@@ -11,12 +11,7 @@ with scenarios, Keys, KeyChecks = scenes.test_keys()
 fn set_up_service(name: Str) -> Customer {
   ada = admin()
   service = add_service(ada, name)
-  for version in [2, 1] {
-    _ = service.post(
-      "/api/services/{name}/announcements",
-      "\{\"version\":{version},\"endpoints\":[\"{name}:80\"]\}",
-    )
-  }
+  for version in [2, 1] { _ = offer(service, version, ["{name}:80"], service: name) }
 
   fields = "last_entry=1&version=0&endpoints={name}:81&reason=Rebuilt+{name}"
   expect ada.post("/services/{name}/reset", fields, :form).status() == 303
@@ -25,7 +20,7 @@ fn set_up_service(name: Str) -> Customer {
   spare = scenes.add_key(ada, "{name}-spare", name)
   fencing = scenes.open_form(ada, name).filled_in(3, "{name}:82", "Fenced {name}").fencing([spare])
   expect fencing.send(ada).status() == 303
-  expect scenes.announce(spare.client, name, 4).status() == 403
+  expect offer(spare.client, 4, service: name).status() == 403
   expect scenes.lift(ada, spare, fenced_by: 3, service: name).status() == 303
   expect scenes.undo(ada, 3, name).status() == 303
 

@@ -5,8 +5,8 @@ import time
 import server/scenarios { Reply, TestClient, anonymous, kill, start, wait }
 import server/test_db
 import ./scenes {
-  TestKey, add_key, admin, announce, fence_on, form_on, key_choices, lift, offer, open_form,
-  origins, refusals, stored_versions, with_server,
+  TestKey, add_key, admin, fence_on, form_on, key_choices, lift, offer, open_form, origins,
+  refusals, stored_versions, with_server,
 }
 
 with scenarios, Keys, KeyChecks = scenes.test_keys()
@@ -88,7 +88,7 @@ test "a refused reset keeps its ticks, and fences nothing" {
     scenes.revoke(ada, revoked)
     _ = scenes.register(ada, "search")
     key = add_key(ada, "ci", "search")
-    expect announce(key.client, "search", 50).status() == 201
+    expect offer(key.client, 50, service: "search").status() == 201
     opened = open_form(ada, "search").fencing([key])
     for (version, status) in [(50, 409), (-1, 400)] {
       refused = opened.filled_in(version).send(ada)
@@ -103,7 +103,7 @@ test "a refused reset keeps its ticks, and fences nothing" {
     expect open_form(ada).filled_in(1).fencing([revoked]).send(ada).status() == 409
     expect stored_versions().sorted() == [50, 90_000]
     expect test_db.rows("select key_id from fence").is_empty()
-    expect announce(key.client, "search", 51).status() == 201
+    expect offer(key.client, 51, service: "search").status() == 201
   })
 }
 
@@ -120,7 +120,7 @@ test "a fenced key's reply is the same for every version, and says nothing of th
     // These aren't tries.
     _ = scenes.register(ada, "search")
     expect offer(leftover.client, -1).status() == 400
-    expect announce(leftover.client, "search", 1).text_at("code") == "wrong_service"
+    expect offer(leftover.client, 1, service: "search").text_at("code") == "wrong_service"
     expect refusals(ada) == ["{leftover.name()}: fenced 2147483649 against 1 (entry 2) x 4"]
     expect not ada.get("/services/billing/refusals").contains("distance")
   })
@@ -349,7 +349,7 @@ test "a leftover is fenced, let back in and fenced again, and the console says w
     expect origins(ada) == [by_old, by_old, by_old, fencing_old]
 
     // Its tries make one row, which has the last one's endpoints and time.
-    expect announce(rebuilt.client, "billing", 2, ["new:1"]).status() == 201
+    expect offer(rebuilt.client, 2, ["new:1"]).status() == 201
     for version in [90_003, 2, 2_147_483_650, 90_004] {
       wait(1m)
       expect is_fenced(offer(leftover.client, version))

@@ -67,10 +67,7 @@ test "a service's pages have only its own rows, and markup in an endpoint stays 
   with_server(() => {
     ada = admin()
     (billing, _) = (add_service(ada, "billing"), add_service(ada, "search"))
-    body = `{"version":1,"endpoints":["<script>"]}`
-    for _ in 0..2 {
-      _ = billing.post("/api/services/billing/announcements", body)
-    }
+    for _ in 0..2 { _ = offer(billing, 1, ["<script>"]) }
 
     for ending in ["", "/refusals"] {
       shown = ada.get("/services/billing{ending}").body
@@ -104,9 +101,9 @@ test "tries by two keys with the same label are different refusals" {
     ada = admin()
     _ = scenes.register(ada, "search")
     (first, second) = (add_key(ada, "ci", "search"), add_key(ada, "ci", "search"))
-    expect scenes.announce(first.client, "search", 50).status() == 201
+    expect offer(first.client, 50, service: "search").status() == 201
     for key in [first, second, first] {
-      expect scenes.announce(key.client, "search", 7).status() == 409
+      expect offer(key.client, 7, service: "search").status() == 409
     }
 
     expect first.id != second.id

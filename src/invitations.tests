@@ -3,7 +3,7 @@
 import keys { KeyChecks }
 import tasks
 import server/scenarios { Reply, move_clock, start }
-import ./scenes { admin, try_invite, try_join, with_server }
+import ./scenes { admin, invite, try_invite, try_join, with_server }
 
 with scenarios, Keys, KeyChecks = scenes.test_keys()
 

@@ -5,7 +5,7 @@ import tasks
 import server/db
 import server/scenarios { Reply, TestClient }
 import server/test_db
-import ./scenes { bobs_password, submit, with_server }
+import ./scenes { submit, with_server }
 
 with scenarios, Keys, KeyChecks = scenes.test_keys()
 

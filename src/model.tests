@@ -5,7 +5,7 @@ import json
 import keys { KeyChecks }
 import tasks
 import server/scenarios { Reply, TestClient, wait }
-import ./scenes { TestKey, admin, table_rows, with_server }
+import ./scenes { TestKey, admin, lift, reset, table_rows, undo, with_server }
 
 with scenarios, Keys, KeyChecks = scenes.test_keys()
 
@@ -290,11 +290,11 @@ fn Clients.write(self, service: Service, update: Update) -> Text {
   }
 
   if update.kind is :lift | :lift_from_older_page {
-    return "{scenes.lift(@ada, key, update.fenced_by, service: service.name).status()}"
+    return "{lift(@ada, key, update.fenced_by, service: service.name).status()}"
   }
 
   if update.kind is :undo | :undo_from_older_page {
-    return "{scenes.undo(@ada, update.undone, service.name).status()}"
+    return "{undo(@ada, update.undone, service.name).status()}"
   }
 
   if update.kind is :undo_with_password {
@@ -303,8 +303,7 @@ fn Clients.write(self, service: Service, update: Update) -> Text {
 
   sender = if update.kind is :announce_with_other_key { other_key } else { key }
   version = if update.kind is :announce_malformed { update.version + space } else { update.version }
-  body = json.object().put("version", version).put("endpoints", update.endpoints).finish()
-  reply = sender.client.post("/api/services/{service}/announcements", body)
+  reply = scenes.offer(sender.client, version, update.endpoints, service: service.name)
   match reply.status() {
     201 => "201 {reply.int_at("version")}"
     403 | 409 => "{reply.status()} {reply.text_at("code")}"

@@ -16,9 +16,7 @@ fn versions(first: Int, last: Int) -> List<Int> { List.filled_by(last - first + 
 // Puts billing at 90000, and gives search one refusal, which is older than any of billing's.
 fn set_up(ada: TestClient) -> TestClient {
   search = add_service(ada, "search")
-  for _ in 0..2 {
-    _ = search.post("/api/services/search/announcements", `{"version":1,"endpoints":[]}`)
-  }
+  for _ in 0..2 { _ = offer(search, 1, service: "search") }
 
   run_sql(["update refusal set last_tried_at = now() - interval '1 day'"])
   billing = add_service(ada, "billing")

@@ -3,7 +3,7 @@ import tasks
 import server/scenarios { anonymous }
 import ./scenes {
   OpenForm, add_service, admin, alert_on, form, form_on, offer, open_form, reset, stored_versions,
-  submit, with_server,
+  with_server,
 }
 
 with scenarios, Keys, KeyChecks = scenes.test_keys()

@@ -197,14 +197,16 @@ pub fn refusals(engineer: TestClient, service: Str = "billing") -> List<Text> {
   })
 }
 
-pub fn announce(client: TestClient, service: Str, version: Int, endpoints: [Text] = []) -> Reply {
-  body = json.object().put("version", version).put("endpoints", endpoints).finish()
+// Announces a version. Unless they're given, it has one endpoint, which is named after it.
+pub fn offer(
+  client: TestClient,
+  version: Int,
+  endpoints: List<Text>? = none,
+  service: Str = "billing",
+) -> Reply {
+  listed = endpoints else ["host-{version}:80"]
+  body = json.object().put("version", version).put("endpoints", listed).finish()
   client.post("/api/services/{service}/announcements", body)
-}
-
-// Announces a version of the service "billing", with an endpoint that's named after the version.
-pub fn offer(client: TestClient, version: Int) -> Reply {
-  announce(client, "billing", version, ["host-{version}:80"])
 }
 
 // Forces the service "billing" to a version.

@@ -6,7 +6,7 @@ import time
 import server/db
 import server/scenarios { Reply, TestClient }
 import server/test_db
-import ./scenes { TestKey, add_service, admin, bobs_password, with_server }
+import ./scenes { TestKey, add_service, admin, bobs_password, offer, with_server }
 
 with scenarios, Keys, KeyChecks = scenes.test_keys()
 
@@ -31,10 +31,6 @@ fn freeze_histories(seconds: Int) {
   )
 }
 
-fn announce(client: TestClient, name: Str, version: Int) -> Reply {
-  client.post("/api/services/{name}/announcements", "\{\"version\":{version},\"endpoints\":[]\}")
-}
-
 // Each instance of each locked service announces the same version, with a key of its own.
 data Jam { services: Services, instances: Instances }
 type Services = Int where 1 <= it <= 6
@@ -46,7 +42,7 @@ fn expect_only_the_locked_to_wait(jam: Jam) {
     search = add_service(ada, "search").with_timeout(1s)
     names = List.filled_by(jam.services, i => "locked-{i}")
     for name in names {
-      expect announce(add_service(ada, name), name, 0).status() == 201
+      expect offer(add_service(ada, name), 0, service: name).status() == 201
     }
 
     fleets = names.map(name => {
@@ -57,13 +53,13 @@ fn expect_only_the_locked_to_wait(jam: Jam) {
       () => freeze_histories(seconds: 10),
       () => tasks.map(fleets, ((name, instances)) => {
         _ = tasks.sleep(500ms)
-        statuses = tasks.map(instances, instance => announce(instance, name, 1).status())
+        statuses = tasks.map(instances, instance => offer(instance, 1, service: name).status())
         expect statuses.sorted() == [201] + List.filled(jam.instances - 1, 409)
       }),
       () => {
         _ = tasks.sleep(2s)
         expect search.get("/api/services/locked-0").end is :status(200)
-        expect announce(search, "search", 1).end is :status(201)
+        expect offer(search, 1, service: "search").end is :status(201)
         expect ada.with_timeout(1s).get("/services/locked-0").end is :status(200)
       },
     )
@@ -83,19 +79,19 @@ test "however many announcements wait for a few locks, all are judged and others
 test "an announcement that gets no turn in 20 seconds is told to retry, and isn't judged" {
   with_server(() => {
     billing = add_service(admin(), "billing")
-    expect scenes.offer(billing, 0).status() == 201
+    expect offer(billing, 0).status() == 201
     (_, replies) = tasks.all(
       () => freeze_histories(seconds: 23),
       () => tasks.map_index(3, i => {
         _ = tasks.sleep(500ms * (i + 1))
-        scenes.offer(billing, i + 1)
+        offer(billing, i + 1)
       }),
     )
 
     expect replies.map(reply => reply.status()) == [201, 201, 503]
     expect replies[2].header("retry-after").to_int() is not none
     expect scenes.stored_versions() == [0, 1, 2]
-    expect scenes.offer(billing, 3).status() == 201
+    expect offer(billing, 3).status() == 201
   })
 }
 
@@ -104,13 +100,13 @@ test "an announcement that waits behind the reset that fences it is refused, and
     ada = admin()
     _ = scenes.register(ada, "billing")
     leftover = scenes.add_key(ada, "old")
-    expect scenes.offer(leftover.client, 90_000).status() == 201
+    expect offer(leftover.client, 90_000).status() == 201
     opened = scenes.open_form(ada).filled_in(1).fencing([leftover])
     (_, statuses) = tasks.all(
       () => freeze_histories(seconds: 5),
       () => tasks.map_index(3, i => {
         _ = tasks.sleep(500ms * (i + 1))
-        reply = if i == 1 { opened.send(ada) } else { scenes.offer(leftover.client, 90_001 + i) }
+        reply = if i == 1 { opened.send(ada) } else { offer(leftover.client, 90_001 + i) }
         reply.status()
       }),
     )
@@ -125,19 +121,19 @@ test "the 257th service's stall doesn't hold up the 640th" {
     scenes.run_sql(["insert into service (name) select 's' || n from generate_series(1, 641) n"])
     names: [Str] = ["s257", "s640", "s641"]
     clients = names.map(name => scenes.with_key(scenes.issue_key(ada, name)))
-    for i, name in names { expect announce(clients[i], name, 1).status() == 201 }
+    for i, name in names { expect offer(clients[i], 1, service: name).status() == 201 }
 
     _ = tasks.all(
       () => hold_locks("select from current_version where service_id = 257 for update", 12),
       () => {
         _ = tasks.sleep(500ms)
         sent_at = Clock.now()
-        expect announce(clients[0], "s257", 2).status() == 201 and Clock.now() - sent_at > 11s
+        expect offer(clients[0], 2, service: "s257").status() == 201 and Clock.now() - sent_at > 11s
       },
       () => {
         _ = tasks.sleep(1s)
         for i in 1..3 {
-          expect announce(clients[i].with_timeout(1s), names[i], 2).end is :status(201)
+          expect offer(clients[i].with_timeout(1s), 2, service: names[i]).end is :status(201)
         }
       },
     )
@@ -160,7 +156,7 @@ fn after<T>(delay: Duration, step: fn() -> T) -> T {
 fn expect_the_rest_at_once(ada: TestClient, search: TestClient) {
   (engineer, service) = (ada.with_timeout(1s), search.with_timeout(1s))
   expect service.get("/api/services/search").end is :status(200)
-  expect announce(service, "search", 1).end is :status(201)
+  expect offer(service, 1, service: "search").end is :status(201)
   expect scenes.open_form(engineer, "search").filled_in(0).send(engineer).end is :status(303)
   expect engineer.get("/").end is :status(200)
 }
@@ -169,7 +165,7 @@ test "undos that wait for one service's lock hold up nothing else, and one of th
   with_server(() => {
     ada = admin()
     (store, search) = (add_service(ada, "store"), add_service(ada, "search"))
-    expect announce(store, "store", 30).status() == 201
+    expect offer(store, 30, service: "store").status() == 201
     expect scenes.open_form(ada, "store").filled_in(3).send(ada).status() == 303
 
     (_, statuses, _) = tasks.all(
@@ -190,7 +186,7 @@ data Stuck { name: Text, key: TestKey }
 fn add_stuck(ada: TestClient, name: Str) -> Stuck {
   expect scenes.register(ada, name).status() == 303
   key = scenes.add_key(ada, "ci", name)
-  expect announce(key.client, name, 30).status() == 201
+  expect offer(key.client, 30, service: name).status() == 201
   expect scenes.open_form(ada, name).filled_in(3).send(ada).status() == 303
   Stuck { name, key }
 }
@@ -268,7 +264,7 @@ fn expect_only_the_pileup_to_wait(pileup: Pileup) {
     _ = tasks.all(
       () => freeze(locked.map(stuck => stuck.name), seconds: 12),
       () => tasks.map(locked, stuck => {
-        send_together(500ms, 2, _ => announce(stuck.key.client, stuck.name, 4))
+        send_together(500ms, 2, _ => offer(stuck.key.client, 4, service: stuck.name))
       }),
       () => tasks.map(locked, stuck => {
         send_together(1s, updates.size, i => updates[i].send(bob, bobs_password, stuck))
@@ -317,7 +313,7 @@ test "an engineer's update that gets no turn in 20 seconds is told to retry, and
     ada = admin()
     _ = scenes.register(ada, "billing")
     stuck = Stuck { name: "billing", key: scenes.add_key(ada, "ci") }
-    expect announce(stuck.key.client, "billing", 30).status() == 201
+    expect offer(stuck.key.client, 30).status() == 201
     expect scenes.open_form(ada).filled_in(3).fencing([stuck.key]).send(ada).status() == 303
 
     // The undo that's ahead of it is refused, so it changes nothing either.
@@ -344,15 +340,12 @@ test "a flood of announcements keeps out neither a reset nor a revocation" {
     ada = admin()
     _ = scenes.register(ada, "billing")
     (busy, idle) = (scenes.add_key(ada, "busy"), scenes.add_key(ada, "idle"))
-    expect scenes.offer(busy.client, 1).status() == 201
+    expect offer(busy.client, 1).status() == 201
     opened = scenes.open_form(ada).filled_in(0).fencing([busy])
 
     (_, statuses, _) = tasks.all(
       () => freeze(["billing"], seconds: 5),
-      () => after(
-        500ms,
-        () => tasks.map_index(100, i => scenes.offer(busy.client, i + 2).status()),
-      ),
+      () => after(500ms, () => tasks.map_index(100, i => offer(busy.client, i + 2).status())),
       () => after(1s, () => {
         scenes.revoke(ada.with_timeout(1s), idle)
         if is_reset { expect opened.send(ada).status() == 303 } else { scenes.revoke(ada, busy) }
@@ -376,12 +369,12 @@ test "an entry that waited for the lock isn't dated before it took effect" {
   with_server(() => {
     ada = admin()
     billing = add_service(ada, "billing")
-    expect scenes.offer(billing, 0).status() == 201
+    expect offer(billing, 0).status() == 201
     (_, _, old_one_seen_at) = tasks.all(
       () => freeze_histories(seconds: 10),
       () => {
         _ = tasks.sleep(500ms)
-        expect scenes.offer(billing, 1).status() == 201
+        expect offer(billing, 1).status() == 201
       },
       () => {
         _ = tasks.sleep(8s)
@@ -403,16 +396,16 @@ test "whatever waits for the lock is dated when it's judged" (seconds: Seconds) 
   with_server(() => {
     ada = admin()
     billing = add_service(ada, "billing")
-    expect [5, 4].map(version => scenes.offer(billing, version).status()) == [201, 409]
+    expect [5, 4].map(version => offer(billing, version).status()) == [201, 409]
     (_, answered_at) = tasks.all(
       () => freeze_histories(seconds),
       () => {
         _ = tasks.sleep(500ms)
         _ = match write {
-          :announcement => scenes.offer(billing, 6)
+          :announcement => offer(billing, 6)
           :reset => scenes.reset(ada, last_entry: 1, version: 0)
-          :first_refusal => scenes.offer(billing, 3)
-          :repeated_refusal => scenes.offer(billing, 4)
+          :first_refusal => offer(billing, 3)
+          :repeated_refusal => offer(billing, 4)
         }
 
         Clock.now()

@@ -2,8 +2,8 @@ import keys { KeyChecks }
 import tasks
 import server/scenarios { Reply, TestClient, anonymous }
 import ./scenes {
-  TestKey, undo_with_password, add_key, add_service, admin, alert_on, announce, fence_on, open_form,
-  stored_versions, table_rows, undo, with_server,
+  TestKey, add_key, add_service, admin, alert_on, fence_on, offer, open_form, stored_versions,
+  table_rows, undo, undo_with_password, with_server,
 }
 
 with scenarios, Keys, KeyChecks = scenes.test_keys()
@@ -41,9 +41,9 @@ test "an undo brings back the earlier version and endpoints, once, and the servi
   with_server(() => {
     ada = admin()
     billing = add_service(ada, "billing")
-    expect announce(billing, "billing", 90_000, ["a:1", "b:1"]).status() == 201
+    expect offer(billing, 90_000, ["a:1", "b:1"]).status() == 201
     reset(ada, "billing", 900_000)
-    expect announce(billing, "billing", 90_001).text_at("code") == "stale"
+    expect offer(billing, 90_001).text_at("code") == "stale"
     earlier = table_rows(ada.get("/services/billing")).map(row => copy row[..5])
     refusals = table_rows(ada.get("/services/billing/refusals"))
 
@@ -58,7 +58,7 @@ test "an undo brings back the earlier version and endpoints, once, and the servi
     expect refusals.size == 1 and table_rows(ada.get("/services/billing/refusals")) == refusals
 
     expect undo(ada, 2).status() == 409
-    expect announce(billing, "billing", 90_001).status() == 201
+    expect offer(billing, 90_001).status() == 201
     expect stored_versions() == [90_000, 900_000, 90_000, 90_001]
     expect buttons(ada.get("/services/billing")).is_empty()
   })
@@ -68,10 +68,10 @@ test "an undo is refused, and says why, unless its entry is the last and is a re
   with_server(() => {
     ada = admin()
     search = add_service(ada, "search")
-    expect announce(search, "search", 50).status() == 201
+    expect offer(search, 50, service: "search").status() == 201
     reset(ada, "search", 1)
     expect buttons(ada.get("/services/search")) == ["2"]
-    expect announce(search, "search", 2).status() == 201
+    expect offer(search, 2, [], service: "search").status() == 201
 
     expect conflict_in(undo(ada, 2, "search"))
       == "Entry 2 is no longer the last, so it can't be undone."
@@ -103,7 +103,7 @@ test "any engineer can undo a reset, and an undo can be undone" {
   with_server(() => {
     ada = admin()
     (cache, bob) = (add_service(ada, "cache"), scenes.add_bob(ada))
-    expect announce(cache, "cache", 4_294_967_295).status() == 201
+    expect offer(cache, 4_294_967_295, [], service: "cache").status() == 201
     reset(ada, "cache", 5)
     expect buttons(bob.get("/services/cache")) == ["2"] and undo(bob, 2, "cache").status() == 303
     expect buttons(ada.get("/services/cache")) == ["3"] and undo(ada, 3, "cache").status() == 303
@@ -131,7 +131,7 @@ test "an undo leaves an earlier reset's fence, even if the undone one names that
     ada = admin()
     _ = scenes.register(ada, "queue")
     key = add_key(ada, "old", "queue")
-    expect announce(key.client, "queue", 10).status() == 201
+    expect offer(key.client, 10, service: "queue").status() == 201
     expect open_form(ada, "queue").filled_in(1, "q:1").fencing([key]).send(ada).status() == 303
     second = open_form(ada, "queue").filled_in(20, "q:2")
     expect (if names_it_again { second.fencing([key]) } else { second }).send(ada).status() == 303
@@ -139,7 +139,7 @@ test "an undo leaves an earlier reset's fence, even if the undone one names that
     expect undo(ada, 3, "queue").status() == 303
     expect entries(ada, "queue")[3..] == ["4 | 1 | q:1 | Reset by ada: Undo of entry 3"]
     expect fence_on(ada, key, "queue") == "Fenced by entry 2"
-    refused = announce(key.client, "queue", 11)
+    refused = offer(key.client, 11, service: "queue")
     expect refused.status() == 403 and refused.text_at("code") == "fenced"
   })
 }
@@ -148,7 +148,7 @@ test "only an engineer can undo, and of ten undos at once only one is accepted" 
   with_server(() => {
     ada = admin()
     store = add_service(ada, "store")
-    expect announce(store, "store", 30).status() == 201
+    expect offer(store, 30, [], service: "store").status() == 201
     reset(ada, "store", 3)
     for stranger in [anonymous(), store] { expect undo(stranger, 2, "store").status() == 401 }
 
@@ -174,7 +174,7 @@ fn set_up() -> Mistake {
   ada = admin()
   _ = scenes.register(ada, "billing")
   (first, second) = (add_key(ada, "first"), add_key(ada, "second"))
-  expect scenes.offer(first.client, 90_000).status() == 201
+  expect offer(first.client, 90_000).status() == 201
   expect open_form(ada).filled_in(1).fencing([first, second]).send(ada).status() == 303
   Mistake { ada, first, second }
 }
@@ -190,7 +190,7 @@ test "an undo lifts the reset's fences, but only with the engineer's own passwor
     scene = set_up()
     Mistake { ada, first, second } = scene
     bob = scenes.add_bob(ada)
-    expect scenes.offer(first.client, 90_001).text_at("code") == "fenced"
+    expect offer(first.client, 90_001).text_at("code") == "fenced"
     (origins, refusals) = (scenes.origins(ada), scenes.refusals(ada))
     expect asks_for_password(bob) and bob.get("/services/billing").contains("to lift 2 fences")
 
@@ -212,8 +212,8 @@ test "an undo lifts the reset's fences, but only with the engineer's own passwor
     // Undoing the undo fences nothing.
     expect not asks_for_password(ada) and undo(ada, 3).status() == 303
     expect scene.fences() == ["None", "None"]
-    expect scenes.offer(first.client, 2).status() == 201
-    expect scenes.offer(second.client, 3).status() == 201
+    expect offer(first.client, 2).status() == 201
+    expect offer(second.client, 3).status() == 201
     expect stored_versions() == [90_000, 1, 90_000, 1, 2, 3]
   })
 }
@@ -243,15 +243,15 @@ test "an undo takes no password once the reset's keys have been unfenced or revo
     expect asks_for_password(ada) and undo(ada, 2).status() == 400
     scenes.revoke(ada, second)
     expect not asks_for_password(ada) and undo(ada, 2).status() == 303
-    expect scenes.offer(second.client, 90_001).status() == 401
-    expect scenes.offer(first.client, 90_001).status() == 201
+    expect offer(second.client, 90_001).status() == 401
+    expect offer(first.client, 90_001).status() == 201
   })
 }
 
 test "an undo that comes too late lifts nothing" {
   with_server(() => {
     scene = set_up()
-    expect scenes.offer(add_key(scene.ada, "new").client, 2).status() == 201
+    expect offer(add_key(scene.ada, "new").client, 2).status() == 201
     expect undo(scene.ada, 2).status() == 409 and undo_with_password(scene.ada, 2).status() == 409
     expect scene.fences() == ["Fenced by entry 2", "Fenced by entry 2"]
   })
@@ -338,11 +338,7 @@ test "in any order, an undo never overrides an announcement or a reset that came
       only: [],
       () => tasks.all(
         () => undo_with_password(ada, 2).status(),
-        () => (if rival_is_reset {
-          opened.send(ada)
-        } else {
-          scenes.offer(rebuilt.client, 2)
-        }).status(),
+        () => (if rival_is_reset { opened.send(ada) } else { offer(rebuilt.client, 2) }).status(),
       ),
     )
 
@@ -385,7 +381,7 @@ test "whatever fails, an undo's entry and the lifting of its fences are saved to
     reply = simulate(() => undo_with_password(ada, 2))
 
     // These wait for the history's lock, so the undo is over by then.
-    codes = [first, second].map(key => scenes.offer(key.client, 90_000).text_at("code"))
+    codes = [first, second].map(key => offer(key.client, 90_000).text_at("code"))
     is_saved = stored_versions() == [90_000, 1, 90_000]
     expect codes == if is_saved { ["duplicate", "duplicate"] } else { ["fenced", "fenced"] }
     expect is_saved or stored_versions() == [90_000, 1]
