@@ -3,7 +3,7 @@ import server/access_test { Customer }
 import server/request_search
 import server/scenarios { anonymous, as_user }
 import server/two_worlds
-import ./scenes { add_service, admin, offer, reset, with_server }
+import ./scenes { add_service, admin, blank_form, offer, with_server }
 
 with scenarios, Keys, KeyChecks = scenes.test_keys()
 
@@ -13,8 +13,8 @@ fn set_up_service(name: Str) -> Customer {
   service = add_service(ada, name)
   for version in [2, 1] { _ = offer(service, version, ["{name}:80"], service: name) }
 
-  fields = "last_entry=1&version=0&endpoints={name}:81&reason=Rebuilt+{name}"
-  expect ada.post("/services/{name}/reset", fields, :form).status() == 303
+  rebuild = blank_form(last_entry: 1, service: name).filled_in(0, "{name}:81", "Rebuilt {name}")
+  expect rebuild.send(ada).status() == 303
 
   // A second key is fenced, that fence is lifted, and the reset that made it is undone.
   spare = scenes.add_key(ada, "{name}-spare", name)
@@ -69,7 +69,7 @@ test "a service or a stranger can't tell what's in a history, or what was refuse
       outsiders,
       () => {
         expect [6, 4].map(version => offer(other_instance, version).status()) == [201, 409]
-        _ = reset(ada, last_entry: 2, version: 7, endpoints: "host-7:80")
+        _ = blank_form(last_entry: 2).filled_in(7, "host-7:80").send(ada)
         offer(other_instance, 4)
       },
       () => offer(other_instance, 7),
@@ -78,7 +78,7 @@ test "a service or a stranger can't tell what's in a history, or what was refuse
     for outsider in outsiders {
       for version in 4..=7 { _ = offer(outsider, version) }
       for last_entry in [2, 3] {
-        _ = reset(outsider, last_entry, version: 0)
+        _ = blank_form(last_entry).filled_in(0).send(outsider)
         _ = scenes.undo(outsider, last_entry)
       }
     }

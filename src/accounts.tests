@@ -75,7 +75,7 @@ test "a session that's in use ends a week after its sign-in" {
     expect ada.get("/").status() == 200
     wait(2m)
     expect ada.get("/").status() == 401
-    expect scenes.reset(ada, last_entry: 0, version: 1).status() == 401
+    expect scenes.blank_form(last_entry: 0).filled_in(1).send(ada).status() == 401
   })
 }
 
@@ -103,12 +103,12 @@ test "a new password ends every other session, so none can force a reset" {
 
     renewed = as_user("ada").with_login(send_change(laptop, admin_password, next_password))
     for ended in [phone, laptop] {
-      expect scenes.reset(ended, last_entry: 0, version: 1).status() == 401
+      expect scenes.blank_form(last_entry: 0).filled_in(1).send(ended).status() == 401
       expect ended.get("/").status() == 401
     }
 
     expect renewed.get("/account").body.count("Unknown device") == 1
-    expect scenes.reset(renewed, last_entry: 0, version: 1).status() == 303
+    expect scenes.blank_form(last_entry: 0).filled_in(1).send(renewed).status() == 303
     expect try_sign_in("ada", admin_password).status() == 401
     expect try_sign_in("ada", next_password).status() == 303
 
@@ -226,8 +226,8 @@ fn expect_thief_shut_out(attack: Attack) {
       () => {
         _ = tasks.sleep(1s * attack.head_start)
         renewed = shut_out_thief(ada)
-        expect scenes.reset(thief, last_entry: 0, version: 1).status() == 401
-        expect scenes.reset(renewed, last_entry: 0, version: 1).status() == 303
+        expect scenes.blank_form(last_entry: 0).filled_in(1).send(thief).status() == 401
+        expect scenes.blank_form(last_entry: 0).filled_in(1).send(renewed).status() == 303
       },
     )
   })

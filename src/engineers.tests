@@ -115,7 +115,7 @@ test "a removed engineer is signed out, and their resets and services' keys stay
     bob = add_bob(ada)
     _ = scenes.register(bob, "billing")
     billing = scenes.with_key(scenes.issue_key(bob, "billing", bobs_password))
-    expect scenes.reset(bob, last_entry: 0, version: 1).status() == 303
+    expect scenes.blank_form(last_entry: 0).filled_in(1).send(bob).status() == 303
 
     expect submit(ada, removal_of_bob(ada), []).status() == 303
     expect bob.get("/").status() == 401 and try_sign_in("bob", bobs_password).status() == 401
@@ -143,7 +143,7 @@ test "a removed admin is shut out for good, and the history keeps their name" {
   with_server(() => {
     (ada, grace) = (admin(), add_admin("grace"))
     billing = scenes.add_service(ada, "billing")
-    expect scenes.reset(ada, last_entry: 0, version: 1).status() == 303
+    expect scenes.blank_form(last_entry: 0).filled_in(1).send(ada).status() == 303
 
     expect try_remove(grace, "ada", "a guess").status() == 403 and ada.get("/").status() == 200
     expect try_remove(grace, "ada", password_of("grace")).status() == 303

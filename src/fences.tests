@@ -6,7 +6,7 @@ import server/scenarios { Reply, TestClient, anonymous, kill, start, wait }
 import server/test_db
 import ./scenes {
   TestKey, add_key, admin, fence_on, form_on, key_choices, lift, offer, open_form, origins,
-  refusals, stored_versions, with_server,
+  refusals, reset, stored_versions, with_server,
 }
 
 with scenarios, Keys, KeyChecks = scenes.test_keys()
@@ -24,10 +24,6 @@ fn set_up() -> Rebuild {
   Rebuild { ada, leftover, rebuilt }
 }
 
-fn reset_fencing(ada: TestClient, version: Int, keys: [TestKey]) {
-  expect open_form(ada).filled_in(version).fencing(keys).send(ada).status() == 303
-}
-
 fn is_fenced(reply: Reply) -> Bool { reply.status() == 403 and reply.text_at("code") == "fenced" }
 
 test "a reset's form has a box for each live key that isn't fenced, and marks the last to announce" {
@@ -40,7 +36,7 @@ test "a reset's form has a box for each live key that isn't fenced, and marks th
     expect key_choices(page)
       == ["[] {leftover.name()} announced the current entry", "[] {rebuilt.name()}"]
 
-    reset_fencing(ada, 1, [leftover])
+    reset(ada, 1, fencing: [leftover])
     expect key_choices(ada.get("/services/billing/reset"))
       == ["{leftover.name()} is already fenced, by entry 2", "[] {rebuilt.name()}"]
   })
@@ -56,7 +52,7 @@ test "a reset fences any or all of the keys, or none, and its entry names them o
       fences_rebuilt
     })
 
-    reset_fencing(ada, 1, ticked + ticked)
+    reset(ada, 1, fencing: ticked + ticked)
 
     expect is_fenced(offer(leftover.client, 2)) == fences_leftover
     expect is_fenced(offer(rebuilt.client, 3)) == fences_rebuilt
@@ -69,11 +65,11 @@ test "a reset fences any or all of the keys, or none, and its entry names them o
 test "a later reset leaves a fence alone, even if it names that key" {
   with_server(() => {
     Rebuild { ada, leftover, .. } = set_up()
-    reset_fencing(ada, 1, [leftover])
+    reset(ada, 1, fencing: [leftover])
     expect is_fenced(offer(leftover.client, 5))
-    reset_fencing(ada, 2, [])
+    reset(ada, 2)
     expect is_fenced(offer(leftover.client, 6))
-    reset_fencing(ada, 3, [leftover])
+    reset(ada, 3, fencing: [leftover])
     expect is_fenced(offer(leftover.client, 7))
 
     expect refusals(ada) == ["{leftover.name()}: fenced 7 against 3 (entry 4) x 3"]
@@ -110,7 +106,7 @@ test "a refused reset keeps its ticks, and fences nothing" {
 test "a fenced key's reply is the same for every version, and says nothing of the reset" {
   with_server(() => {
     Rebuild { ada, leftover, .. } = set_up()
-    reset_fencing(ada, 1, [leftover])
+    reset(ada, 1, fencing: [leftover])
     for version in [0, 1, 2, 2_147_483_649] {
       reply = offer(leftover.client, version)
       expect reply.status() == 403
@@ -134,7 +130,7 @@ test "a repeat under an Idempotency-Key gets its first answer, from before or af
     }) else panic("there are three")
 
     expect offer(accepted, 90_001).status() == 201 and offer(stale, 7).status() == 409
-    reset_fencing(ada, 1, [leftover])
+    reset(ada, 1, fencing: [leftover])
     expect offer(accepted, 90_001).status() == 201 and offer(stale, 7).text_at("code") == "stale"
     expect is_fenced(offer(fenced, 8)) and is_fenced(offer(fenced, 8))
 
@@ -146,7 +142,7 @@ test "a repeat under an Idempotency-Key gets its first answer, from before or af
 test "a fenced key is listed among removed engineers' keys" {
   with_server(() => {
     Rebuild { ada, leftover, .. } = set_up()
-    reset_fencing(ada, 1, [leftover])
+    reset(ada, 1, fencing: [leftover])
     grace = scenes.add_admin("grace")
     expect scenes.try_remove(grace, "ada", scenes.password_of("grace")).status() == 303
     expect grace.get("/engineers").body.contains("<td>old</td>")
@@ -172,7 +168,7 @@ test "a reset overrides what the keys that it fences have announced since, and n
 
       match interloper {
         :other_key => expect offer(rebuilt.client, version).status() == 201
-        :reset => reset_fencing(ada, version, [])
+        :reset => reset(ada, version)
         :unrecorded_key => scenes.run_sql([
           "insert into history (service_id, number, version, endpoints) values (1, {i + 2}, {version}::bigint, '[]')",
           "update current_version set number = {i + 2}, version = {version}::bigint",
@@ -265,7 +261,7 @@ test "any engineer lifts one fence from the Keys page, with their own password" 
   with_server(() => {
     Rebuild { ada, leftover, rebuilt } = set_up()
     bob = scenes.add_bob(ada)
-    reset_fencing(ada, 1, [leftover, rebuilt])
+    reset(ada, 1, fencing: [leftover, rebuilt])
     path = "/services/billing/keys/{rebuilt.id}/lift"
     shown = scenes.between(bob.get("/services/billing/keys").body, "action=\"{path}\"", "</form>")
     expect shown.contains(`name="fenced_by" value="2"`) and shown.contains(`name="password"`)
@@ -297,7 +293,7 @@ test "lifting changes nothing if the key isn't fenced, or isn't that service's" 
   with_server(() => {
     Rebuild { ada, leftover, rebuilt } = set_up()
     _ = scenes.register(ada, "search")
-    reset_fencing(ada, 1, [leftover])
+    reset(ada, 1, fencing: [leftover])
     expect lift(ada, rebuilt, 2).status() == 303
     expect lift(ada, leftover, 2, service: "search").status() == 303
     expect lift(ada, leftover, 2, service: "nothing").status() == 404
@@ -312,14 +308,14 @@ test "in any order, a lift that's sent twice never lifts a later reset's fence" 
   set_time_limit(5m)
   with_server(() => {
     Rebuild { ada, leftover, .. } = set_up()
-    reset_fencing(ada, 1, [leftover])
+    reset(ada, 1, fencing: [leftover])
     (repeat, _) = simulate(
       only: [],
       () => tasks.all(
         () => lift(ada, leftover, 2).status(),
         () => {
           expect lift(ada, leftover, 2).status() == 303
-          reset_fencing(ada, 2, [leftover])
+          reset(ada, 2, fencing: [leftover])
         },
       ),
     )
@@ -384,7 +380,7 @@ test "a leftover is fenced, let back in and fenced again, and the console says w
     expect offer(leftover.client, 11).status() == 201
 
     // It's fenced anew, and then revoked.
-    reset_fencing(ada, 1, [leftover])
+    reset(ada, 1, fencing: [leftover])
     expect lift(ada, leftover, 4).status() == 409 and is_fenced(offer(leftover.client, 12))
     scenes.revoke(ada, leftover)
     expect offer(leftover.client, 13).status() == 401

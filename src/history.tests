@@ -45,7 +45,7 @@ test "the database refuses an entry by a fenced key, or by a build that knows of
     ada = admin()
     billing = add_service(ada, "billing")
     leftover = scenes.add_key(ada, "old")
-    expect scenes.open_form(ada).filled_in(1).fencing([leftover]).send(ada).status() == 303
+    scenes.reset(ada, 1, fencing: [leftover])
 
     expect add_entry(2, 2, reset_by: none, key_id: leftover.id) fails error.Error {
       status: 500,

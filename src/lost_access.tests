@@ -75,7 +75,7 @@ fn Rivals.write(self, delay: Duration = 0s) -> Int {
   writer = @writer.with_slow_body(delay)
   if @race.is_by_key() { return scenes.offer(writer, @race.version).status() }
   if @race.is_undo() { return scenes.undo(writer, 2).status() }
-  scenes.reset(writer, last_entry: 1, @race.version).status()
+  scenes.blank_form(last_entry: 1).filled_in(@race.version).send(writer).status()
 }
 
 // Returns whether the write had been saved when this was answered.
@@ -142,7 +142,9 @@ test "a refused reset's form isn't sent back to a session that ended while it wa
   with_server(() => {
     rivals = set_up(:reset_and_sign_out)
     (reply, _) = tasks.all(
-      () => scenes.reset(rivals.writer.with_slow_body(1500ms), last_entry: 1, version),
+      () => scenes.blank_form(last_entry: 1)
+        .filled_in(version)
+        .send(rivals.writer.with_slow_body(1500ms)),
       () => after(500ms, () => rivals.end_access()),
     )
 
@@ -185,13 +187,13 @@ fn AdminWrite.prepare(self, ada: TestClient) -> Text {
     :revoke_key => "/services/billing/keys/{scenes.first_key_id(ada, "billing")}/revoke"
     :lift_fence => {
       key = scenes.add_key(ada, "old")
-      expect scenes.open_form(ada).filled_in(1).fencing([key]).send(ada).status() == 303
+      scenes.reset(ada, 1, fencing: [key])
       "/services/billing/keys/{key.id}/lift"
     }
     :undo_fencing => {
       key = scenes.add_key(ada, "old")
       expect scenes.offer(key.client, 5).status() == 201
-      expect scenes.open_form(ada).filled_in(1).fencing([key]).send(ada).status() == 303
+      scenes.reset(ada, 1, fencing: [key])
       "/services/billing/undo"
     }
     :invite => "/engineers"

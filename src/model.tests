@@ -275,14 +275,9 @@ fn Clients.write(self, service: Service, update: Update) -> Text {
   own_keys = @keys[Int(service)]
   (key, other_key) = (own_keys[Int(update.key)], @keys[1 - Int(service)][Int(update.key)])
   if update.kind is :reset | :reset_from_older_form | :reset_naming_other_key {
-    var form = scenes.OpenForm {
-      path: "/services/{service}/reset",
-      last_entry: "{update.last_entry}",
-      version: "{update.version}",
-      endpoints: update.endpoints.join("\r\n"),
-      reason: reason_for(update),
-      ticked: update.ticked.map(label => own_keys[Int(label)].id),
-    }
+    var form = scenes.blank_form(last_entry: update.last_entry, service: service.name)
+      .filled_in(update.version, update.endpoints.join("\r\n"), reason_for(update))
+      .fencing(update.ticked.map(label => own_keys[Int(label)]))
 
     if update.kind is :reset_naming_other_key { form.ticked.push(other_key.id) }
     reply = form.send(@ada)

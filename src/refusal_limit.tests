@@ -78,7 +78,7 @@ test "a fence's row is ordered, counted and dropped like any other" {
     ada = admin()
     billing = set_up(ada)
     leftover = scenes.add_key(ada, "old")
-    expect scenes.open_form(ada).filled_in(80_000).fencing([leftover]).send(ada).status() == 303
+    scenes.reset(ada, 80_000, fencing: [leftover])
     expect offer(billing, 80_001).status() == 201
     store_refusals("billing", versions(1, 1_000))
 

@@ -2,8 +2,8 @@ import keys { KeyChecks }
 import tasks
 import server/scenarios { anonymous }
 import ./scenes {
-  OpenForm, add_service, admin, alert_on, form, form_on, offer, open_form, reset, stored_versions,
-  with_server,
+  OpenForm, add_service, admin, alert_on, blank_form, form, form_on, offer, open_form, reset,
+  stored_versions, submit, with_server,
 }
 
 with scenarios, Keys, KeyChecks = scenes.test_keys()
@@ -17,7 +17,7 @@ test "after a reset, a rebuilt service counts up from the engineer's version" {
 
     shown = ada.get("/services/billing/reset")
     expect shown.contains(`name="last_entry" value="1"`) and shown.contains("host-900:80")
-    expect reset(ada, last_entry: 1, version: 0, endpoints: "a:1\r\n\r\n b:2 ").status() == 303
+    expect blank_form(last_entry: 1).filled_in(0, "a:1\r\n\r\n b:2 ").send(ada).status() == 303
     expect billing.get("/api/services/billing").json_at("endpoints") == `["a:1","b:2"]`
 
     expect offer(billing, 0).status() == 409 and offer(billing, 1).status() == 201
@@ -30,8 +30,8 @@ test "a reset may cross half the space, but can't repeat the current version" {
   with_server(() => {
     ada = admin()
     _ = offer(add_service(ada, "billing"), 5)
-    expect reset(ada, last_entry: 1, version: 5).status() == 409
-    expect reset(ada, last_entry: 1, version: 2_147_483_653, endpoints: "").status() == 303
+    expect blank_form(last_entry: 1).filled_in(5).send(ada).status() == 409
+    expect blank_form(last_entry: 1).filled_in(2_147_483_653, "").send(ada).status() == 303
     expect stored_versions() == [5, 2_147_483_653]
   })
 }
@@ -41,10 +41,10 @@ test "a form that's sent again doesn't undo what the service has announced since
     ada = admin()
     billing = add_service(ada, "billing")
     _ = offer(billing, 900)
-    _ = reset(ada, last_entry: 1, version: 0)
+    _ = blank_form(last_entry: 1).filled_in(0).send(ada)
     _ = offer(billing, 1)
 
-    expect reset(ada, last_entry: 1, version: 0).status() == 409
+    expect blank_form(last_entry: 1).filled_in(0).send(ada).status() == 409
     expect stored_versions() == [900, 0, 1]
   })
 }
@@ -56,7 +56,7 @@ test "when a reset and an announcement of the same version race, only one is add
     _ = offer(billing, 5)
     statuses = simulate(only: [], () => tasks.map_index(2, i => {
       if i == 0 {
-        reset(ada, last_entry: 1, version: 6).status()
+        blank_form(last_entry: 1).filled_in(6).send(ada).status()
       } else {
         offer(billing, 6).status()
       }
@@ -71,12 +71,12 @@ test "a stranger, a service and another site's form can't force a reset" {
   with_server(() => {
     billing = add_service(admin(), "billing")
     for client in [anonymous(), billing] {
-      expect reset(client, last_entry: 0, version: 1).status() == 401
+      expect blank_form(last_entry: 0).filled_in(1).send(client).status() == 401
     }
 
     var browser = anonymous().with_cookies()
     _ = browser.post("/sign-in", form([("name", "ada"), ("password", scenes.admin_password)]))
-    body = "last_entry=0&version=1&endpoints=&reason=Rebuilt"
+    body = form(blank_form(last_entry: 0).filled_in(1, "").fields())
     expect browser.post_cross_site("/services/billing/reset", body).status() == 403
     expect stored_versions().is_empty()
 
@@ -89,14 +89,16 @@ test "a reset needs a 32-bit version, fit endpoints and a reason" {
   with_server(() => {
     ada = admin()
     _ = add_service(ada, "billing")
-    for version in [-1, 4_294_967_296] { expect reset(ada, last_entry: 0, version).status() == 400 }
-    for endpoints in ["a b", "a".repeat(1_001), "a\n".repeat(251)] {
-      expect reset(ada, last_entry: 0, version: 1, endpoints).status() == 400
+    for version in [-1, 4_294_967_296] {
+      expect blank_form(last_entry: 0).filled_in(version).send(ada).status() == 400
     }
 
-    for reason in ["", "+", "a".repeat(1_001), "a%00"] {
-      body = "last_entry=0&version=1&endpoints=&reason={reason}"
-      expect ada.post("/services/billing/reset", body, :form).status() == 400
+    for endpoints in ["a b", "a".repeat(1_001), "a\n".repeat(251)] {
+      expect blank_form(last_entry: 0).filled_in(1, endpoints).send(ada).status() == 400
+    }
+
+    for reason in ["", " ", "a".repeat(1_001), "a\u{0}"] {
+      expect blank_form(last_entry: 0).filled_in(1, "", reason).send(ada).status() == 400
     }
 
     expect stored_versions().is_empty()
@@ -148,8 +150,9 @@ test "a form with a bad version, endpoints or reason comes back with them, and t
       expect form_on(refused) == OpenForm { ..typed, last_entry: "2" }
     }
 
-    for fields in ["endpoints=&reason=a", "version=1&reason=a", "version=1&endpoints="] {
-      refused = ada.post(good.path, "last_entry=2&{fields}", :form)
+    complete = blank_form(last_entry: 2).filled_in(1, "")
+    for left_out in ["version", "endpoints", "reason"] {
+      refused = submit(ada, complete.path, complete.fields().filter(field => field.0 != left_out))
       expect refused.status() == 400 and form_on(refused).last_entry == "2"
     }
 
@@ -177,7 +180,7 @@ test "a form with a typo also says that a colleague has reset the service" {
     (billing, bob) = (add_service(ada, "billing"), scenes.add_bob(ada))
     expect offer(billing, 90_000).status() == 201
     typed = open_form(ada).filled_in(1, "a :1")
-    expect open_form(bob).filled_in(5).send(bob).status() == 303
+    reset(bob, 5)
 
     refused = typed.send(ada)
     expect refused.status() == 400 and alert_on(refused).starts_with("endpoints: ")
@@ -258,7 +261,7 @@ test "whatever a form is refused for, it warns of exactly the entries that no ti
           announcers.push(label)
         }
         :reset => {
-          expect open_form(ada).filled_in(next).send(ada).status() == 303
+          reset(ada, next)
           announcers.push(none)
         }
         :entry_of_unrecorded_key => {

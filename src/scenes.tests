@@ -209,29 +209,14 @@ pub fn offer(
   client.post("/api/services/{service}/announcements", body)
 }
 
-// Forces the service "billing" to a version.
-pub fn reset(
-  client: TestClient,
-  last_entry: Int,
-  version: Int,
-  endpoints: Str = "new:80",
-) -> Reply {
-  fields = form([("endpoints", endpoints), ("reason", "Rebuilt")])
-  client.post(
-    "/services/billing/reset",
-    "last_entry={last_entry}&version={version}&{fields}",
-    :form,
-  )
-}
-
 // A reset's form, with what a browser would send from it.
 pub data OpenForm {
   path: Text,
   last_entry: Text,
-  version: Text,
-  endpoints: Text,
-  reason: Text,
-  ticked: List<Text>,
+  version: Text = "",
+  endpoints: Text = "",
+  reason: Text = "",
+  ticked: List<Text> = [],
 }
 
 pub fn form_on(page: Reply) -> OpenForm {
@@ -252,6 +237,11 @@ pub fn open_form(engineer: TestClient, service: Str = "billing") -> OpenForm {
   form_on(engineer.get("/services/{service}/reset"))
 }
 
+// Makes a form up without asking the server, so that anyone can send one, with any last entry.
+pub fn blank_form(last_entry: Int, service: Str = "billing") -> OpenForm {
+  OpenForm { path: "/services/{service}/reset", last_entry: "{last_entry}" }
+}
+
 pub fn OpenForm.filled_in(
   self,
   version: Int,
@@ -265,7 +255,7 @@ pub fn OpenForm.fencing(self, keys: [TestKey]) -> OpenForm {
   OpenForm { ..self, ticked: keys.map(key => key.id) }
 }
 
-pub fn OpenForm.send(self, engineer: TestClient) -> Reply {
+pub fn OpenForm.fields(self) -> List<(Str, Str)> {
   var fields: List<(Str, Str)> = [
     ("last_entry", @last_entry),
     ("version", @version),
@@ -274,7 +264,20 @@ pub fn OpenForm.send(self, engineer: TestClient) -> Reply {
   ]
 
   for id in @ticked { fields.push(("fence", id)) }
-  submit(engineer, @path, fields)
+  fields
+}
+
+pub fn OpenForm.send(self, engineer: TestClient) -> Reply { submit(engineer, @path, @fields()) }
+
+// For a reset that only sets the scene. It opens the form, and expects it to be accepted.
+pub fn reset(
+  engineer: TestClient,
+  version: Int,
+  fencing: [TestKey] = [],
+  service: Str = "billing",
+) {
+  expect open_form(engineer, service).filled_in(version).fencing(fencing).send(engineer).status()
+    == 303
 }
 
 pub fn undo(engineer: TestClient, entry: Int, service: Str = "billing") -> Reply {

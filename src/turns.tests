@@ -6,7 +6,7 @@ import time
 import server/db
 import server/scenarios { Reply, TestClient }
 import server/test_db
-import ./scenes { TestKey, add_service, admin, bobs_password, offer, with_server }
+import ./scenes { TestKey, add_service, admin, blank_form, bobs_password, offer, with_server }
 
 with scenarios, Keys, KeyChecks = scenes.test_keys()
 
@@ -166,7 +166,7 @@ test "undos that wait for one service's lock hold up nothing else, and one of th
     ada = admin()
     (store, search) = (add_service(ada, "store"), add_service(ada, "search"))
     expect offer(store, 30, service: "store").status() == 201
-    expect scenes.open_form(ada, "store").filled_in(3).send(ada).status() == 303
+    scenes.reset(ada, 3, service: "store")
 
     (_, statuses, _) = tasks.all(
       () => freeze(["store"], seconds: 12),
@@ -187,7 +187,7 @@ fn add_stuck(ada: TestClient, name: Str) -> Stuck {
   expect scenes.register(ada, name).status() == 303
   key = scenes.add_key(ada, "ci", name)
   expect offer(key.client, 30, service: name).status() == 201
-  expect scenes.open_form(ada, name).filled_in(3).send(ada).status() == 303
+  scenes.reset(ada, 3, service: name)
   Stuck { name, key }
 }
 
@@ -197,7 +197,7 @@ type Update = reset | undo | lift | revocation
 fn Update.send(self, engineer: TestClient, password: Str, stuck: Stuck) -> Reply {
   path = "/services/{stuck.name}"
   match self {
-    :reset => engineer.post("{path}/reset", "last_entry=2&version=9&endpoints=&reason=a", :form)
+    :reset => blank_form(last_entry: 2, service: stuck.name).filled_in(9).send(engineer)
     :undo => scenes.undo(engineer, 2, stuck.name)
     :lift => scenes.lift(engineer, stuck.key, 2, password, stuck.name)
     :revocation => scenes.submit(engineer, "{path}/keys/{stuck.key.id}/revoke", [])
@@ -229,7 +229,7 @@ fn Follower.send(self, bob: TestClient, i: Int) -> Reply {
       scenes.submit(bob, "/services/search/keys", [("label", "ci"), ("password", bobs_password)])
     :revocation_for_search => scenes.submit(bob, "/services/search/keys/{i}/revoke", [])
     :reset_of_another_service =>
-      bob.post("/services/spare-{i}/reset", "last_entry=0&version=1&endpoints=&reason=a", :form)
+      blank_form(last_entry: 0, service: "spare-{i}").filled_in(1).send(bob)
     :sign_in => scenes.try_sign_in("bob", bobs_password)
   }
 }
@@ -314,7 +314,7 @@ test "an engineer's update that gets no turn in 20 seconds is told to retry, and
     _ = scenes.register(ada, "billing")
     stuck = Stuck { name: "billing", key: scenes.add_key(ada, "ci") }
     expect offer(stuck.key.client, 30).status() == 201
-    expect scenes.open_form(ada).filled_in(3).fencing([stuck.key]).send(ada).status() == 303
+    scenes.reset(ada, 3, fencing: [stuck.key])
 
     // The undo that's ahead of it is refused, so it changes nothing either.
     _ = tasks.all(
@@ -403,7 +403,7 @@ test "whatever waits for the lock is dated when it's judged" (seconds: Seconds) 
         _ = tasks.sleep(500ms)
         _ = match write {
           :announcement => offer(billing, 6)
-          :reset => scenes.reset(ada, last_entry: 1, version: 0)
+          :reset => blank_form(last_entry: 1).filled_in(0).send(ada)
           :first_refusal => offer(billing, 3)
           :repeated_refusal => offer(billing, 4)
         }

@@ -2,15 +2,11 @@ import keys { KeyChecks }
 import tasks
 import server/scenarios { Reply, TestClient, anonymous }
 import ./scenes {
-  TestKey, add_key, add_service, admin, alert_on, fence_on, offer, open_form, stored_versions,
-  table_rows, undo, undo_with_password, with_server,
+  TestKey, add_key, add_service, admin, alert_on, fence_on, offer, open_form, reset,
+  stored_versions, table_rows, undo, undo_with_password, with_server,
 }
 
 with scenarios, Keys, KeyChecks = scenes.test_keys()
-
-fn reset(ada: TestClient, service: Str, version: Int, endpoints: Str = "x:1") {
-  expect open_form(ada, service).filled_in(version, endpoints).send(ada).status() == 303
-}
 
 // Returns each entry's number, version, endpoints and origin, oldest first.
 fn entries(ada: TestClient, service: Str) -> List<Text> {
@@ -42,7 +38,7 @@ test "an undo brings back the earlier version and endpoints, once, and the servi
     ada = admin()
     billing = add_service(ada, "billing")
     expect offer(billing, 90_000, ["a:1", "b:1"]).status() == 201
-    reset(ada, "billing", 900_000)
+    reset(ada, 900_000)
     expect offer(billing, 90_001).text_at("code") == "stale"
     earlier = table_rows(ada.get("/services/billing")).map(row => copy row[..5])
     refusals = table_rows(ada.get("/services/billing/refusals"))
@@ -69,7 +65,7 @@ test "an undo is refused, and says why, unless its entry is the last and is a re
     ada = admin()
     search = add_service(ada, "search")
     expect offer(search, 50, service: "search").status() == 201
-    reset(ada, "search", 1)
+    reset(ada, 1, service: "search")
     expect buttons(ada.get("/services/search")) == ["2"]
     expect offer(search, 2, [], service: "search").status() == 201
 
@@ -91,11 +87,11 @@ test "a service's first entry can't be undone" {
     ada = admin()
     mail = add_service(ada, "mail")
     expect conflict_in(undo(ada, 1, "mail")) == "This service has no entry 1."
-    reset(ada, "mail", 7)
+    reset(ada, 7, service: "mail")
     expect buttons(ada.get("/services/mail")).is_empty()
     expect conflict_in(undo(ada, 1, "mail"))
       == "Entry 1 is the first, so there's nothing to go back to."
-    expect stored_versions() == [7] and look_up(mail, "mail") == `7 ["x:1"]`
+    expect stored_versions() == [7] and look_up(mail, "mail") == `7 ["new:1"]`
   })
 }
 
@@ -104,12 +100,12 @@ test "any engineer can undo a reset, and an undo can be undone" {
     ada = admin()
     (cache, bob) = (add_service(ada, "cache"), scenes.add_bob(ada))
     expect offer(cache, 4_294_967_295, [], service: "cache").status() == 201
-    reset(ada, "cache", 5)
+    reset(ada, 5, service: "cache")
     expect buttons(bob.get("/services/cache")) == ["2"] and undo(bob, 2, "cache").status() == 303
     expect buttons(ada.get("/services/cache")) == ["3"] and undo(ada, 3, "cache").status() == 303
     expect entries(ada, "cache")[2..] == [
       "3 | 4294967295 | None | Reset by bob: Undo of entry 2",
-      "4 | 5 | x:1 | Reset by ada: Undo of entry 3",
+      "4 | 5 | new:1 | Reset by ada: Undo of entry 3",
     ]
   })
 }
@@ -118,7 +114,7 @@ test "a reset at the top of a later page has no button" {
   with_server(() => {
     ada = admin()
     _ = scenes.register(ada, "billing")
-    for version in 1..=3 { reset(ada, "billing", version) }
+    for version in 1..=3 { reset(ada, version) }
     first = ada.get("/services/billing?limit=1")
     rest = ada.get("/services/billing{scenes.next_page(first)}")
     expect buttons(first) == ["3"] and table_rows(rest)[0][0] == "2" and buttons(rest).is_empty()
@@ -149,7 +145,7 @@ test "only an engineer can undo, and of ten undos at once only one is accepted" 
     ada = admin()
     store = add_service(ada, "store")
     expect offer(store, 30, [], service: "store").status() == 201
-    reset(ada, "store", 3)
+    reset(ada, 3, service: "store")
     for stranger in [anonymous(), store] { expect undo(stranger, 2, "store").status() == 401 }
 
     var browser = anonymous().with_cookies()
@@ -175,7 +171,7 @@ fn set_up() -> Mistake {
   _ = scenes.register(ada, "billing")
   (first, second) = (add_key(ada, "first"), add_key(ada, "second"))
   expect offer(first.client, 90_000).status() == 201
-  expect open_form(ada).filled_in(1).fencing([first, second]).send(ada).status() == 303
+  reset(ada, 1, fencing: [first, second])
   Mistake { ada, first, second }
 }
 
@@ -224,11 +220,11 @@ test "an undo lifts no fence but the undone entry's, of this service or another"
     Mistake { ada, first, second } = scene
     _ = scenes.register(ada, "search")
     other = add_key(ada, "other", "search")
-    for version in [1, 2] { reset(ada, "search", version) }
-    expect open_form(ada, "search").filled_in(3).fencing([other]).send(ada).status() == 303
+    for version in [1, 2] { reset(ada, version, service: "search") }
+    reset(ada, 3, fencing: [other], service: "search")
 
     expect scenes.lift(ada, second, 2).status() == 303
-    expect open_form(ada).filled_in(2).fencing([first, second]).send(ada).status() == 303
+    reset(ada, 2, fencing: [first, second])
     expect ada.get("/services/billing").contains("to lift 1 fence ")
     expect undo_with_password(ada, 3).status() == 303
     expect scene.fences() == ["Fenced by entry 2", "None"]
@@ -306,7 +302,7 @@ test "undoing an undo comes with a warning of each key that won't be fenced, unt
 test "the Undo button only warns of a key once its fence has been lifted" {
   with_server(() => {
     Mistake { ada, first, .. } = set_up()
-    reset(ada, "billing", 20)
+    reset(ada, 20)
     expect warned_of(ada).is_empty()
     expect scenes.lift(ada, first, 2).status() == 303
     expect warned_of(ada) == [first.name()]
@@ -318,8 +314,8 @@ test "markup in a label stays text in the Undo button's warning" {
     ada = admin()
     _ = scenes.register(ada, "billing")
     key = add_key(ada, "<script>")
-    expect open_form(ada).filled_in(1).fencing([key]).send(ada).status() == 303
-    reset(ada, "billing", 2)
+    reset(ada, 1, fencing: [key])
+    reset(ada, 2)
     expect scenes.lift(ada, key, 1).status() == 303
     expect warned_of(ada) == ["&lt;script&gt; ({key.id})"]
   })
