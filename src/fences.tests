@@ -169,10 +169,7 @@ test "a reset overrides what the keys that it fences have announced since, and n
       match interloper {
         :other_key => expect offer(rebuilt.client, version).status() == 201
         :reset => reset(ada, version)
-        :unrecorded_key => scenes.run_sql([
-          "insert into history (service_id, number, version, endpoints) values (1, {i + 2}, {version}::bigint, '[]')",
-          "update current_version set number = {i + 2}, version = {version}::bigint",
-        ])
+        :unrecorded_key => scenes.store_entry(i + 2, version)
       }
     }
 

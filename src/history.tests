@@ -7,35 +7,25 @@ import server/scenarios
 import server/test_db
 import ./database
 import ./main
-import ./scenes { add_service, admin, offer, run_sql, stored_versions, with_server }
+import ./scenes { add_service, admin, offer, run_sql, store_entry, stored_versions, with_server }
 
 with scenarios, Keys, KeyChecks = scenes.test_keys()
 
 // ## The database's own rules
 // These go behind the server's back, as a later bug or another program might.
 
-fn add_entry(number: Int, version: Int, reset_by: Text?, key_id: Text? = none) {
-  run_sql([
-    """
-      insert into history (service_id, number, version, endpoints, reset_by, reset_reason, key_id)
-      select id, {number}, {version}::bigint, '[]', {reset_by}, {reset_by}, {key_id} from service
-      """,
-    "update current_version set number = {number}, version = {version}::bigint",
-  ])
-}
-
 test "the database refuses an entry that breaks a rule" {
   with_server(() => {
     _ = offer(add_service(admin(), "billing"), 4_294_967_295)
     for version in [4_294_967_295, 4_294_967_294, 2_147_483_647] {
-      expect add_entry(2, version, reset_by: none) fails error.Error { status: 500, .. }
+      expect store_entry(2, version) fails error.Error { status: 500, .. }
     }
 
-    expect add_entry(2, 4_294_967_295, reset_by: "ada") fails error.Error { status: 500, .. }
-    expect add_entry(3, 0, reset_by: none) fails error.Error { status: 500, .. }
+    expect store_entry(2, 4_294_967_295, reset_by: "ada") fails error.Error { status: 500, .. }
+    expect store_entry(3, 0) fails error.Error { status: 500, .. }
 
-    add_entry(2, 2_147_483_646, reset_by: none)
-    add_entry(3, 1, reset_by: "ada")
+    store_entry(2, 2_147_483_646)
+    store_entry(3, 1, reset_by: "ada")
     expect stored_versions() == [4_294_967_295, 2_147_483_646, 1]
   })
 }
@@ -47,16 +37,13 @@ test "the database refuses an entry by a fenced key, or by a build that knows of
     leftover = scenes.add_key(ada, "old")
     scenes.reset(ada, 1, fencing: [leftover])
 
-    expect add_entry(2, 2, reset_by: none, key_id: leftover.id) fails error.Error {
-      status: 500,
-      ..,
-    }
+    expect store_entry(2, 2, key_id: leftover.id) fails error.Error { status: 500, .. }
 
-    expect add_entry(2, 2, reset_by: none) fails error.Error { status: 500, .. }
+    expect store_entry(2, 2) fails error.Error { status: 500, .. }
     expect offer(billing, 2).status() == 201
 
     expect scenes.lift(ada, leftover, fenced_by: 1).status() == 303
-    add_entry(3, 3, reset_by: none, key_id: leftover.id)
+    store_entry(3, 3, key_id: leftover.id)
     expect stored_versions() == [1, 2, 3]
   })
 }
@@ -144,9 +131,8 @@ test "an upgrade restores a current version that had been deleted" {
 
 // ## Locks
 
-// Takes each service's lock as an update does, and holds them all for a minute. Returns when it had
-// them all.
-fn hold_histories(service_ids: [Int]) -> Moment {
+// Locks these services with the server's own code, for a minute. Returns when it had them all.
+fn lock_as_an_update_does(service_ids: [Int]) -> Moment {
   with db.Pool = db.new_pool(), db.Db = test_db.of_scene() {
     db.transaction_no_retry(tx => {
       for id in service_ids {
@@ -154,13 +140,7 @@ fn hold_histories(service_ids: [Int]) -> Moment {
       }
 
       locked_at = Clock.now()
-
-      // A transaction that's idle for 3 s is ended.
-      for _ in 0..60 {
-        _ = tasks.sleep(1s)
-        _ = tx.execute_and_count("select 1")
-      }
-
+      scenes.keep_open(edit tx, 1m)
       locked_at
     })
   }
@@ -172,7 +152,8 @@ test "no two services share a lock, whatever their ids" (first: u32, gap: u16) {
   with_server(() => {
     ids = List.filled_by(1_000, i => 1 + Int(first) + i * (Int(gap) + 1))
     run_sql(["insert into service select id, 's' || id from unnest({ids}::int8[]) id"])
-    (ours, theirs) = tasks.all(() => hold_histories(ids[..500]), () => hold_histories(ids[500..]))
+    (ours, theirs) =
+      tasks.all(() => lock_as_an_update_does(ids[..500]), () => lock_as_an_update_does(ids[500..]))
     expect (ours - theirs).seconds().abs() < 30
   })
 }

@@ -2,10 +2,9 @@
 // answered, the write mustn't be saved.
 import keys { KeyChecks }
 import tasks
-import server/db
 import server/scenarios { Reply, TestClient }
 import server/test_db
-import ./scenes { submit, with_server }
+import ./scenes { after, hold_locks, submit, with_server }
 
 with scenarios, Keys, KeyChecks = scenes.test_keys()
 
@@ -93,27 +92,14 @@ fn is_write_saved() -> Bool {
     .is_empty()
 }
 
-// Keeps the server from adding an entry or a refusal for this long. It can still read them.
-fn hold_up_saves(time: Duration) {
-  with db.Pool = db.new_pool(), db.Db = test_db.of_scene() {
-    db.transaction_no_retry(tx => {
-      _ = tx.execute_and_count("lock table history, refusal in share mode")
-      _ = tasks.sleep(time)
-    })
-  }
-}
-
-fn after<T>(delay: Duration, step: fn() -> T) -> T {
-  _ = tasks.sleep(delay)
-  step()
-}
-
 test "the end of a key or a session waits for a write that's being saved" {
   race = each(Race.all)
   with_server(() => {
     rivals = set_up(race)
+
+    // The lock keeps the server from adding an entry or a refusal. It can still read them.
     (_, status, was_saved) = tasks.all(
-      () => hold_up_saves(2500ms),
+      () => hold_locks("lock table history, refusal in share mode", 2500ms),
       () => after(200ms, () => rivals.write()),
       () => after(700ms, () => rivals.end_access()),
     )

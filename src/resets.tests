@@ -265,11 +265,7 @@ test "whatever a form is refused for, it warns of exactly the entries that no ti
           announcers.push(none)
         }
         :entry_of_unrecorded_key => {
-          scenes.run_sql([
-            "insert into history (service_id, number, version, endpoints) values (1, {next}, {next}::bigint, '[]')",
-            "update current_version set number = {next}, version = {next}::bigint",
-          ])
-
+          scenes.store_entry(next, next)
           announcers.push(none)
         }
         :revocation(label) => {

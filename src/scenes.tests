@@ -3,7 +3,8 @@
 import json
 import keys { FakeKeys }
 import sql
-import server/db { Schema }
+import tasks
+import server/db { Schema, Tx }
 import server/scenarios { Reply, TestClient, anonymous, as_user }
 import server/test_db
 import ./database
@@ -318,6 +319,28 @@ pub fn run_sql(statements: [sql.Statement]) {
   }
 }
 
+// Adds an entry to a history that already has one, and makes it the current one. With neither an
+// engineer nor a key, it's like those of a release that recorded no keys.
+pub fn store_entry(
+  number: Int,
+  version: Int,
+  reset_by: Text? = none,
+  key_id: Text? = none,
+  service: Str = "billing",
+) {
+  run_sql([
+    """
+      insert into history (service_id, number, version, endpoints, reset_by, reset_reason, key_id)
+      select id, {number}, {version}::bigint, '[]', {reset_by}, {reset_by}, {key_id}
+      from service where name = {service}
+      """,
+    """
+      update current_version set number = {number}, version = {version}::bigint
+      where service_id = (select id from service where name = {service})
+      """,
+  ])
+}
+
 // Stores a stale refusal of each version against a service's current entry, which is far quicker
 // than announcing them. They're first tried in this order, and all were last tried an hour ago,
 // by the key that announced that entry.
@@ -335,4 +358,28 @@ pub fn store_refusals(name: Str, versions: [Int]) {
       where service.name = {name} order by tried.position
       """,
   ])
+}
+
+// Holds a statement's locks for this long, behind the server's back.
+pub fn hold_locks(locking: sql.Statement, duration: Duration) {
+  with db.Pool = db.new_pool(), db.Db = test_db.of_scene() {
+    db.transaction_no_retry(tx => {
+      _ = tx.execute_and_count(locking)
+      keep_open(edit tx, duration)
+    })
+  }
+}
+
+// A transaction that's idle for 3 s is ended, so this sends a statement every second.
+pub fn keep_open(edit tx: Tx, duration: Duration) {
+  ends_at = Clock.now() + duration
+  while Clock.now() < ends_at {
+    _ = tasks.sleep(min(1s, ends_at - Clock.now()))
+    _ = tx.execute_and_count("select 1")
+  }
+}
+
+pub fn after<T>(delay: Duration, step: fn() -> T) -> T {
+  _ = tasks.sleep(delay)
+  step()
 }

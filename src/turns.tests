@@ -1,34 +1,18 @@
 // Keeps a history locked for a while, and checks who waits, and what's recorded of those that do.
 import keys { KeyChecks }
-import sql
 import tasks
 import time
-import server/db
 import server/scenarios { Reply, TestClient }
-import server/test_db
-import ./scenes { TestKey, add_service, admin, blank_form, bobs_password, offer, with_server }
+import ./scenes {
+  TestKey, add_service, admin, after, blank_form, bobs_password, hold_locks, offer, with_server,
+}
 
 with scenarios, Keys, KeyChecks = scenes.test_keys()
 
-// It repeats its statement, since a transaction that's idle for 3 s is ended.
-fn hold_locks(locking: sql.Statement, seconds: Int) {
-  with db.Pool = db.new_pool(), db.Db = test_db.of_scene() {
-    db.transaction_no_retry(tx => {
-      for _ in 0..seconds {
-        _ = tx.execute_and_count(locking)
-        _ = tasks.sleep(1s)
-      }
-    })
-  }
-}
-
-// Keeps each history that has an entry locked, as a copy of the server does if it freezes during
-// their updates.
-fn freeze_histories(seconds: Int) {
-  hold_locks(
-    "select from service where id in (select service_id from current_version) for no key update",
-    seconds,
-  )
+// Keeps these services' histories locked, as a copy of the server does if it freezes during their
+// updates.
+fn freeze(names: [Text], duration: Duration) {
+  hold_locks("select from service where name = any({names}) for no key update", duration)
 }
 
 // Each instance of each locked service announces the same version, with a key of its own.
@@ -50,7 +34,7 @@ fn expect_only_the_locked_to_wait(jam: Jam) {
     })
 
     _ = tasks.all(
-      () => freeze_histories(seconds: 10),
+      () => freeze(names, 10s),
       () => tasks.map(fleets, ((name, instances)) => {
         _ = tasks.sleep(500ms)
         statuses = tasks.map(instances, instance => offer(instance, 1, service: name).status())
@@ -81,7 +65,7 @@ test "an announcement that gets no turn in 20 seconds is told to retry, and isn'
     billing = add_service(admin(), "billing")
     expect offer(billing, 0).status() == 201
     (_, replies) = tasks.all(
-      () => freeze_histories(seconds: 23),
+      () => freeze(["billing"], 23s),
       () => tasks.map_index(3, i => {
         _ = tasks.sleep(500ms * (i + 1))
         offer(billing, i + 1)
@@ -103,7 +87,7 @@ test "an announcement that waits behind the reset that fences it is refused, and
     expect offer(leftover.client, 90_000).status() == 201
     opened = scenes.open_form(ada).filled_in(1).fencing([leftover])
     (_, statuses) = tasks.all(
-      () => freeze_histories(seconds: 5),
+      () => freeze(["billing"], 5s),
       () => tasks.map_index(3, i => {
         _ = tasks.sleep(500ms * (i + 1))
         reply = if i == 1 { opened.send(ada) } else { offer(leftover.client, 90_001 + i) }
@@ -124,7 +108,7 @@ test "the 257th service's stall doesn't hold up the 640th" {
     for i, name in names { expect offer(clients[i], 1, service: name).status() == 201 }
 
     _ = tasks.all(
-      () => hold_locks("select from current_version where service_id = 257 for update", 12),
+      () => hold_locks("select from current_version where service_id = 257 for update", 12s),
       () => {
         _ = tasks.sleep(500ms)
         sent_at = Clock.now()
@@ -141,16 +125,6 @@ test "the 257th service's stall doesn't hold up the 640th" {
 }
 
 // ## Engineers' requests
-
-// Keeps just these services' histories locked.
-fn freeze(names: [Text], seconds: Int) {
-  hold_locks("select from service where name = any({names}) for no key update", seconds)
-}
-
-fn after<T>(delay: Duration, step: fn() -> T) -> T {
-  _ = tasks.sleep(delay)
-  step()
-}
 
 // "search" has no entry yet, and isn't locked.
 fn expect_the_rest_at_once(ada: TestClient, search: TestClient) {
@@ -169,7 +143,7 @@ test "undos that wait for one service's lock hold up nothing else, and one of th
     scenes.reset(ada, 3, service: "store")
 
     (_, statuses, _) = tasks.all(
-      () => freeze(["store"], seconds: 12),
+      () => freeze(["store"], 12s),
       () => after(500ms, () => tasks.map_index(20, _ => scenes.undo(ada, 2, "store").status())),
       () => after(2500ms, () => expect_the_rest_at_once(ada, search)),
     )
@@ -262,7 +236,7 @@ fn expect_only_the_pileup_to_wait(pileup: Pileup) {
     updates = pileup.updates.keys().flat_map(update => List.filled(pileup.copies, update))
 
     _ = tasks.all(
-      () => freeze(locked.map(stuck => stuck.name), seconds: 12),
+      () => freeze(locked.map(stuck => stuck.name), 12s),
       () => tasks.map(locked, stuck => {
         send_together(500ms, 2, _ => offer(stuck.key.client, 4, service: stuck.name))
       }),
@@ -318,7 +292,7 @@ test "an engineer's update that gets no turn in 20 seconds is told to retry, and
 
     // The undo that's ahead of it is refused, so it changes nothing either.
     _ = tasks.all(
-      () => freeze(["billing"], seconds: 23),
+      () => freeze(["billing"], 23s),
       () => after(500ms, () => { expect scenes.undo(ada, 1).status() == 409 }),
       () => after(1s, () => {
         sent_at = Clock.now()
@@ -344,7 +318,7 @@ test "a flood of announcements keeps out neither a reset nor a revocation" {
     opened = scenes.open_form(ada).filled_in(0).fencing([busy])
 
     (_, statuses, _) = tasks.all(
-      () => freeze(["billing"], seconds: 5),
+      () => freeze(["billing"], 5s),
       () => after(500ms, () => tasks.map_index(100, i => offer(busy.client, i + 2).status())),
       () => after(1s, () => {
         scenes.revoke(ada.with_timeout(1s), idle)
@@ -371,7 +345,7 @@ test "an entry that waited for the lock isn't dated before it took effect" {
     billing = add_service(ada, "billing")
     expect offer(billing, 0).status() == 201
     (_, _, old_one_seen_at) = tasks.all(
-      () => freeze_histories(seconds: 10),
+      () => freeze(["billing"], 10s),
       () => {
         _ = tasks.sleep(500ms)
         expect offer(billing, 1).status() == 201
@@ -398,7 +372,7 @@ test "whatever waits for the lock is dated when it's judged" (seconds: Seconds) 
     billing = add_service(ada, "billing")
     expect [5, 4].map(version => offer(billing, version).status()) == [201, 409]
     (_, answered_at) = tasks.all(
-      () => freeze_histories(seconds),
+      () => freeze(["billing"], 1s * seconds),
       () => {
         _ = tasks.sleep(500ms)
         _ = match write {
