@@ -1,68 +1,13 @@
 import keys { KeyChecks }
 import tasks
-import server/scenarios { as_user, start, wait }
+import server/scenarios { start }
 import server/test_db
 import ./scenes {
-  add_admin, add_bob, admin, bobs_password, invite_bob, password_of, removal_of, try_remove,
-  removal_of_bob, submit, try_invite, try_join, try_sign_in, with_server,
+  add_admin, add_bob, admin, bobs_password, password_of, removal_of, submit, try_invite, try_remove,
+  try_sign_in, with_server,
 }
 
 with scenarios, Keys, KeyChecks = scenes.test_keys()
-
-test "an invitation works once" {
-  with_server(() => {
-    code = invite_bob(admin())
-    expect try_join("0".repeat(code.size)).status() == 403
-    expect try_join(code).status() == 303
-    expect try_join(code, "someone else's choice").status() == 403
-    expect try_sign_in("bob", bobs_password).status() == 303
-  })
-}
-
-test "an invitation lasts a week" {
-  (age, is_live) = each((168h - 1m, true), (168h + 1m, false))
-  with_server(() => {
-    code = invite_bob(admin())
-    wait(age)
-    expect try_join(code).status() == if is_live { 303 } else { 403 }
-    expect try_sign_in("bob", bobs_password).status() == if is_live { 303 } else { 401 }
-  })
-}
-
-test "when two people use one invitation at once, only one gets in" {
-  with_server(() => {
-    code = invite_bob(admin())
-    passwords: [Str] = [bobs_password, "what Eve chose"]
-    statuses =
-      simulate(only: [], () => tasks.map_index(2, i => try_join(code, passwords[i]).status()))
-
-    expect statuses.sorted() == [303, 403]
-    for i, password in passwords {
-      expect try_sign_in("bob", password).status() == if statuses[i] == 303 { 303 } else { 401 }
-    }
-  })
-}
-
-test "removing an invitee ends their invitation, even if the name is invited again" {
-  with_server(() => {
-    ada = admin()
-    first_code = invite_bob(ada)
-    expect submit(ada, removal_of_bob(ada), []).status() == 303
-    second_code = invite_bob(ada)
-    expect try_join(first_code).status() == 403 and try_join(second_code).status() == 303
-  })
-}
-
-test "inviting an invitee again is refused, and their first code still works" {
-  with_server(() => {
-    ada = admin()
-    code = scenes.invite(ada, "sam")
-    refused = try_invite(ada, "Sam")
-    expect refused.status() == 409 and not refused.contains(`id="code"`)
-    expect refused.contains("Remove that invitee first")
-    expect try_join(code).status() == 303 and try_sign_in("sam", bobs_password).status() == 303
-  })
-}
 
 test "a new ADMIN_NAME adds an admin, and a session alone removes no admin" {
   with_server(() => {
@@ -86,17 +31,8 @@ test "only the admin manages engineers" {
     bob = add_bob(ada)
     expect bob.get("/engineers").status() == 403
     expect try_invite(bob, "eve", bobs_password).status() == 403
-    expect submit(bob, removal_of_bob(ada), []).status() == 403
+    expect submit(bob, removal_of("bob"), []).status() == 403
     expect try_invite(ada, "bob").status() == 409
-  })
-}
-
-test "a thief who has only the admin's session can't invite themselves" {
-  with_server(() => {
-    (ada, thief) = (admin(), admin())
-    expect submit(thief, "/engineers", [("name", "eve")]).status() == 400
-    expect try_invite(thief, "eve", "a guess").status() == 403
-    expect scenes.table_rows(ada.get("/engineers")).map(row => copy row[0]) == ["ada"]
   })
 }
 
@@ -117,7 +53,7 @@ test "a removed engineer is signed out, and their resets and services' keys stay
     billing = scenes.with_key(scenes.issue_key(bob, "billing", bobs_password))
     expect scenes.blank_form(last_entry: 0).filled_in(1).send(bob).status() == 303
 
-    expect submit(ada, removal_of_bob(ada), []).status() == 303
+    expect submit(ada, removal_of("bob"), []).status() == 303
     expect bob.get("/").status() == 401 and try_sign_in("bob", bobs_password).status() == 401
     expect ada.get("/services/billing").contains("Reset by bob")
     expect ada.get("/services/billing/keys").contains("by a former engineer")
@@ -125,15 +61,10 @@ test "a removed engineer is signed out, and their resets and services' keys stay
   })
 }
 
-test "a refused form is explained in words" {
+test "a wrong password is explained in words" {
   with_server(() => {
-    ada = admin()
-    expect try_join("wrong").contains("That invitation code is wrong")
-    expect try_invite(ada, "ada").contains("already has that name")
-    expect try_invite(ada, "a/b").contains("no slashes")
-
     fields: [(Str, Str)] = [("old_password", "a guess"), ("password", bobs_password)]
-    expect submit(ada, "/account/password", fields).contains("your current password")
+    expect submit(admin(), "/account/password", fields).contains("your current password")
   })
 }
 
@@ -172,10 +103,12 @@ test "an admin can't remove themselves, and an ordinary engineer can't remove an
 test "an admin's own row has no button, and only another admin's asks for a password" {
   with_server(() => {
     _ = add_bob(admin())
+    _ = scenes.invite(admin(), "cy")
     page = add_admin("grace").get("/engineers").body
     for (name, has_button, asks) in [
       ("ada", true, true),
       ("bob", true, false),
+      ("cy", true, false),
       ("grace", false, false),
     ] {
       row = scenes.between(page, "<td>{name}</td>", "</tr>")
@@ -188,7 +121,7 @@ test "an admin's own row has no button, and only another admin's asks for a pass
 test "a repeat of a removal under its idempotency key is told that it's already done" {
   with_server(() => {
     ada = admin()
-    _ = invite_bob(ada)
+    _ = scenes.invite(ada, "bob")
     (retrying, path) = (ada.with_header("idempotency-key", "k"), removal_of("bob"))
     expect submit(retrying, path, []).status() == 303 and submit(retrying, path, []).status() == 409
   })

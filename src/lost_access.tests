@@ -48,7 +48,7 @@ fn set_up(race: Race) -> Rivals {
 
   if race is :reset_and_removal | :undo_and_removal {
     bob = scenes.add_bob(ada)
-    return Rivals { race, writer: bob, ender: ada, path: scenes.removal_of_bob(ada) }
+    return Rivals { race, writer: bob, ender: ada, path: scenes.removal_of("bob") }
   }
 
   if race is :reset_and_admins_removal {
@@ -184,7 +184,7 @@ fn AdminWrite.prepare(self, ada: TestClient) -> Text {
     }
     :invite => "/engineers"
     :remove_engineer => {
-      _ = scenes.invite_bob(ada)
+      _ = scenes.invite(ada, "bob")
       scenes.removal_of("bob")
     }
     :remove_admin => {

@@ -91,24 +91,18 @@ pub fn try_invite(client: TestClient, name: Str, password: Str = admin_password)
   submit(client, "/engineers", [("name", name), ("password", password)])
 }
 
-// Returns the invitation's code.
-pub fn invite(ada: TestClient, name: Str) -> Text {
-  between(try_invite(ada, name).body, `<output id="code">`, "<")
-}
+pub fn code_in(invitation: Reply) -> Text { between(invitation.body, `<output id="code">`, "<") }
 
-pub fn invite_bob(ada: TestClient) -> Text { invite(ada, "bob") }
+// Returns the invitation's code.
+pub fn invite(ada: TestClient, name: Str) -> Text { code_in(try_invite(ada, name)) }
 
 pub fn try_join(code: Str, password: Str = bobs_password) -> Reply {
   submit(anonymous(), "/join", [("code", code), ("password", password)])
 }
 
 pub fn add_bob(ada: TestClient) -> TestClient {
-  expect try_join(invite_bob(ada)).status() == 303
+  expect try_join(invite(ada, "bob")).status() == 303
   as_user("bob").with_login(try_sign_in("bob", bobs_password))
-}
-
-pub fn removal_of_bob(ada: TestClient) -> Text {
-  "/engineers/{between(ada.get("/engineers").body, "/engineers/", `"`)}"
 }
 
 // Returns the path that removes this engineer, whether or not a page has a button for it.
