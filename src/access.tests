@@ -22,7 +22,7 @@ fn set_up_service(name: Str) -> Customer {
   expect fencing.send(ada).status() == 303
   expect offer(spare.client, 4, service: name).status() == 403
   expect scenes.lift(ada, spare, fenced_by: 3, service: name).status() == 303
-  expect scenes.undo(ada, 3, name).status() == 303
+  expect scenes.undo(ada, 3, service: name).status() == 303
 
   // One invitee joins and changes their password, and another is removed. The joiner starts with
   // Ada's password, so that their request is an example that works for her too.
@@ -60,7 +60,7 @@ test "a service or a stranger can't tell what's in a history, or what was refuse
   two_worlds.run(with_server, worlds => {
     ada = admin()
     (billing, search) = (add_service(ada, "billing"), add_service(ada, "search"))
-    other_instance = scenes.with_key(scenes.issue_key(ada, "billing"))
+    other_instance = scenes.with_key(scenes.issue_key(ada))
     outsiders = [billing, search, anonymous()]
     expect offer(billing, 5).status() == 201
 

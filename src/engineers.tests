@@ -50,7 +50,7 @@ test "a removed engineer is signed out, and their resets and services' keys stay
     ada = admin()
     bob = add_bob(ada)
     _ = scenes.register(bob, "billing")
-    billing = scenes.with_key(scenes.issue_key(bob, "billing", bobs_password))
+    billing = scenes.with_key(scenes.issue_key(bob, password: bobs_password))
     expect scenes.blank_form(last_entry: 0).filled_in(1).send(bob).status() == 303
 
     expect submit(ada, removal_of("bob"), []).status() == 303

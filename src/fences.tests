@@ -30,7 +30,7 @@ test "a reset's form has a box for each live key that isn't fenced, and marks th
   with_server(() => {
     Rebuild { ada, leftover, rebuilt } = set_up()
     _ = scenes.add_service(ada, "search")
-    scenes.revoke(ada, add_key(ada, "gone"))
+    scenes.revoke(ada, add_key(ada, "gone").id)
     page = ada.get("/services/billing/reset")
     expect form_on(page).ticked.is_empty()
     expect key_choices(page)
@@ -56,7 +56,7 @@ test "a reset fences any or all of the keys, or none, and its entry names them o
 
     expect is_fenced(offer(leftover.client, 2)) == fences_leftover
     expect is_fenced(offer(rebuilt.client, 3)) == fences_rebuilt
-    for key in ticked { scenes.revoke(ada, key) }
+    for key in ticked { scenes.revoke(ada, key.id) }
     expect origins(ada)[1]
       == "Reset by ada: Rebuilt{ticked.map(key => "Fenced {key.name()}").join("")}"
   })
@@ -81,7 +81,7 @@ test "a refused reset keeps its ticks, and fences nothing" {
   with_server(() => {
     Rebuild { ada, leftover, .. } = set_up()
     revoked = add_key(ada, "gone")
-    scenes.revoke(ada, revoked)
+    scenes.revoke(ada, revoked.id)
     _ = scenes.register(ada, "search")
     key = add_key(ada, "ci", "search")
     expect offer(key.client, 50, service: "search").status() == 201
@@ -296,7 +296,7 @@ test "lifting changes nothing if the key isn't fenced, or isn't that service's" 
     expect lift(ada, leftover, 2, service: "nothing").status() == 404
     expect is_fenced(offer(leftover.client, 2)) and stored_versions() == [90_000, 1]
 
-    scenes.revoke(ada, leftover)
+    scenes.revoke(ada, leftover.id)
     expect lift(ada, leftover, 2).status() == 303 and offer(leftover.client, 2).status() == 401
   })
 }
@@ -379,7 +379,7 @@ test "a leftover is fenced, let back in and fenced again, and the console says w
     // It's fenced anew, and then revoked.
     reset(ada, 1, fencing: [leftover])
     expect lift(ada, leftover, 4).status() == 409 and is_fenced(offer(leftover.client, 12))
-    scenes.revoke(ada, leftover)
+    scenes.revoke(ada, leftover.id)
     expect offer(leftover.client, 13).status() == 401
 
     by_new = "Announced by {new_name}"

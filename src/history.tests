@@ -123,7 +123,7 @@ test "an upgrade restores a current version that had been deleted" {
 
   steps = database.Migrations.steps[..before_the_key]
   test_db.run(main.main, steps, settings: scenes.settings, inserts: inserts, () => {
-    billing = scenes.with_key(scenes.issue_key(admin(), "billing"))
+    billing = scenes.with_key(scenes.issue_key(admin()))
     expect offer(billing, 2).text_at("code") == "stale" and offer(billing, 4).status() == 201
     expect stored_versions() == [4_294_967_295, 3, 4]
   })

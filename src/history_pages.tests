@@ -86,7 +86,7 @@ test "an entry names its key, even after that key is revoked" {
     _ = scenes.register(ada, "billing")
     keys = [add_key(ada, "ci"), add_key(ada, "ci"), add_key(ada, "<b>")]
     for version, key in keys { expect offer(key.client, version).status() == 201 }
-    scenes.revoke(ada, keys[0])
+    scenes.revoke(ada, keys[0].id)
 
     expect scenes.origins(ada) == [
       "Announced by ci ({keys[0].id})",
@@ -118,8 +118,8 @@ test "a key's identifier is short, and is no part of its secret or that secret's
   with_server(() => {
     ada = admin()
     _ = scenes.register(ada, "billing")
-    secret = scenes.issue_key(ada, "billing")
-    id = scenes.table_rows(ada.get("/services/billing/keys"))[0][3]
+    secret = scenes.issue_key(ada)
+    id = scenes.first_key_id(ada)
     hash = test_db.rows("select sum::text from st_key")[0][0] else panic("a key has a hash")
     expect id.size == 16 and not secret.contains(id[..8]) and not hash.contains(id[..8])
   })

@@ -2,7 +2,8 @@
 import keys { KeyChecks }
 import server/scenarios { Reply, TestClient, wait }
 import ./scenes {
-  add_bob, admin, bobs_password, issue_key, register, removal_of, submit, table_rows, with_server,
+  add_bob, admin, bobs_password, first_key_id, issue_key, register, removal_of, revoke, submit,
+  table_rows, with_server,
 }
 
 with scenarios, Keys, KeyChecks = scenes.test_keys()
@@ -19,9 +20,8 @@ fn left_keys(viewer: TestClient) -> List<Text> {
   rows.map(row => "{row[0]} {row[1]}")
 }
 
-fn revoke_oldest(engineer: TestClient, name: Str) {
-  path = "/services/{name}/keys/{scenes.first_key_id(engineer, name)}/revoke"
-  expect submit(engineer, path, []).status() == 303
+fn revoke_oldest(engineer: TestClient, service: Str) {
+  revoke(engineer, first_key_id(engineer, service), service)
 }
 
 test "a removed engineer's keys are listed until they're revoked, even if the name comes back" {
@@ -29,10 +29,10 @@ test "a removed engineer's keys are listed until they're revoked, even if the na
     bob = add_bob(admin())
     grace = scenes.add_admin("grace")
     for name in ["search", "billing"] { _ = register(bob, name) }
-    _ = issue_key(bob, "search", bobs_password, "one")
-    two = scenes.with_key(issue_key(bob, "billing", bobs_password, "two"))
-    _ = issue_key(bob, "billing", bobs_password, "three")
-    _ = issue_key(grace, "billing", scenes.password_of("grace"), "four")
+    _ = issue_key(bob, "one", bobs_password, service: "search")
+    two = scenes.with_key(issue_key(bob, "two", bobs_password))
+    _ = issue_key(bob, "three", bobs_password)
+    _ = issue_key(grace, "four", scenes.password_of("grace"))
     expect left_keys(grace).is_empty()
 
     expect submit(grace, removal_of("bob"), []).status() == 303
@@ -42,7 +42,7 @@ test "a removed engineer's keys are listed until they're revoked, even if the na
 
     revoke_oldest(grace, "billing")
     expect left_keys(grace) == ["billing three", "search one"]
-    _ = issue_key(add_bob(admin()), "billing", bobs_password, "five")
+    _ = issue_key(add_bob(admin()), "five", bobs_password)
     expect left_keys(grace) == ["billing three", "search one"]
   })
 }
@@ -51,7 +51,7 @@ test "a removed admin's key is listed, and markup in its label stays text" {
   with_server(() => {
     (ada, grace) = (admin(), scenes.add_admin("grace"))
     _ = register(ada, "billing")
-    _ = issue_key(ada, "billing", label: "<script>")
+    _ = issue_key(ada, "<script>")
     expect scenes.try_remove(grace, "ada", scenes.password_of("grace")).status() == 303
     expect left_keys(grace) == ["billing &lt;script&gt;"]
 
@@ -66,7 +66,7 @@ test "a later page whose keys have been revoked doesn't say that there are none"
     bob = add_bob(ada)
     for name in ["billing", "search"] {
       _ = register(bob, name)
-      _ = issue_key(bob, name, bobs_password)
+      _ = issue_key(bob, password: bobs_password, service: name)
     }
 
     expect submit(ada, removal_of("bob"), []).status() == 303
@@ -87,8 +87,8 @@ test "the list's pages have just the keys that the Keys pages say are a former e
     for name in names { _ = register(ada, name) }
     for round in 0..3 {
       for name in names {
-        _ = issue_key(ada, name)
-        key = scenes.with_key(issue_key(bob, name, bobs_password, "key {9 - round}"))
+        _ = issue_key(ada, service: name)
+        key = scenes.with_key(issue_key(bob, "key {9 - round}", bobs_password, service: name))
         wait(2s)
         if round == 1 { expect key.get("/api/services/{name}").status() == 200 }
       }

@@ -38,7 +38,7 @@ fn set_up(race: Race) -> Rivals {
   billing = scenes.add_service(ada, "billing")
   expect scenes.offer(billing, 5).status() == 201
   if race.is_by_key() {
-    path = "/services/billing/keys/{scenes.first_key_id(ada, "billing")}/revoke"
+    path = "/services/billing/keys/{scenes.first_key_id(ada)}/revoke"
     return Rivals { race, writer: billing, ender: ada, path }
   }
 
@@ -170,7 +170,7 @@ fn AdminWrite.prepare(self, ada: TestClient) -> Text {
   match self {
     :register_service => "/services"
     :issue_key => "/services/billing/keys"
-    :revoke_key => "/services/billing/keys/{scenes.first_key_id(ada, "billing")}/revoke"
+    :revoke_key => "/services/billing/keys/{scenes.first_key_id(ada)}/revoke"
     :lift_fence => {
       key = scenes.add_key(ada, "old")
       scenes.reset(ada, 1, fencing: [key])

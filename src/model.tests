@@ -289,11 +289,11 @@ fn Clients.write(self, service: Service, update: Update) -> Text {
   }
 
   if update.kind is :undo | :undo_from_older_page {
-    return "{undo(@ada, update.undone, service.name).status()}"
+    return "{undo(@ada, update.undone, service: service.name).status()}"
   }
 
   if update.kind is :undo_with_password {
-    return "{scenes.undo_with_password(@ada, update.undone, service: service.name).status()}"
+    return "{undo(@ada, update.undone, scenes.admin_password, service: service.name).status()}"
   }
 
   sender = if update.kind is :announce_with_other_key { other_key } else { key }
@@ -396,7 +396,7 @@ fn start_with_refusals(
   expect clients.answer(:write(service, opening)) == model.answer(:write(service, opening))
 
   versions = List.filled_by(count, i => (Int(first) - 1 - i + space) % space)
-  scenes.store_refusals(service.name, versions)
+  scenes.store_refusals(versions, service.name)
   model.services[Int(service)].refusals = versions.map(version => {
     Refusal { entry: 1, version, code: "stale", endpoints: [], tries: 1, last_try: 0 }
   })

@@ -63,7 +63,7 @@ test "simultaneous new refusals each drop one, and on a tie the one first tried 
   with_server(() => {
     ada = admin()
     billing = set_up(ada)
-    store_refusals("billing", versions(1, 1_000))
+    store_refusals(versions(1, 1_000))
     _ = simulate(only: [], () => tasks.map_index(20, i => expect_stale(billing, 2_001 + i)))
 
     rows = shown(ada)
@@ -80,7 +80,7 @@ test "a fence's row is ordered, counted and dropped like any other" {
     leftover = scenes.add_key(ada, "old")
     scenes.reset(ada, 80_000, fencing: [leftover])
     expect offer(billing, 80_001).status() == 201
-    store_refusals("billing", versions(1, 1_000))
+    store_refusals(versions(1, 1_000))
 
     expect offer(leftover.client, 90_001).status() == 403
     expect_stale(billing, 1_001)
@@ -101,7 +101,7 @@ test "a service that has too many comes down to 1,000 at its next new row, and n
   with_server(() => {
     ada = admin()
     billing = set_up(ada)
-    store_refusals("billing", versions(1, 1_200))
+    store_refusals(versions(1, 1_200))
     expect_stale(billing, 1)
     expect test_db.rows("select count(*) from refusal where reason = 'stale'")[0][0] == "1200"
 
@@ -115,7 +115,7 @@ test "the limit is for all of a service's entries together, and a new row stays 
   with_server(() => {
     ada = admin()
     billing = set_up(ada)
-    store_refusals("billing", versions(1, 1_000))
+    store_refusals(versions(1, 1_000))
     run_sql(["update refusal set last_tried_at = now() + interval '1 year' where reason = 'stale'"])
     expect offer(billing, 90_001).status() == 201
 

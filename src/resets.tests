@@ -209,7 +209,7 @@ test "a refused form excuses a ticked key's entries only while that key is live"
     expect unticked.status() == 400 and alert_on(unticked).starts_with("endpoints: ")
     expect unticked.contains("The history has changed")
 
-    scenes.revoke(ada, leftover)
+    scenes.revoke(ada, leftover.id)
     revoked = typed.filled_in(1, "a:1").fencing([leftover]).send(ada)
     expect revoked.status() == 409 and alert_on(revoked).starts_with("A key that you ticked")
     expect revoked.contains("The history has changed")
@@ -269,7 +269,7 @@ test "whatever a form is refused for, it warns of exactly the entries that no ti
           announcers.push(none)
         }
         :revocation(label) => {
-          scenes.revoke(ada, keys[Int(label)])
+          scenes.revoke(ada, keys[Int(label)].id)
           revoked.add(label)
         }
       }

@@ -1,5 +1,6 @@
 // Helpers for tests that run the real server beside an empty database, on a simulated network and
-// clock.
+// clock. A helper that acts on a service takes its name last, and that's "billing" unless it's
+// given.
 import json
 import keys { FakeKeys }
 import sql
@@ -119,18 +120,27 @@ pub fn register(engineer: TestClient, name: Str) -> Reply {
   submit(engineer, "/services", [("name", name)])
 }
 
-pub fn issue_key(
+pub fn try_issue_key(
   engineer: TestClient,
-  name: Str,
-  password: Str = admin_password,
   label: Str = "ci",
-) -> Text {
-  shown = submit(engineer, "/services/{name}/keys", [("label", label), ("password", password)])
-  between(shown.body, `<output id="key">`, "<")
+  password: Str = admin_password,
+  service: Str = "billing",
+) -> Reply {
+  submit(engineer, "/services/{service}/keys", [("label", label), ("password", password)])
 }
 
-pub fn first_key_id(engineer: TestClient, name: Str) -> Text {
-  table_rows(engineer.get("/services/{name}/keys"))[0][3]
+// Returns the key's secret.
+pub fn issue_key(
+  engineer: TestClient,
+  label: Str = "ci",
+  password: Str = admin_password,
+  service: Str = "billing",
+) -> Text {
+  between(try_issue_key(engineer, label, password, service).body, `<output id="key">`, "<")
+}
+
+pub fn first_key_id(engineer: TestClient, service: Str = "billing") -> Text {
+  table_rows(engineer.get("/services/{service}/keys"))[0][3]
 }
 
 pub fn with_key(key: Str) -> TestClient {
@@ -140,7 +150,7 @@ pub fn with_key(key: Str) -> TestClient {
 // Registers a service, and returns a client that has its key.
 pub fn add_service(engineer: TestClient, name: Str) -> TestClient {
   expect register(engineer, name).status() == 303
-  with_key(issue_key(engineer, name))
+  with_key(issue_key(engineer, service: name))
 }
 
 // A client that has a key, and what the console calls that key.
@@ -151,14 +161,18 @@ pub fn TestKey.name(self) -> Text { "{@label} ({@id})" }
 pub fn add_key(engineer: TestClient, label: Str, service: Str = "billing") -> TestKey {
   path = "/services/{service}/keys"
   earlier = table_rows(engineer.get(path)).map(row => row[3])
-  client = with_key(issue_key(engineer, service, label: label))
+  client = with_key(issue_key(engineer, label, service: service))
   added = table_rows(engineer.get(path)).map(row => row[3]).filter(id => not earlier.has(id))
   expect added.size == 1
   TestKey { client, id: added[0], label }
 }
 
-pub fn revoke(engineer: TestClient, key: TestKey) {
-  expect submit(engineer, "/services/billing/keys/{key.id}/revoke", []).status() == 303
+pub fn try_revoke(engineer: TestClient, key_id: Str, service: Str = "billing") -> Reply {
+  submit(engineer, "/services/{service}/keys/{key_id}/revoke", [])
+}
+
+pub fn revoke(engineer: TestClient, key_id: Str, service: Str = "billing") {
+  expect try_revoke(engineer, key_id, service).status() == 303
 }
 
 // Returns what the Keys page says of a key's fence.
@@ -275,17 +289,15 @@ pub fn reset(
     == 303
 }
 
-pub fn undo(engineer: TestClient, entry: Int, service: Str = "billing") -> Reply {
-  submit(engineer, "/services/{service}/undo", [("entry", "{entry}")])
-}
-
-pub fn undo_with_password(
+pub fn undo(
   engineer: TestClient,
   entry: Int,
-  password: Str = admin_password,
+  password: Str? = none,
   service: Str = "billing",
 ) -> Reply {
-  submit(engineer, "/services/{service}/undo", [("entry", "{entry}"), ("password", password)])
+  path = "/services/{service}/undo"
+  typed = password else return submit(engineer, path, [("entry", "{entry}")])
+  submit(engineer, path, [("entry", "{entry}"), ("password", typed)])
 }
 
 // Returns the line for each key on a reset's form, with "[]" for a box.
@@ -338,7 +350,7 @@ pub fn store_entry(
 // Stores a stale refusal of each version against a service's current entry, which is far quicker
 // than announcing them. They're first tried in this order, and all were last tried an hour ago,
 // by the key that announced that entry.
-pub fn store_refusals(name: Str, versions: [Int]) {
+pub fn store_refusals(versions: [Int], service: Str = "billing") {
   run_sql([
     """
       insert into refusal
@@ -349,7 +361,7 @@ pub fn store_refusals(name: Str, versions: [Int]) {
       from service join current_version on current_version.service_id = service.id
         join history using (service_id, number),
         unnest({versions}::int8[]) with ordinality tried (version, position)
-      where service.name = {name} order by tried.position
+      where service.name = {service} order by tried.position
       """,
   ])
 }

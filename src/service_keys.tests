@@ -1,7 +1,8 @@
 import keys { KeyChecks }
 import server/scenarios { anonymous, count_writes_containing }
 import ./scenes {
-  add_service, admin, first_key_id, issue_key, register, submit, with_key, with_server,
+  add_service, admin, first_key_id, issue_key, register, revoke, try_issue_key, try_revoke,
+  with_key, with_server,
 }
 
 with scenarios, Keys, KeyChecks = scenes.test_keys()
@@ -10,7 +11,7 @@ test "a key is shown once, and is never stored" {
   with_server(() => {
     ada = admin()
     _ = register(ada, "billing")
-    key = issue_key(ada, "billing")
+    key = issue_key(ada)
     expect with_key(key).get("/api/services/billing").status() == 200
 
     listed = ada.get("/services/billing/keys")
@@ -23,11 +24,10 @@ test "issuing a key takes the engineer's password and a registered service" {
   with_server(() => {
     ada = admin()
     _ = register(ada, "billing")
-    guess = submit(ada, "/services/billing/keys", [("label", "ci"), ("password", "a guess")])
+    guess = try_issue_key(ada, password: "a guess")
     expect guess.status() == 403 and not ada.get("/services/billing/keys").contains("Revoke")
 
-    fields: [(Str, Str)] = [("label", "ci"), ("password", scenes.admin_password)]
-    expect submit(ada, "/services/nothing/keys", fields).status() == 404
+    expect try_issue_key(ada, service: "nothing").status() == 404
   })
 }
 
@@ -35,13 +35,13 @@ test "revoking a key stops that key alone" {
   with_server(() => {
     ada = admin()
     (first, _) = (add_service(ada, "billing"), register(ada, "search"))
-    id = first_key_id(ada, "billing")
-    second = with_key(issue_key(ada, "billing"))
+    id = first_key_id(ada)
+    second = with_key(issue_key(ada))
 
-    _ = submit(ada, "/services/search/keys/{id}/revoke", [])
+    _ = try_revoke(ada, id, "search")
     expect first.get("/api/services/billing").status() == 200
 
-    expect submit(ada, "/services/billing/keys/{id}/revoke", []).status() == 303
+    revoke(ada, id)
     expect first.get("/api/services/billing").status() == 401
     expect second.get("/api/services/billing").status() == 200
   })
@@ -55,7 +55,7 @@ test "a key works for years, until it's revoked" {
 
     // Not even a repeat gets its first answer afterward.
     ada = admin()
-    _ = submit(ada, "/services/billing/keys/{first_key_id(ada, "billing")}/revoke", [])
+    revoke(ada, first_key_id(ada))
     expect scenes.offer(billing, 1).status() == 401
   })
 }
@@ -65,10 +65,9 @@ test "a service can have 1,000 keys, and no more" {
   with_server(() => {
     ada = admin()
     _ = register(ada, "billing")
-    for _ in 0..1_000 { _ = issue_key(ada, "billing") }
+    for _ in 0..1_000 { _ = issue_key(ada) }
 
-    fields: [(Str, Str)] = [("label", "ci"), ("password", scenes.admin_password)]
-    expect submit(ada, "/services/billing/keys", fields).status() == 409
+    expect try_issue_key(ada).status() == 409
     expect scenes.table_rows(ada.get("/services/billing/keys")).size == 1_000
   })
 }

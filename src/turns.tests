@@ -30,7 +30,10 @@ fn expect_only_the_locked_to_wait(jam: Jam) {
     }
 
     fleets = names.map(name => {
-      (copy name, List.filled_by(jam.instances, _ => scenes.with_key(scenes.issue_key(ada, name))))
+      (
+        copy name,
+        List.filled_by(jam.instances, _ => scenes.with_key(scenes.issue_key(ada, service: name))),
+      )
     })
 
     _ = tasks.all(
@@ -104,7 +107,7 @@ test "the 257th service's stall doesn't hold up the 640th" {
     ada = admin()
     scenes.run_sql(["insert into service (name) select 's' || n from generate_series(1, 641) n"])
     names: [Str] = ["s257", "s640", "s641"]
-    clients = names.map(name => scenes.with_key(scenes.issue_key(ada, name)))
+    clients = names.map(name => scenes.with_key(scenes.issue_key(ada, service: name)))
     for i, name in names { expect offer(clients[i], 1, service: name).status() == 201 }
 
     _ = tasks.all(
@@ -144,7 +147,10 @@ test "undos that wait for one service's lock hold up nothing else, and one of th
 
     (_, statuses, _) = tasks.all(
       () => freeze(["store"], 12s),
-      () => after(500ms, () => tasks.map_index(20, _ => scenes.undo(ada, 2, "store").status())),
+      () => after(
+        500ms,
+        () => tasks.map_index(20, _ => scenes.undo(ada, 2, service: "store").status()),
+      ),
       () => after(2500ms, () => expect_the_rest_at_once(ada, search)),
     )
 
@@ -169,12 +175,11 @@ fn add_stuck(ada: TestClient, name: Str) -> Stuck {
 type Update = reset | undo | lift | revocation
 
 fn Update.send(self, engineer: TestClient, password: Str, stuck: Stuck) -> Reply {
-  path = "/services/{stuck.name}"
   match self {
     :reset => blank_form(last_entry: 2, service: stuck.name).filled_in(9).send(engineer)
-    :undo => scenes.undo(engineer, 2, stuck.name)
+    :undo => scenes.undo(engineer, 2, service: stuck.name)
     :lift => scenes.lift(engineer, stuck.key, 2, password, stuck.name)
-    :revocation => scenes.submit(engineer, "{path}/keys/{stuck.key.id}/revoke", [])
+    :revocation => scenes.try_revoke(engineer, stuck.key.id, stuck.name)
   }
 }
 
@@ -199,9 +204,8 @@ type Follower = registration | new_key | revocation_for_search | reset_of_anothe
 fn Follower.send(self, bob: TestClient, i: Int) -> Reply {
   match self {
     :registration => scenes.register(bob, "new-{i}")
-    :new_key =>
-      scenes.submit(bob, "/services/search/keys", [("label", "ci"), ("password", bobs_password)])
-    :revocation_for_search => scenes.submit(bob, "/services/search/keys/{i}/revoke", [])
+    :new_key => scenes.try_issue_key(bob, "ci", bobs_password, "search")
+    :revocation_for_search => scenes.try_revoke(bob, "{i}", "search")
     :reset_of_another_service =>
       blank_form(last_entry: 0, service: "spare-{i}").filled_in(1).send(bob)
     :sign_in => scenes.try_sign_in("bob", bobs_password)
@@ -321,8 +325,8 @@ test "a flood of announcements keeps out neither a reset nor a revocation" {
       () => freeze(["billing"], 5s),
       () => after(500ms, () => tasks.map_index(100, i => offer(busy.client, i + 2).status())),
       () => after(1s, () => {
-        scenes.revoke(ada.with_timeout(1s), idle)
-        if is_reset { expect opened.send(ada).status() == 303 } else { scenes.revoke(ada, busy) }
+        scenes.revoke(ada.with_timeout(1s), idle.id)
+        if is_reset { expect opened.send(ada).status() == 303 } else { scenes.revoke(ada, busy.id) }
       }),
     )
 

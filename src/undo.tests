@@ -2,8 +2,8 @@ import keys { KeyChecks }
 import tasks
 import server/scenarios { Reply, TestClient, anonymous }
 import ./scenes {
-  TestKey, add_key, add_service, admin, alert_on, fence_on, offer, open_form, reset,
-  stored_versions, table_rows, undo, undo_with_password, with_server,
+  TestKey, add_key, add_service, admin, admin_password, alert_on, fence_on, offer, open_form, reset,
+  stored_versions, table_rows, undo, with_server,
 }
 
 with scenarios, Keys, KeyChecks = scenes.test_keys()
@@ -69,14 +69,16 @@ test "an undo is refused, and says why, unless its entry is the last and is a re
     expect buttons(ada.get("/services/search")) == ["2"]
     expect offer(search, 2, [], service: "search").status() == 201
 
-    expect conflict_in(undo(ada, 2, "search"))
+    expect conflict_in(undo(ada, 2, service: "search"))
       == "Entry 2 is no longer the last, so it can't be undone."
-    expect conflict_in(undo(ada, 3, "search")) == "Entry 3 isn't a reset, so it can't be undone."
+    expect conflict_in(undo(ada, 3, service: "search"))
+      == "Entry 3 isn't a reset, so it can't be undone."
     for number in [4, 9, 0, -1, Int.min_value(), Int.max_value()] {
-      expect conflict_in(undo(ada, number, "search")) == "This service has no entry {number}."
+      expect conflict_in(undo(ada, number, service: "search"))
+        == "This service has no entry {number}."
     }
 
-    expect undo(ada, 2, "nothing").status() == 404
+    expect undo(ada, 2, service: "nothing").status() == 404
     expect scenes.submit(ada, "/services/search/undo", []).status() == 400
     expect stored_versions() == [50, 1, 2] and look_up(search, "search") == "2 []"
   })
@@ -86,10 +88,10 @@ test "a service's first entry can't be undone" {
   with_server(() => {
     ada = admin()
     mail = add_service(ada, "mail")
-    expect conflict_in(undo(ada, 1, "mail")) == "This service has no entry 1."
+    expect conflict_in(undo(ada, 1, service: "mail")) == "This service has no entry 1."
     reset(ada, 7, service: "mail")
     expect buttons(ada.get("/services/mail")).is_empty()
-    expect conflict_in(undo(ada, 1, "mail"))
+    expect conflict_in(undo(ada, 1, service: "mail"))
       == "Entry 1 is the first, so there's nothing to go back to."
     expect stored_versions() == [7] and look_up(mail, "mail") == `7 ["new:1"]`
   })
@@ -101,8 +103,10 @@ test "any engineer can undo a reset, and an undo can be undone" {
     (cache, bob) = (add_service(ada, "cache"), scenes.add_bob(ada))
     expect offer(cache, 4_294_967_295, [], service: "cache").status() == 201
     reset(ada, 5, service: "cache")
-    expect buttons(bob.get("/services/cache")) == ["2"] and undo(bob, 2, "cache").status() == 303
-    expect buttons(ada.get("/services/cache")) == ["3"] and undo(ada, 3, "cache").status() == 303
+    expect buttons(bob.get("/services/cache")) == ["2"]
+      and undo(bob, 2, service: "cache").status() == 303
+    expect buttons(ada.get("/services/cache")) == ["3"]
+      and undo(ada, 3, service: "cache").status() == 303
     expect entries(ada, "cache")[2..] == [
       "3 | 4294967295 | None | Reset by bob: Undo of entry 2",
       "4 | 5 | new:1 | Reset by ada: Undo of entry 3",
@@ -132,7 +136,7 @@ test "an undo leaves an earlier reset's fence, even if the undone one names that
     second = open_form(ada, "queue").filled_in(20, "q:2")
     expect (if names_it_again { second.fencing([key]) } else { second }).send(ada).status() == 303
 
-    expect undo(ada, 3, "queue").status() == 303
+    expect undo(ada, 3, service: "queue").status() == 303
     expect entries(ada, "queue")[3..] == ["4 | 1 | q:1 | Reset by ada: Undo of entry 3"]
     expect fence_on(ada, key, "queue") == "Fenced by entry 2"
     refused = offer(key.client, 11, service: "queue")
@@ -146,16 +150,15 @@ test "only an engineer can undo, and of ten undos at once only one is accepted" 
     store = add_service(ada, "store")
     expect offer(store, 30, [], service: "store").status() == 201
     reset(ada, 3, service: "store")
-    for stranger in [anonymous(), store] { expect undo(stranger, 2, "store").status() == 401 }
+    for stranger in [anonymous(), store] {
+      expect undo(stranger, 2, service: "store").status() == 401
+    }
 
     var browser = anonymous().with_cookies()
-    _ = browser.post("/sign-in", scenes.form([
-      ("name", "ada"),
-      ("password", scenes.admin_password),
-    ]))
+    _ = browser.post("/sign-in", scenes.form([("name", "ada"), ("password", admin_password)]))
     expect browser.post_cross_site("/services/store/undo", "entry=2").status() == 403
 
-    statuses = tasks.map_index(10, _ => undo(ada, 2, "store").status())
+    statuses = tasks.map_index(10, _ => undo(ada, 2, service: "store").status())
     expect statuses.sorted() == [303] + List.filled(9, 409)
     expect stored_versions() == [30, 3, 30] and look_up(store, "store") == "30 []"
   })
@@ -193,17 +196,15 @@ test "an undo lifts the reset's fences, but only with the engineer's own passwor
     refused = undo(bob, 2)
     expect refused.status() == 400
     expect alert_on(refused) == "Undoing entry 2 lifts a fence, so it takes your password."
-    for password in ["", scenes.admin_password] {
-      expect undo_with_password(bob, 2, password).status() == 403
-    }
+    for password in ["", admin_password] { expect undo(bob, 2, password).status() == 403 }
 
     expect stored_versions() == [90_000, 1]
     expect scene.fences() == ["Fenced by entry 2", "Fenced by entry 2"]
 
-    expect undo_with_password(bob, 2, scenes.bobs_password).status() == 303
+    expect undo(bob, 2, scenes.bobs_password).status() == 303
     expect scene.fences() == ["None", "None"] and scenes.refusals(ada) == refusals
     expect scenes.origins(ada) == origins + ["Reset by bob: Undo of entry 2"]
-    expect undo(bob, 2).status() == 409 and undo_with_password(ada, 2).status() == 409
+    expect undo(bob, 2).status() == 409 and undo(ada, 2, admin_password).status() == 409
 
     // Undoing the undo fences nothing.
     expect not asks_for_password(ada) and undo(ada, 3).status() == 303
@@ -226,7 +227,7 @@ test "an undo lifts no fence but the undone entry's, of this service or another"
     expect scenes.lift(ada, second, 2).status() == 303
     reset(ada, 2, fencing: [first, second])
     expect ada.get("/services/billing").contains("to lift 1 fence ")
-    expect undo_with_password(ada, 3).status() == 303
+    expect undo(ada, 3, admin_password).status() == 303
     expect scene.fences() == ["Fenced by entry 2", "None"]
     expect fence_on(ada, other, "search") == "Fenced by entry 3"
   })
@@ -237,7 +238,7 @@ test "an undo takes no password once the reset's keys have been unfenced or revo
     Mistake { ada, first, second } = set_up()
     expect scenes.lift(ada, first, 2).status() == 303
     expect asks_for_password(ada) and undo(ada, 2).status() == 400
-    scenes.revoke(ada, second)
+    scenes.revoke(ada, second.id)
     expect not asks_for_password(ada) and undo(ada, 2).status() == 303
     expect offer(second.client, 90_001).status() == 401
     expect offer(first.client, 90_001).status() == 201
@@ -248,7 +249,7 @@ test "an undo that comes too late lifts nothing" {
   with_server(() => {
     scene = set_up()
     expect offer(add_key(scene.ada, "new").client, 2).status() == 201
-    expect undo(scene.ada, 2).status() == 409 and undo_with_password(scene.ada, 2).status() == 409
+    expect undo(scene.ada, 2).status() == 409 and undo(scene.ada, 2, admin_password).status() == 409
     expect scene.fences() == ["Fenced by entry 2", "Fenced by entry 2"]
   })
 }
@@ -256,7 +257,7 @@ test "an undo that comes too late lifts nothing" {
 test "of ten undos at once that have the password, only one is accepted" {
   with_server(() => {
     scene = set_up()
-    statuses = tasks.map_index(10, _ => undo_with_password(scene.ada, 2).status())
+    statuses = tasks.map_index(10, _ => undo(scene.ada, 2, admin_password).status())
     expect statuses.sorted() == [303] + List.filled(9, 409)
     expect stored_versions() == [90_000, 1, 90_000] and scene.fences() == ["None", "None"]
   })
@@ -265,7 +266,8 @@ test "of ten undos at once that have the password, only one is accepted" {
 test "a repeat under an Idempotency-Key gets 409, and undoes nothing more" {
   with_server(() => {
     ada = set_up().ada.with_header("idempotency-key", "a")
-    expect undo_with_password(ada, 2).status() == 303 and undo_with_password(ada, 2).status() == 409
+    expect undo(ada, 2, admin_password).status() == 303
+      and undo(ada, 2, admin_password).status() == 409
     expect stored_versions() == [90_000, 1, 90_000]
   })
 }
@@ -289,11 +291,11 @@ test "undoing an undo comes with a warning of each key that won't be fenced, unt
   with_server(() => {
     Mistake { ada, first, second } = set_up()
     _ = add_key(ada, "never fenced")
-    expect warned_of(ada).is_empty() and undo_with_password(ada, 2).status() == 303
+    expect warned_of(ada).is_empty() and undo(ada, 2, admin_password).status() == 303
     expect warned_of(ada) == [first.name(), second.name()]
-    scenes.revoke(ada, first)
+    scenes.revoke(ada, first.id)
     expect warned_of(ada) == [second.name()]
-    scenes.revoke(ada, second)
+    scenes.revoke(ada, second.id)
     expect warned_of(ada).is_empty() and undo(ada, 3).status() == 303
     expect stored_versions() == [90_000, 1, 90_000, 1]
   })
@@ -333,7 +335,7 @@ test "in any order, an undo never overrides an announcement or a reset that came
     (status, rivals_status) = simulate(
       only: [],
       () => tasks.all(
-        () => undo_with_password(ada, 2).status(),
+        () => undo(ada, 2, admin_password).status(),
         () => (if rival_is_reset { opened.send(ada) } else { offer(rebuilt.client, 2) }).status(),
       ),
     )
@@ -374,7 +376,7 @@ test "whatever fails, an undo's entry and the lifting of its fences are saved to
   set_time_limit(5m)
   with_server(() => {
     Mistake { ada, first, second } = set_up()
-    reply = simulate(() => undo_with_password(ada, 2))
+    reply = simulate(() => undo(ada, 2, admin_password))
 
     // These wait for the history's lock, so the undo is over by then.
     codes = [first, second].map(key => offer(key.client, 90_000).text_at("code"))
