@@ -89,6 +89,17 @@ test "a session ends as soon as it has been idle for twelve hours" {
   })
 }
 
+test "an engineer's 21st session ends their first, whatever the case of the name" {
+  with_server(() => {
+    expect scenes.try_join(scenes.invite(admin(), "bob")).status() == 303
+    sessions = (List.filled<Str>(20, "BOB") + ["bob"]).map(name => {
+      as_user("bob").with_login(try_sign_in(name, scenes.bobs_password))
+    })
+
+    expect sessions.map(session => session.get("/").status()) == [401] + List.filled(20, 200)
+  })
+}
+
 const next_password: Str = "a better password"
 
 fn send_change(client: TestClient, from: Str, to: Str) -> Reply {

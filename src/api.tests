@@ -121,6 +121,22 @@ test "a repeat of an accepted announcement gets the first answer for a day" {
   })
 }
 
+test "a repeat of an accepted announcement gets 201 even after a reset, and saves nothing" {
+  with_server(() => {
+    ada = admin()
+    billing = add_service(ada, "billing")
+    retrying = billing.with_header("idempotency-key", "v10")
+    expect offer(retrying, 10).status() == 201
+    reused = offer(retrying, 11)
+    expect reused.status() == 409 and reused.text_at("code") == "key_reused"
+
+    scenes.reset(ada, 1)
+    expect offer(retrying, 10).status() == 201
+    expect billing.get("/api/services/billing").int_at("version") == 1
+    expect stored_versions() == [10, 1] and scenes.refusals(ada).is_empty()
+  })
+}
+
 test "a repeat of a refused announcement gets the first answer for ten minutes, uncounted" {
   with_server(() => {
     ada = admin()

@@ -200,6 +200,20 @@ test "fencing doesn't excuse repeating the current version, or a last entry that
   })
 }
 
+test "a form whose ticked key has since been fenced comes back without its box, and can be sent again" {
+  with_server(() => {
+    Rebuild { ada, leftover, .. } = set_up()
+    opened = open_form(ada).filled_in(1).fencing([leftover])
+    reset(ada, 5, fencing: [leftover])
+
+    refused = opened.send(ada)
+    expect refused.status() == 409 and refused.body.count("The history has changed") == 1
+    expect key_choices(refused)[0] == "{leftover.name()} is already fenced, by entry 2"
+    expect form_on(refused).send(ada).status() == 303
+    expect stored_versions() == [90_000, 5, 1] and fence_on(ada, leftover) == "Fenced by entry 2"
+  })
+}
+
 // The leftover announces `count` versions, four at a time, and the reset is sent as it gets to
 // the one at `reset_at`.
 fn race_a_leftover(scene: Rebuild, count: Int, reset_at: Int) {

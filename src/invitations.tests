@@ -89,6 +89,28 @@ test "in any order, only one of two invitations for a new name gets a code, and 
   })
 }
 
+test "a name has up to 64 bytes, and a password up to 4,096" {
+  with_server(() => {
+    ada = admin()
+    name = "a".repeat(64)
+    code = invite(ada, name)
+    expect try_invite(ada, "{name}a").status() == 400
+
+    password = "kq7#vzxw".repeat(512)
+    expect try_join(code, "{password}a").status() == 400
+    expect try_join(code, password).status() == 303 and try_sign_in(name, password).status() == 303
+  })
+}
+
+test "removing an admin doesn't end the invitations that they gave out" {
+  with_server(() => {
+    (ada, grace) = (admin(), scenes.add_admin("grace"))
+    code = code_in(try_invite(grace, "sam", scenes.password_of("grace")))
+    expect scenes.try_remove(ada, "grace", scenes.admin_password).status() == 303
+    expect try_join(code).status() == 303
+  })
+}
+
 test "a refused invitation or code is explained in words" {
   with_server(() => {
     ada = admin()

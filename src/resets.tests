@@ -217,6 +217,25 @@ test "a refused form excuses a ticked key's entries only while that key is live"
   })
 }
 
+test "a last entry that the history never had refuses a reset, but a typo's form doesn't warn of it" {
+  last_entry = each(9, -1, Int.max_value(), Int.min_value())
+  with_server(() => {
+    ada = admin()
+    _ = scenes.register(ada, "billing")
+    key = scenes.add_key(ada, "old")
+    expect offer(key.client, 10).status() == 201
+
+    // Entry 1 comes after a negative last entry, so its key is ticked to excuse it.
+    forged = blank_form(last_entry).fencing(if last_entry < 0 { [key] } else { [] })
+    refused = forged.filled_in(1).send(ada)
+    expect refused.status() == 409 and refused.body.count("The history has changed") == 1
+
+    mistyped = forged.filled_in(1, "a :1").send(ada)
+    expect mistyped.status() == 400 and not mistyped.contains("history has changed")
+    expect form_on(refused).last_entry == "1" and form_on(mistyped).last_entry == "1"
+  })
+}
+
 // What may happen while a form is open. Nothing is fenced, so every announcement is accepted.
 type Event = announcement(Label) | reset | entry_of_unrecorded_key | revocation(Label)
 type Label = first | second

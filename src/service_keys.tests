@@ -31,6 +31,15 @@ test "issuing a key takes the engineer's password and a registered service" {
   })
 }
 
+test "a label has up to 200 characters" {
+  with_server(() => {
+    ada = admin()
+    _ = register(ada, "billing")
+    expect try_issue_key(ada, "é".repeat(200)).status() == 200
+    expect try_issue_key(ada, "é".repeat(201)).status() == 400
+  })
+}
+
 test "revoking a key stops that key alone" {
   with_server(() => {
     ada = admin()

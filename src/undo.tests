@@ -311,6 +311,42 @@ test "the Undo button only warns of a key once its fence has been lifted" {
   })
 }
 
+test "the Undo button doesn't warn if the entry that it brings back is itself an undo" {
+  with_server(() => {
+    ada = admin()
+    _ = scenes.register(ada, "billing")
+    key = add_key(ada, "old")
+    expect offer(key.client, 90_000).status() == 201
+    reset(ada, 1, fencing: [key])
+    expect undo(ada, 2, admin_password).status() == 303
+    for entry in [3, 4] { expect undo(ada, entry).status() == 303 }
+
+    expect buttons(ada.get("/services/billing")) == ["5"]
+    expect warned_of(ada).is_empty() and not asks_for_password(ada)
+    expect undo(ada, 5).status() == 303
+    expect look_up(key.client, "billing") == `1 ["new:1"]` and fence_on(ada, key) == "None"
+  })
+}
+
+test "the Undo button doesn't warn of a key whose fence the undo is about to lift" {
+  with_server(() => {
+    ada = admin()
+    _ = scenes.register(ada, "billing")
+    key = add_key(ada, "old")
+    expect offer(key.client, 10).status() == 201
+    reset(ada, 1, fencing: [key])
+    expect scenes.lift(ada, key, 2).status() == 303
+    reset(ada, 20, fencing: [key])
+    expect buttons(ada.get("/services/billing")) == ["3"]
+    expect warned_of(ada).is_empty() and asks_for_password(ada)
+
+    // The password is checked before the entry is.
+    expect undo(ada, 9, "a guess").status() == 403 and undo(ada, 9, admin_password).status() == 409
+    expect undo(ada, 3, admin_password).status() == 303
+    expect look_up(key.client, "billing") == `1 ["new:1"]` and fence_on(ada, key) == "None"
+  })
+}
+
 test "markup in a label stays text in the Undo button's warning" {
   with_server(() => {
     ada = admin()
