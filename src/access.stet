@@ -162,38 +162,6 @@ pub fn keys_named_by(edit tx: Tx, engineer: Engineer, service: Service, number: 
     """)).value
 }
 
-// Counts the entries that these keys have announced since the one numbered `after`.
-pub fn count_entries_by(
-  edit tx: Tx,
-  engineer: Engineer,
-  service: Service,
-  keys: [Key],
-  after: Int,
-) -> Size {
-  row.required(tx.one<Size>("""
-    select count(*) from {history_of(engineer, service)}
-    where number > {after} and key_id = any({keys.map(key => key.id)})
-    """))
-}
-
-// Returns whether an entry after the one numbered `after`, and up to `last`, is by none of these
-// keys.
-pub fn has_entry_by_others(
-  edit tx: Tx,
-  engineer: Engineer,
-  service: Service,
-  key_ids: [Text],
-  after: Int,
-  last: Int,
-) -> Bool {
-  tx.one<Int>("""
-    select number from {history_of(engineer, service)}
-    where number > {after} and number <= {last} and (key_id is null or key_id <> all({key_ids}))
-    limit 1
-    """)
-    is not none
-}
-
 pub fn current_versions(_: Engineer) -> sql.Rows<CurrentVersions> {
   CurrentVersions.rows().read_only()
 }

@@ -120,24 +120,29 @@ fn reason_to_refuse(current: Version, offered: Version) -> Reason? {
 pub type Justification = Text
   where not it.is_blank() and it.char_count() <= 1_000, "must have 1 to 1000 characters"
 
-// `last_entry` is the number of the last entry that the engineer saw, or 0 if there was none.
-// `excused_entries` is how many of those after it were announced by `keys_to_fence`.
+// The entries that an engineer hasn't seen. They come `after` the last one on their form, which is
+// 0 if it had none, and go `up_to` the history's last. An entry is excused if it was announced by a
+// key that their reset fences, or a leftover could block its own fencing.
+pub data Unseen { after: Int, up_to: Int, are_all_excused: Bool }
+
 pub data Reset {
-  last_entry: Int,
+  unseen: Unseen,
   content: Announcement,
   engineer_name: Text,
   reason: Justification,
   keys_to_fence: List<Key>,
-  excused_entries: Size,
 }
 
 // Adds the reset to the history, whether or not its version is newer, and fences its keys.
 pub fn Tail.reset(edit self, reset: Reset) {
-  claim succeeds == match old @current {
-    some(current) => reset.last_entry + reset.excused_entries == current.number
-      and reset.content.version != current.version
-    none => reset.last_entry + reset.excused_entries == 0
-  }
+  claim succeeds
+    == (reset.unseen.are_all_excused
+      and 0 <= reset.unseen.after <= reset.unseen.up_to
+      and match old @current {
+        some(current) =>
+          reset.unseen.up_to == current.number and reset.content.version != current.version
+        none => reset.unseen.up_to == 0
+      })
 
   claim if succeeds {
     @added is some(entry)
@@ -162,9 +167,10 @@ pub fn Tail.reset(edit self, reset: Reset) {
 
   claim if fails { identical(self, old self) }
 
-  // Otherwise a form that was left open, or sent twice, could undo later announcements. Those by
-  // the keys that it fences are excused, or a leftover could block its own fencing.
-  if reset.last_entry != @last_number() - reset.excused_entries { fail history_changed() }
+  // Otherwise a form that was left open, or sent twice, could undo later announcements.
+  Unseen { after, up_to, are_all_excused } = reset.unseen
+  fits_this_history = 0 <= after <= up_to and up_to == @last_number()
+  if not (are_all_excused and fits_this_history) { fail history_changed() }
 
   if @current?.version == reset.content.version {
     fail error.conflict("That's already the current version. Choose another.")
@@ -184,7 +190,10 @@ pub fn Tail.reset(edit self, reset: Reset) {
 }
 
 pub fn history_changed() -> error.Error {
-  error.conflict("The history has changed since you opened the form. Check it, and try again.")
+  error.conflict(
+    "The history has changed since you opened the form. Check it, and try again.",
+    code: "history_changed",
+  )
 }
 
 pub spec fn names(keys: [Key], id: Str) -> Bool {
@@ -215,7 +224,8 @@ pub fn undo_of(number: Int, newest: [PastEntry], engineer_name: Str) -> Reset {
 
   // It fences nothing, and excuses no entry after the undone one, so `Tail.reset` overrides none.
   claim if succeeds {
-    result.last_entry == number and result.excused_entries == 0 and result.keys_to_fence.is_empty()
+    result.unseen == Unseen { after: number, up_to: number, are_all_excused: true }
+      and result.keys_to_fence.is_empty()
   }
 
   undone = newest.first() else fail no_such_entry(number)
@@ -232,12 +242,11 @@ pub fn undo_of(number: Int, newest: [PastEntry], engineer_name: Str) -> Reset {
     else fail error.conflict("Entry {number} is the first, so there's nothing to go back to.")
 
   Reset {
-    last_entry: number,
+    unseen: Unseen { after: number, up_to: number, are_all_excused: true },
     content: Announcement { version: earlier.version, endpoints: earlier.endpoints.value },
     engineer_name,
     reason: "Undo of entry {number}",
     keys_to_fence: [],
-    excused_entries: 0,
   }
 }
 
@@ -272,7 +281,7 @@ fn Tail.fence_on(self, key_id: Str) -> Fence? {
   @fences.get(key_id) else panic("an update's keys are loaded with its tail")
 }
 
-fn Tail.last_number(self) -> Int { @current?.number else 0 }
+pub fn Tail.last_number(self) -> Int { @current?.number else 0 }
 
 fn Tail.next_entry(self, content: Announcement) -> Entry {
   endpoints = json.AsText<List<Text>>(content.endpoints)

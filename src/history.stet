@@ -76,11 +76,11 @@ fn record_refusal(edit tx: Tx, announcer: Announcer, offered: Announcement, refu
 }
 
 // Stops the history from changing until the transaction ends, for a caller who has to read it
-// first.
-pub fn lock(edit tx: Tx, _: Engineer, service: Service) {
+// first. Returns the number of its last entry, or 0 if it has none.
+pub fn lock(edit tx: Tx, _: Engineer, service: Service) -> Int {
   claim if succeeds { update_tail(_, service, _, _) returned _ }
 
-  update_tail(edit tx, service, [], _ => ())
+  update_tail(edit tx, service, [], tail => tail.last_number())
 }
 
 pub fn reset(edit tx: Tx, _: Engineer, service: Service, wanted: Reset) {

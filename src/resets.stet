@@ -4,8 +4,8 @@ import markup
 import server/db { Tx }
 import server/http { Request, Response }
 import server/verbs { Verbs }
-import ./access { Engineer, LatestEntry, LiveKey }
-import ./arbiter { Announcement, Endpoint, Endpoints, Justification, Key, Reset }
+import ./access { Engineer, LatestEntry, LiveKey, Service }
+import ./arbiter { Announcement, Endpoint, Endpoints, Justification, Key, Reset, Unseen }
 import ./history
 import ./layout
 import ./serial { Version }
@@ -49,16 +49,11 @@ fn form_page(edit tx: Tx, engineer: Engineer, name: Str, refused: Refused?) -> R
   var problems = List<Text>()
   if refused is some(Refused { form, problem }) {
     problems.push(problem.public_message())
-    excused = keys.map(live => live.key.id).filter(id => ticked.has(id))
-    if access.has_entry_by_others(
-      edit tx,
-      engineer,
-      service,
-      excused,
-      form.last_entry,
-      last_entry,
-    ) {
-      problems.push_unique(arbiter.history_changed().public_message())
+    excused = ticked_among(keys, form.fence)
+    unseen = find_unseen(edit tx, engineer, service, excused, form.last_entry, last_entry)
+    warning = arbiter.history_changed()
+    if not unseen.are_all_excused and problem.client_code() != warning.client_code() {
+      problems.push(warning.public_message())
     }
   }
 
@@ -138,7 +133,7 @@ fn submit_form(engineer: Engineer, edit tx: Tx, name: Str, form: ResetForm) -> R
 fn force_reset(engineer: Engineer, edit tx: Tx, name: Str, form: ResetForm) {
   // The reset is the one on the form, for the service in the path, under the caller's own name.
   claim before history.reset(_, _, service, wanted) {
-    wanted.last_entry == form.last_entry
+    wanted.unseen.after == form.last_entry
       and (last parse_version(form.version) returned version and wanted.content.version == version)
       and form.reason == some(wanted.reason)
       and (last parse_endpoints(form.endpoints) returned listed
@@ -152,14 +147,11 @@ fn force_reset(engineer: Engineer, edit tx: Tx, name: Str, form: ResetForm) {
     (last access.live_keys(_, _, service) returned keys
         and last pick_keys(keys, form.fence) returned ticked
         and wanted.keys_to_fence == ticked)
-      and (last access.count_entries_by(
-        _, _, service, wanted.keys_to_fence, form.last_entry,
-      ) returned count and wanted.excused_entries == count)
+      and (last find_unseen(_, _, service, wanted.keys_to_fence, form.last_entry, _) returned unseen
+        and wanted.unseen == unseen)
   }
 
-  claim before access.count_entries_by(_, _, service, _, _) {
-    history.lock(_, _, service) returned _
-  }
+  claim before find_unseen(_, _, service, _, _, _) { history.lock(_, _, service) returned _ }
 
   claim if succeeds { history.reset returned _ }
 
@@ -172,13 +164,35 @@ fn force_reset(engineer: Engineer, edit tx: Tx, name: Str, form: ResetForm) {
   engineer_name = access.name_of(edit tx, engineer)
   service = access.find_service(edit tx, engineer, name)
 
-  // Without the lock, a leftover could add an entry after they've been counted.
-  history.lock(edit tx, engineer, service)
+  // Without the lock, a leftover could add an entry after they've been looked through.
+  last_entry = history.lock(edit tx, engineer, service)
   keys_to_fence = pick_keys(access.live_keys(edit tx, engineer, service), form.fence)
-  last_entry = form.last_entry
-  excused_entries = access.count_entries_by(edit tx, engineer, service, keys_to_fence, last_entry)
-  reset = Reset { last_entry, content, engineer_name, reason, keys_to_fence, excused_entries }
+  unseen = find_unseen(edit tx, engineer, service, keys_to_fence, form.last_entry, last_entry)
+  reset = Reset { unseen, content, engineer_name, reason, keys_to_fence }
   history.reset(edit tx, engineer, service, reset)
+}
+
+// This decides both whether a reset is refused because the history has changed, and whether a form
+// that's refused for something else warns of that. They only differ if the form names a last entry
+// that the history never had. `Tail.reset` refuses that too, but it's no new entry to warn of.
+fn find_unseen(
+  edit tx: Tx,
+  engineer: Engineer,
+  service: Service,
+  excused: [Key],
+  after: Int,
+  up_to: Int,
+) -> Unseen {
+  claim if succeeds { result.after == after and result.up_to == up_to }
+
+  first_by_others = tx.one<Int>("""
+    select number from {access.history_of(engineer, service)}
+    where number > {after} and number <= {up_to}
+      and (key_id is null or key_id <> all({excused.map(key => key.id)}))
+    order by number limit 1
+    """)
+
+  Unseen { after, up_to, are_all_excused: first_by_others is none }
 }
 
 fn pick_keys(keys: [LiveKey], ids: [Text]) -> List<Key> {
@@ -192,14 +206,18 @@ fn pick_keys(keys: [LiveKey], ids: [Text]) -> List<Key> {
     }
   }
 
-  ticked = Set.of(ids)
   live_ids = Set.of(keys.map(live => live.key.id))
-  if not live_ids.has_all(ticked) {
+  if not live_ids.has_all(Set.of(ids)) {
     fail error.conflict(
       "A key that you ticked isn't a live key of this service. Check the list, and try again."
     )
   }
 
+  ticked_among(keys, ids)
+}
+
+fn ticked_among(keys: [LiveKey], ids: [Text]) -> List<Key> {
+  ticked = Set.of(ids)
   keys.map(live => live.key).filter(key => ticked.has(key.id))
 }
 

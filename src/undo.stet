@@ -123,7 +123,7 @@ fn undo_entry(engineer: Engineer, edit tx: Tx, name: Str, entry_number: Int, may
 
   engineer_name = access.name_of(edit tx, engineer)
   service = access.find_service(edit tx, engineer, name)
-  history.lock(edit tx, engineer, service)
+  _ = history.lock(edit tx, engineer, service)
   newest = access.last_two_entries(edit tx, engineer, service)
   history.reset(edit tx, engineer, service, arbiter.undo_of(entry_number, newest, engineer_name))
 
