@@ -28,35 +28,64 @@ data ResetForm {
 
 ResetForm is http.Form { null_is_none = false }
 
-data Refused { form: ResetForm, problem: error.Error }
+// ## Showing the form
+
+// What the form shows of its service.
+data OnRecord { latest: LatestEntry?, keys: List<LiveKey> }
+
+fn OnRecord.last_entry(self) -> Int { @latest?.number else 0 }
+
+fn load_record(edit tx: Tx, engineer: Engineer, service: Service) -> OnRecord {
+  OnRecord {
+    latest: access.latest_entry(edit tx, service),
+    keys: access.live_keys(edit tx, engineer, service),
+  }
+}
 
 fn show_form(engineer: Engineer, name: Str) -> Response {
-  db.snapshot(tx => form_page(edit tx, engineer, name, refused: none))
+  db.snapshot(tx => {
+    record = load_record(edit tx, engineer, access.find_service(edit tx, engineer, name))
+    form_page(name, record, typed: none, problems: [], status: 200)
+  })
 }
 
 // A refused form has what was typed, but is otherwise as if it had just been opened.
-fn form_page(edit tx: Tx, engineer: Engineer, name: Str, refused: Refused?) -> Response {
+fn show_refused_form(
+  edit tx: Tx,
+  engineer: Engineer,
+  name: Str,
+  form: ResetForm,
+  problem: error.Error,
+) -> Response {
   service = access.find_service(edit tx, engineer, name)
-  latest = access.latest_entry(edit tx, service)
-  keys = access.live_keys(edit tx, engineer, service)
-  on_record = latest?.endpoints.value else []
-  typed = refused?.form
-  endpoints = typed?.endpoints else on_record.join("\n")
-  ticked = Set.of(typed?.fence else [])
-  last_entry = latest?.number else 0
+  record = load_record(edit tx, engineer, service)
+  excused = ticked_among(record.keys, form.fence)
+  unseen = find_unseen(edit tx, engineer, service, excused, form.last_entry, record.last_entry())
+  form_page(name, record, form, problems_to_show(problem, unseen), problem.status)
+}
 
-  // Sending this form will override every entry up to `last_entry`, whatever it was refused for.
-  var problems = List<Text>()
-  if refused is some(Refused { form, problem }) {
-    problems.push(problem.public_message())
-    excused = ticked_among(keys, form.fence)
-    unseen = find_unseen(edit tx, engineer, service, excused, form.last_entry, last_entry)
-    warning = arbiter.history_changed()
-    if not unseen.are_all_excused and problem.client_code() != warning.client_code() {
-      problems.push(warning.public_message())
-    }
+// Sending the form again will override the unseen entries, so it warns of them whatever it was
+// refused for.
+fn problems_to_show(problem: error.Error, unseen: Unseen) -> List<Text> {
+  warning = arbiter.history_changed()
+  if unseen.are_all_excused or problem.client_code() == warning.client_code() {
+    return [problem.public_message()]
   }
 
+  [problem.public_message(), warning.public_message()]
+}
+
+fn form_page(
+  name: Str,
+  record: OnRecord,
+  typed: ResetForm?,
+  problems: [Text],
+  status: u16,
+) -> Response {
+  OnRecord { latest, keys } = record
+  on_record = latest?.endpoints.value else []
+  endpoints = typed?.endpoints else on_record.join("\n")
+  ticked = Set.of(typed?.fence else [])
   layout.service_page(
     name,
     "Force a reset",
@@ -66,7 +95,7 @@ fn form_page(edit tx: Tx, engineer: Engineer, name: Str, refused: Refused?) -> R
       <p>A reset replaces it even with a version that isn't newer.
       The service's next announcement has to be newer than the version that you give here.</p>
       <form method="post" action="/services/{name}/reset">
-        <input type="hidden" name="last_entry" value="{last_entry}">
+        <input type="hidden" name="last_entry" value="{record.last_entry()}">
         <label>Version <input name="version" value="{typed?.version else ""}" type="number" min="0" max="4294967295" required></label>
         <label>Endpoints, one on each line <textarea name="endpoints" rows="4">{endpoints}</textarea></label>
         <label>Reason <input name="reason" value="{typed?.reason else ""}" maxlength="1000" required></label>
@@ -78,7 +107,7 @@ fn form_page(edit tx: Tx, engineer: Engineer, name: Str, refused: Refused?) -> R
         <button>Reset</button>
       </form>
       """,
-    status: refused?.problem.status else 200,
+    status,
   )
 }
 
@@ -105,6 +134,8 @@ fn key_choice(live: LiveKey, latest: LatestEntry?, is_ticked: Bool) -> Html {
     """
 }
 
+// ## Carrying it out
+
 fn submit_in_turn(engineer: Engineer, request: Request, name: Str, form: ResetForm) -> Response {
   claim before submit_form(by, _, named, passed_on) {
     by.id == engineer.id and named == name and passed_on == form
@@ -124,7 +155,7 @@ fn submit_form(engineer: Engineer, edit tx: Tx, name: Str, form: ResetForm) -> R
 
   force_reset(engineer, edit tx, name, form) catch problem {
     if problem.status is not 400 | 409 { fail problem }
-    return form_page(edit tx, engineer, name, Refused { form, problem })
+    return show_refused_form(edit tx, engineer, name, form, problem)
   }
 
   http.redirect("/services/{name}")
