@@ -9,7 +9,7 @@ limits src/main.stet
   only src/access may use server/tables
 
   // Only history.stet writes a history, under its lock.
-  only src/history may use src/access.lock_history
+  only src/history may use src/access.history_to_update
 
   // Reading the library's table of keys needs this.
   only src/access may use db.unchecked

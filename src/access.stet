@@ -11,8 +11,10 @@ import server/members
 import server/members_sql
 import server/row
 import server/tables
-import ./arbiter { Key, PastEntry }
+import ./arbiter { Key }
 import ./serial { Version }
+
+part access_keys
 
 // ## Callers
 
@@ -94,7 +96,7 @@ pub fn find_service(edit tx: Tx, _: http.SignedIn<Text>, name: Str) -> Service {
     else fail error.new(404, "No service has that name.", code: "no_such_service")
 }
 
-// Only history.stet writes to these three, through `lock_history`.
+// Only history.stet writes to these three, through `history_to_update`.
 pub type History {}
 History is tables.Shared { name = "history" }
 
@@ -104,26 +106,22 @@ CurrentVersions is tables.Shared { name = "current_version" }
 pub type Fences {}
 Fences is tables.Shared { name = "fence" }
 
-// One service's rows of those tables.
-pub type LockedHistory {
+// One service's rows of those tables, and its own row, which is their lock.
+pub type HistoryRows {
   pub readonly service_id: Int,
+  pub readonly service: sql.Writable<Service, sql.Everyone>,
   pub readonly entries: sql.Writable<History, sql.Everyone>,
   pub readonly current: sql.Writable<CurrentVersions, sql.Everyone>,
   pub readonly fences: sql.Writable<Fences, sql.Everyone>,
 }
 
-// Waits for the service's lock, and holds it until the transaction ends. The lock is the service's
-// own row. server/db_group won't do, since it lets unrelated services share one.
-pub fn lock_history(edit tx: Tx, service: Service) -> LockedHistory {
-  tx.must_change("select from {Service.rows()} where id = {service.id} for no key update")
-
-  // A copy of an older release doesn't take that lock, but it takes this one to add an entry.
-  current = CurrentVersions.rows().where("service_id = {service.id}")
-  tx.execute("select from {current} for no key update")
-  LockedHistory {
+// Only `history.lock_history` may call this, so nothing gets these rows without their lock.
+pub fn history_to_update(service: Service) -> HistoryRows {
+  HistoryRows {
     service_id: service.id,
+    service: Service.rows().where("id = {service.id}"),
     entries: History.rows().where("service_id = {service.id}"),
-    current,
+    current: CurrentVersions.rows().where("service_id = {service.id}"),
     fences: Fences.rows().where("service_id = {service.id}"),
   }
 }
@@ -147,21 +145,6 @@ pub fn history_of(_: Engineer, service: Service) -> sql.Rows<History> {
   History.rows().where("service_id = {service.id}").read_only()
 }
 
-// Returns them newest first, or fewer if the history is shorter.
-pub fn last_two_entries(edit tx: Tx, engineer: Engineer, service: Service) -> List<PastEntry> {
-  tx.all<PastEntry>("""
-    select number, version, endpoints, reset_by is not null as is_reset
-    from {history_of(engineer, service)} order by number desc limit 2
-    """)
-}
-
-// Returns the keys that an entry names as fenced, whatever has become of them since.
-pub fn keys_named_by(edit tx: Tx, engineer: Engineer, service: Service, number: Int) -> List<Key> {
-  row.required(tx.one<json.AsText<List<Key>>>("""
-    select fenced_keys from {history_of(engineer, service)} where number = {number}
-    """)).value
-}
-
 pub fn current_versions(_: Engineer) -> sql.Rows<CurrentVersions> {
   CurrentVersions.rows().read_only()
 }
@@ -175,46 +158,4 @@ pub fn refusals_of(_: Engineer, service: Service) -> sql.Rows<Refusals> {
 
 pub fn own_refusals(announcer: Announcer) -> sql.Writable<Refusals, sql.Everyone> {
   Refusals.rows().restrict_to("service_id = {announcer.service.id}")
-}
-
-// A live key whose issuer has been removed.
-pub data LeftKey is Row {
-  id: Text,
-  service_name: Text,
-  label: Text,
-  issued_at: Moment,
-  last_used_at: Moment?,
-}
-
-type StoredKeys {}
-
-// api_keys_sql only lists keys a whole service at a time, and outside any transaction. So this
-// reads the library's table, and tests compare what it gives with the Keys pages. Every key there
-// is live, since ours don't expire and revoking one deletes it.
-fn stored_keys() -> sql.Rows<StoredKeys> {
-  db.unchecked(sql.any_read_only_table("st_key", "id, holder, maker, name, made, used", "true"))
-}
-
-// `fenced_by` is the number of the entry that fenced it.
-pub data LiveKey is Row { key: Key, fenced_by: Int? }
-
-// Returns the service's keys, oldest first.
-pub fn live_keys(edit tx: Tx, _: Engineer, service: Service) -> List<LiveKey> {
-  tx.all<LiveKey>("""
-    select st_key.id, st_key.name as label, fence.entry_number as fenced_by
-    from {stored_keys()}
-    left join {Fences.rows()} on fence.service_id = {service.id} and fence.key_id = st_key.id
-    where st_key.holder = 'tenant:device:' || {service.device_id()}
-    order by st_key.made, st_key.id
-    """)
-}
-
-// `maker` is an account's id, which a later engineer of the same name doesn't share.
-pub fn keys_left_behind(_: Admin) -> sql.Rows<LeftKey> {
-  """
-    select st_key.id, service.name as service_name, st_key.name as label,
-      st_key.made as issued_at, st_key.used as last_used_at
-    from {stored_keys()} join {Service.rows()} on st_key.holder = 'tenant:device:' || service.id
-    where not exists (select 1 from {members_sql.member_names()} member where member.id = st_key.maker)
-    """
 }

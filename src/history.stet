@@ -4,7 +4,7 @@ import json
 import sql
 import server/db { Tx }
 import server/row
-import ./access { Announcer, Engineer, LockedHistory, Service }
+import ./access { Announcer, Engineer, HistoryRows, Service }
 import ./arbiter { Announcement, Current, Entry, Fence, Refusal, Reset, Tail }
 import ./serial
 
@@ -120,7 +120,7 @@ fn update_tail<T: Owned>(
   key_ids: [Text],
   change: pure fn(edit Tail) -> T fails error.Error,
 ) -> T {
-  locked = access.lock_history(edit tx, service)
+  locked = lock_history(edit tx, service)
   loaded = load_tail(edit tx, locked, key_ids, added: none)
   var tail = copy loaded
   result = keep_rules(edit tail, change)
@@ -135,11 +135,22 @@ fn update_tail<T: Owned>(
   result
 }
 
+// Waits for the service's lock, and holds it until the transaction ends. The lock is the service's
+// own row. server/db_group won't do, since it lets unrelated services share one.
+fn lock_history(edit tx: Tx, service: Service) -> HistoryRows {
+  rows = access.history_to_update(service)
+  tx.must_change("select from {rows.service} for no key update")
+
+  // A copy of an older release doesn't take that lock, but it takes this one to add an entry.
+  tx.execute("select from {rows.current} for no key update")
+  rows
+}
+
 // The current version, beside one of the fences if there are any.
 data TailRow is sql.Row { current: Current, key_id: Text?, fenced_by: Int? }
 
 // `added` is the number of the entry that this transaction has added.
-fn load_tail(edit tx: Tx, locked: LockedHistory, key_ids: [Text], added: Int?) -> Tail {
+fn load_tail(edit tx: Tx, locked: HistoryRows, key_ids: [Text], added: Int?) -> Tail {
   rows = tx.all<TailRow>("""
     select number, version, key_id, entry_number as fenced_by
     from {locked.current} left join {locked.fences} on key_id = any({key_ids})
@@ -162,7 +173,7 @@ fn load_tail(edit tx: Tx, locked: LockedHistory, key_ids: [Text], added: Int?) -
 data StoredEntry is sql.Row { service_id: Int, entry: Entry }
 data StoredFence is sql.Row { service_id: Int, key_id: Text, fence: Fence }
 
-fn save_tail(edit tx: Tx, locked: LockedHistory, loaded: Tail, tail: Tail) {
+fn save_tail(edit tx: Tx, locked: HistoryRows, loaded: Tail, tail: Tail) {
   service_id = locked.service_id
   if tail.added is some(entry) {
     tx.insert(locked.entries, StoredEntry { service_id, entry })

@@ -71,7 +71,8 @@ claim never uses history.update_tail except [
   history.lift,
 ]
 
-claim never uses access.lock_history except [history.update_tail]
+claim never uses history.lock_history except [history.update_tail]
+claim never uses access.history_to_update except [history.lock_history]
 claim never uses arbiter.Tail.reset except [history.reset]
 claim never uses Db.write except [history.update_tail, history.record_refusal, services.add_service]
 

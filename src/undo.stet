@@ -1,13 +1,15 @@
 // Puts a service back as it was just before its last entry, which was a mistaken reset.
 import error
+import json
 import markup
 import server/account { Password }
 import server/db { Tx }
 import server/http { Request, Response }
 import server/members
+import server/row
 import server/verbs { Verbs }
 import ./access { Engineer, LiveKey, Service }
-import ./arbiter { Fence, Key }
+import ./arbiter { Fence, Key, PastEntry }
 import ./history
 import ./layout
 import ./turns
@@ -18,7 +20,7 @@ pub fn add_routes(edit router: http.Router<Text>) {
 
 pub fn button(edit tx: Tx, engineer: Engineer, service: Service, entry_number: Int) -> Html {
   keys = access.live_keys(edit tx, engineer, service)
-  once_fenced = access.keys_named_by(edit tx, engineer, service, entry_number - 1)
+  once_fenced = keys_named_by(edit tx, engineer, service, entry_number - 1)
   to_lift = fenced_by(keys, entry_number)
   confirmation: Html = if to_lift.is_empty() {
     ""
@@ -36,6 +38,13 @@ pub fn button(edit tx: Tx, engineer: Engineer, service: Service, entry_number: I
       <button>Undo</button>
     </form>
     """
+}
+
+// Returns the keys that an entry names as fenced, whatever has become of them since.
+fn keys_named_by(edit tx: Tx, engineer: Engineer, service: Service, number: Int) -> List<Key> {
+  row.required(tx.one<json.AsText<List<Key>>>("""
+    select fenced_keys from {access.history_of(engineer, service)} where number = {number}
+    """)).value
 }
 
 // An undo brings back an entry's version without its fences, so a leftover could take over again.
@@ -102,7 +111,7 @@ fn undo_entry(engineer: Engineer, edit tx: Tx, name: Str, entry_number: Int, may
   claim before history.reset(_, _, service, wanted) {
     (last access.find_service(_, _, name) returned named and service == named)
       and last access.name_of(_, engineer) returned own_name
-      and last access.last_two_entries(_, _, service) returned newest
+      and last last_two_entries(_, _, service) returned newest
       and last arbiter.undo_of(entry_number, newest, own_name) returned undoing
       and wanted == undoing
   }
@@ -124,7 +133,7 @@ fn undo_entry(engineer: Engineer, edit tx: Tx, name: Str, entry_number: Int, may
   engineer_name = access.name_of(edit tx, engineer)
   service = access.find_service(edit tx, engineer, name)
   _ = history.lock(edit tx, engineer, service)
-  newest = access.last_two_entries(edit tx, engineer, service)
+  newest = last_two_entries(edit tx, engineer, service)
   history.reset(edit tx, engineer, service, arbiter.undo_of(entry_number, newest, engineer_name))
 
   to_lift = fenced_by(access.live_keys(edit tx, engineer, service), entry_number)
@@ -134,4 +143,12 @@ fn undo_entry(engineer: Engineer, edit tx: Tx, name: Str, entry_number: Int, may
   }
 
   history.lift(edit tx, engineer, service, to_lift, Fence { entry_number })
+}
+
+// Returns them newest first, or fewer if the history is shorter.
+fn last_two_entries(edit tx: Tx, engineer: Engineer, service: Service) -> List<PastEntry> {
+  tx.all<PastEntry>("""
+    select number, version, endpoints, reset_by is not null as is_reset
+    from {access.history_of(engineer, service)} order by number desc limit 2
+    """)
 }
