@@ -1,7 +1,6 @@
 // Who is calling, and which rows they may reach. A statement takes each table from one of these
 // functions.
 import error
-import json
 import sql { Row }
 import server/api_keys_sql
 import server/auth
@@ -11,8 +10,7 @@ import server/members
 import server/members_sql
 import server/row
 import server/tables
-import ./arbiter { Key }
-import ./serial { Version }
+import ./arbiter { EntrySummary, Key }
 
 part access_keys
 
@@ -126,17 +124,13 @@ pub fn history_to_update(service: Service) -> HistoryRows {
   }
 }
 
-// An entry without the keys that it fenced, which a lookup shouldn't have to read.
-pub data LatestEntry is Row {
-  number: Int,
-  version: Version,
-  endpoints: json.AsText<List<Text>>,
-  key_id: Text?,
-}
+pub const summary_columns: Sql =
+  "number, version, endpoints, key_id, reset_by is not null as is_reset"
 
-pub fn latest_entry(edit tx: Tx, service: Service) -> LatestEntry? {
-  tx.one<LatestEntry>("""
-    select number, version, endpoints, key_id from {History.rows()}
+// This is all of a history that a service may read.
+pub fn latest_entry(edit tx: Tx, service: Service) -> EntrySummary? {
+  tx.one<EntrySummary>("""
+    select {summary_columns} from {History.rows()}
     where service_id = {service.id} order by number desc limit 1
     """)
 }

@@ -32,6 +32,16 @@ pub data Entry is Row {
   fenced_keys: json.AsText<List<Key>> = json.AsText<List<Key>>([]),
 }
 
+// An entry without the keys that it fenced, of which there may be 1,000. Read this instead of an
+// Entry unless you're saving it or showing all of it.
+pub data EntrySummary is Row {
+  number: Int,
+  version: Version,
+  endpoints: json.AsText<List<Text>>,
+  key_id: Text?,
+  is_reset: Bool,
+}
+
 // The number and version of a history's last entry.
 pub data Current is Row { number: Int, version: Version }
 
@@ -200,17 +210,9 @@ pub spec fn names(keys: [Key], id: Str) -> Bool {
   any key in keys { key.id == id }
 }
 
-// What an undo needs to know of an entry.
-pub data PastEntry is Row {
-  number: Int,
-  version: Version,
-  endpoints: json.AsText<Endpoints>,
-  is_reset: Bool,
-}
-
 // Returns the reset that undoes the entry with this number. `newest` is the end of the history,
 // newest first, with at least two entries if it has that many.
-pub fn undo_of(number: Int, newest: [PastEntry], engineer_name: Str) -> Reset {
+pub fn undo_of(number: Int, newest: [EntrySummary], engineer_name: Str) -> Reset {
   // Only the last entry can be undone, and it can be if it's a reset that has one before it.
   claim succeeds
     == (newest.size >= 2 and number >= 1 and newest[0].number == number and newest[0].is_reset)
@@ -241,9 +243,13 @@ pub fn undo_of(number: Int, newest: [PastEntry], engineer_name: Str) -> Reset {
   earlier = newest.get(1)
     else fail error.conflict("Entry {number} is the first, so there's nothing to go back to.")
 
+  endpoints = earlier.endpoints.value.map(saved => {
+    Endpoint.of(saved) else panic("an entry's endpoints were checked before it was saved")
+  })
+
   Reset {
     unseen: Unseen { after: number, up_to: number, are_all_excused: true },
-    content: Announcement { version: earlier.version, endpoints: earlier.endpoints.value },
+    content: Announcement { version: earlier.version, endpoints },
     engineer_name,
     reason: "Undo of entry {number}",
     keys_to_fence: [],

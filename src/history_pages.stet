@@ -1,4 +1,4 @@
-// The console's pages that show a service's history, and why its updates were refused.
+// The console's pages that show a service's history, and why its updates were refusal.
 import json
 import markup
 import sql { Row }
@@ -81,7 +81,7 @@ fn fenced_list(keys: [Key]) -> Html {
   "<ul>{items}</ul>"
 }
 
-data Refused is Row {
+data ListedRefusal is Row {
   id: Int,
   version: Version,
   endpoints: json.AsText<List<Text>>,
@@ -96,7 +96,7 @@ data Refused is Row {
 
 fn show_refusals(engineer: Engineer, edit tx: Tx, name: Str, paging: Paging) -> Response {
   service = access.find_service(edit tx, engineer, name)
-  refusals = tx.page<Refused>(access.refusals_of(engineer, service), "id desc", paging.page())
+  refusals = tx.page<ListedRefusal>(access.refusals_of(engineer, service), "id desc", paging.page())
   layout.service_page(
     name,
     "Refusals",
@@ -111,18 +111,18 @@ fn show_refusals(engineer: Engineer, edit tx: Tx, name: Str, paging: Paging) -> 
   )
 }
 
-fn refusal_row(refused: Refused) -> Html {
-  distance = serial.distance(refused.version_on_record, refused.version)
-  comparison = if refused.reason is :fenced { "" } else { ", at distance {distance}" }
+fn refusal_row(refusal: ListedRefusal) -> Html {
+  distance = serial.distance(refusal.version_on_record, refusal.version)
+  comparison = if refusal.reason is :fenced { "" } else { ", at distance {distance}" }
   """
     <tr>
-      <td><code>{refused.version}</code></td>
-      <td><code>{refused.version_on_record}</code> (entry {refused.entry_number})</td>
-      <td><b>{refused.reason.name}</b>{comparison}. {refused.reason.explanation}</td>
-      <td>{layout.endpoint_list(refused.endpoints.value)}</td>
-      <td>{refused.tries}</td>
-      <td>{layout.when(refused.last_tried_at)}</td>
-      <td>{recorded_key(refused.key_label, refused.key_id)}</td>
+      <td><code>{refusal.version}</code></td>
+      <td><code>{refusal.version_on_record}</code> (entry {refusal.entry_number})</td>
+      <td><b>{refusal.reason.name}</b>{comparison}. {refusal.reason.explanation}</td>
+      <td>{layout.endpoint_list(refusal.endpoints.value)}</td>
+      <td>{refusal.tries}</td>
+      <td>{layout.when(refusal.last_tried_at)}</td>
+      <td>{recorded_key(refusal.key_label, refusal.key_id)}</td>
     </tr>
     """
 }

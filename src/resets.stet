@@ -4,8 +4,10 @@ import markup
 import server/db { Tx }
 import server/http { Request, Response }
 import server/verbs { Verbs }
-import ./access { Engineer, LatestEntry, LiveKey, Service }
-import ./arbiter { Announcement, Endpoint, Endpoints, Justification, Key, Reset, Unseen }
+import ./access { Engineer, LiveKey, Service }
+import ./arbiter {
+  Announcement, Endpoint, Endpoints, EntrySummary, Justification, Key, Reset, Unseen,
+}
 import ./history
 import ./layout
 import ./serial { Version }
@@ -31,7 +33,7 @@ ResetForm is http.Form { null_is_none = false }
 // ## Showing the form
 
 // What the form shows of its service.
-data OnRecord { latest: LatestEntry?, keys: List<LiveKey> }
+data OnRecord { latest: EntrySummary?, keys: List<LiveKey> }
 
 fn OnRecord.last_entry(self) -> Int { @latest?.number else 0 }
 
@@ -113,7 +115,7 @@ fn form_page(
 
 fn alert(problem: Str) -> Html { "<p role='alert'>{problem}</p>" }
 
-fn describe_record(latest: LatestEntry?) -> Html {
+fn describe_record(latest: EntrySummary?) -> Html {
   entry = latest else return "<p>No version is on record.</p>"
   """
     <p>Version {entry.version} is on record, as entry {entry.number}. Its endpoints are:</p>
@@ -121,7 +123,7 @@ fn describe_record(latest: LatestEntry?) -> Html {
     """
 }
 
-fn key_choice(live: LiveKey, latest: LatestEntry?, is_ticked: Bool) -> Html {
+fn key_choice(live: LiveKey, latest: EntrySummary?, is_ticked: Bool) -> Html {
   name = layout.key_name(live.key.label, live.key.id)
   is_latest = latest?.key_id == live.key.id
   mark: Html = if is_latest { " <b>announced the current entry</b>" } else { "" }

@@ -2,7 +2,7 @@
 // belongs to its service, so it keeps working whatever happens to the engineer who issued it.
 import markup
 import server/account { Password }
-import server/api_keys_sql { Key }
+import server/api_keys_sql
 import server/auth
 import server/db { Tx }
 import server/http { Request, Response }
@@ -56,7 +56,7 @@ fn list_keys(engineer: Engineer, name: Str) -> Response {
   )
 }
 
-fn key_row(service_name: Str, key: Key, fenced_by: Int?) -> Html {
+fn key_row(service_name: Str, key: api_keys_sql.Key, fenced_by: Int?) -> Html {
   issuer = members_sql.get(key.creator)?.name else "a former engineer"
   """
     <tr>
@@ -70,7 +70,7 @@ fn key_row(service_name: Str, key: Key, fenced_by: Int?) -> Html {
     """
 }
 
-fn fence_cell(service_name: Str, key: Key, fenced_by: Int?) -> Html {
+fn fence_cell(service_name: Str, key: api_keys_sql.Key, fenced_by: Int?) -> Html {
   number = fenced_by else return "None"
   """
     <b>Fenced by entry {number}</b>

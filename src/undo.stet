@@ -9,7 +9,7 @@ import server/members
 import server/row
 import server/verbs { Verbs }
 import ./access { Engineer, LiveKey, Service }
-import ./arbiter { Fence, Key, PastEntry }
+import ./arbiter { EntrySummary, Fence, Key }
 import ./history
 import ./layout
 import ./turns
@@ -146,9 +146,9 @@ fn undo_entry(engineer: Engineer, edit tx: Tx, name: Str, entry_number: Int, may
 }
 
 // Returns them newest first, or fewer if the history is shorter.
-fn last_two_entries(edit tx: Tx, engineer: Engineer, service: Service) -> List<PastEntry> {
-  tx.all<PastEntry>("""
-    select number, version, endpoints, reset_by is not null as is_reset
-    from {access.history_of(engineer, service)} order by number desc limit 2
+fn last_two_entries(edit tx: Tx, engineer: Engineer, service: Service) -> List<EntrySummary> {
+  tx.all<EntrySummary>("""
+    select {access.summary_columns} from {access.history_of(engineer, service)}
+    order by number desc limit 2
     """)
 }
