@@ -9,13 +9,20 @@ import server/marks
 import server/slots
 import ./access { Engineer, KeyHolder }
 
-// With six services locked, their announcements hold 12 connections, and engineers' writes at most
-// 14. The library keeps 2, which leaves 4 for lookups, pages and other announcements.
+// A stuck service holds up to three connections: two for its announcements, and one for the head of
+// its queue of engineers' updates. So the pool has room for six of them:
+//
+//     18  for the six stuck services
+//      8  for engineers' other writes, such as a sign-out that waits for a stuck update
+//      2  that the library keeps
+//      4  for lookups, pages and other services' announcements
 pub const connections = 32
 const announcements_per_service = 2
-const engineers_writes = 14
 
-// Enough for six locked services, and few enough that one engineer can't hold up the others.
+// These are the six queues' heads, and the other 8.
+const writes_by_all_engineers = 14
+
+// Enough for six stuck services, and few enough that one engineer can't hold up the others.
 const writes_per_engineer = 8
 
 const max_wait = 20s
@@ -24,7 +31,10 @@ const max_wait = 20s
 // own doesn't take one of the server's places for lookups and pages.
 pub const may_wait = http.Options { time_limit: 30s }
 
-// To the library, all of a service's keys are one tenant.
+// ## Announcements
+
+// The tenant here is the caller's service, whichever of its keys it has. There's no limit on all
+// services together.
 pub inline fn write_announcement(
   request: Request,
   caller: KeyHolder,
@@ -39,7 +49,9 @@ pub inline fn write_announcement(
   ) else fail error.unavailable("an announcement waited too long for its service's turn")
 }
 
-// Engineers' writes go one at a time in each queue, and none of these has announcements in it.
+// ## Engineers' writes
+
+// Each of these queues lets one write go at a time, and none has announcements in it.
 pub type Queue =
   // Whatever waits for a service's history, or for a key whose announcement does.
   | service(name: Text)
@@ -65,22 +77,44 @@ pub inline fn run(
 ) -> Response {
   deadline = Clock.monotonic() + max_wait
 
-  // Otherwise it could hold a service's turn while it waited for its engineer's account.
+  // A write can't begin while its engineer's account is held up. If it waited for that at the head
+  // of a service's queue, it would hold up everyone else's updates of that service.
   if queue is :service(_) {
-    take_turn("{Queue.ending(engineer.id)}", 1, deadline, () => ())
-    take_turn("{Queue.account(engineer.id)}", 1, deadline, () => ())
+    wait_for_those_in(:ending(engineer.id), deadline)
+    wait_for_those_in(:account(engineer.id), deadline)
   }
 
-  take_turn("{queue}", 1, deadline, () => take_turn("engineers", engineers_writes, deadline, f))
+  at_head_of(queue, deadline, () => within_engineers_share(deadline, f))
 }
 
-inline fn take_turn<R>(
-  name: Str,
-  at_once: Int,
+// Returns once the writes that are now in the queue have finished, and keeps no place in it.
+fn wait_for_those_in(queue: Queue, deadline: MonotonicTime) {
+  at_head_of(queue, deadline, () => ())
+}
+
+// Waits for the writes that are ahead in the queue, and keeps the rest waiting until `f` returns.
+inline fn at_head_of<R>(
+  queue: Queue,
   deadline: MonotonicTime,
   f: fn() -> R fails error.Error,
 ) -> R {
-  time_left = deadline - Clock.monotonic()
-  slots.run_when_free(name, () => at_once, time_left, max_per_tenant: writes_per_engineer, f)
-    else fail error.unavailable("an engineer's write waited too long for its turn")
+  slots.run_when_free("{queue}", () => 1, deadline - Clock.monotonic(), f) else fail too_late()
+}
+
+// Keeps engineers' writes to their share of the connections. The tenant here is the engineer.
+inline fn within_engineers_share(
+  deadline: MonotonicTime,
+  f: fn() -> Response fails error.Error,
+) -> Response {
+  slots.run_when_free(
+    "engineers",
+    () => writes_by_all_engineers,
+    deadline - Clock.monotonic(),
+    max_per_tenant: writes_per_engineer,
+    f,
+  ) else fail too_late()
+}
+
+fn too_late() -> error.Error {
+  error.unavailable("an engineer's write waited too long for its turn")
 }
