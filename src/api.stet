@@ -14,7 +14,7 @@ pub fn add_routes(edit router: http.Router<Text>) {
   router.with(http.Options { caller_kinds: ["device"] }, group => {
     group.query("GET /api/services/:name", look_up)
     group.with(turns.may_wait, waiting => {
-      waiting.write("POST /api/services/:name/announcements", announce_in_turn)
+      waiting.write("POST /api/services/:name/announcements", announce)
     })
   })
 }
@@ -46,24 +46,15 @@ fn look_up(caller: KeyHolder, edit tx: Tx, name: Str) -> Listing {
 
 data Accepted is Json { version: Version }
 
-fn announce_in_turn(
-  caller: KeyHolder,
-  request: Request,
-  name: Str,
-  offered: Announcement,
-) -> Response {
-  claim before announce(by, _, named, passed_on) {
+fn announce(caller: KeyHolder, request: Request, name: Str, offered: Announcement) -> Response {
+  claim before judge(by, _, named, passed_on) {
     by.id == caller.id and named == name and passed_on == offered
   }
 
-  turns.write_announcement(
-    request,
-    caller,
-    tx => announce(caller, edit tx, name, offered).respond(),
-  )
+  turns.write_announcement(request, caller, tx => judge(caller, edit tx, name, offered).respond())
 }
 
-fn announce(
+fn judge(
   caller: KeyHolder,
   edit tx: Tx,
   name: Str,

@@ -15,7 +15,7 @@ import ./turns
 
 pub fn add_routes(edit router: http.Router<Text>) {
   router.read_with_access("GET /services/:name/reset", show_form)
-  router.with(turns.may_wait, group => group.write("POST /services/:name/reset", submit_in_turn))
+  router.with(turns.may_wait, group => group.write("POST /services/:name/reset", submit_form))
 }
 
 // The fields are as they were typed, so that a refused form can be shown again. Each is none only
@@ -138,29 +138,22 @@ fn key_choice(live: LiveKey, latest: EntrySummary?, is_ticked: Bool) -> Html {
 
 // ## Carrying it out
 
-fn submit_in_turn(engineer: Engineer, request: Request, name: Str, form: ResetForm) -> Response {
-  claim before submit_form(by, _, named, passed_on) {
-    by.id == engineer.id and named == name and passed_on == form
-  }
-
-  turns.write(:service(name), request, engineer, tx => submit_form(engineer, edit tx, name, form))
-}
-
-// The library rolls back a change that returns a 4xx.
-fn submit_form(engineer: Engineer, edit tx: Tx, name: Str, form: ResetForm) -> Response {
+fn submit_form(engineer: Engineer, request: Request, name: Str, form: ResetForm) -> Response {
   claim before force_reset(by, _, named, passed_on) {
     by.id == engineer.id and named == name and passed_on == form
   }
 
-  // Anything but a reset that was accepted gets an error's status.
-  claim if succeeds and result.status < 400 { force_reset returned _ }
+  turns.write(:service(name), request, engineer, tx => {
+    // Anything but a reset that was accepted gets an error's status, so the library rolls it back.
+    claim if succeeds and result.status < 400 { force_reset returned _ }
 
-  force_reset(engineer, edit tx, name, form) catch problem {
-    if problem.status is not 400 | 409 { fail problem }
-    return show_refused_form(edit tx, engineer, name, form, problem)
-  }
+    force_reset(engineer, edit tx, name, form) catch problem {
+      if problem.status is not 400 | 409 { fail problem }
+      return show_refused_form(edit tx, engineer, name, form, problem)
+    }
 
-  http.redirect("/services/{name}")
+    http.redirect("/services/{name}")
+  })
 }
 
 fn force_reset(engineer: Engineer, edit tx: Tx, name: Str, form: ResetForm) {

@@ -12,7 +12,7 @@ import ./turns
 
 pub fn add_routes(edit router: http.Router<Text>) {
   router.query("GET /", list_services)
-  router.with(turns.may_wait, group => group.write("POST /services", add_in_turn))
+  router.with(turns.may_wait, group => group.write("POST /services", submit_form))
 }
 
 data Summary is sql.Row { name: Text, version: Version? }
@@ -65,16 +65,17 @@ type ServiceName = Text
 
 data NewService is http.Form { name: ServiceName }
 
-fn add_in_turn(engineer: Engineer, request: Request, new: NewService) -> Response {
-  turns.write(:account(engineer.id), request, engineer, tx => add_service(engineer, edit tx, new))
+fn submit_form(engineer: Engineer, request: Request, new: NewService) -> Response {
+  turns.write(:account(engineer.id), request, engineer, tx => {
+    service = add_service(engineer, edit tx, new.name)
+    http.redirect("/services/{service.name}/keys")
+  })
 }
 
-fn add_service(engineer: Engineer, edit tx: Tx, new: NewService) -> Response {
-  service = tx.execute_one<Service>("""
-    insert into {access.services(engineer)} (name) values ({new.name})
+fn add_service(engineer: Engineer, edit tx: Tx, name: ServiceName) -> Service {
+  tx.execute_one<Service>("""
+    insert into {access.services(engineer)} (name) values ({name})
     on conflict (name) do nothing returning *
     """)
     else fail error.conflict("A service already has that name.", code: "name_taken")
-
-  http.redirect("/services/{service.name}/keys")
 }

@@ -1,5 +1,8 @@
 // A write holds a database connection while it waits for a lock. So it first waits here for its
 // turn, without one, or a lock that's held for long would leave no connection for anyone else.
+//
+// So a route's handler takes no transaction. It checks any password, and then calls one of these
+// functions with a closure, which makes the change and the reply.
 import error
 import system
 import server/db { Tx }
