@@ -68,7 +68,7 @@ fn show_account(engineer: Engineer, request: Request) -> Response {
       <h2>Change your password</h2>
       <p>This also ends your sessions on every other device.</p>
       <form method="post" action="/account/password">
-        <label>Current password <input name="old_password" type="password" autocomplete="current-password" required></label>
+        {layout.password_field("Current password", name: "old_password")}
         <label>New password <input name="password" type="password" autocomplete="new-password" minlength="8" required></label>
         <button>Change it</button>
       </form>

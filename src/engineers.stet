@@ -37,7 +37,7 @@ fn list_engineers(admin: Admin, paging: Paging) -> Response {
       <h2>Invite an engineer</h2>
       <form method="post" action="/engineers">
         <label>Name <input name="name" required></label>
-        <label>Your password <input name="password" type="password" autocomplete="current-password" required></label>
+        {layout.password_field()}
         <button>Invite</button>
       </form>
       <h2>Keys from removed engineers</h2>
@@ -47,31 +47,22 @@ fn list_engineers(admin: Admin, paging: Paging) -> Response {
 }
 
 fn engineer_row(viewer: Admin, engineer: Member) -> Html {
-  if engineer.id == viewer.id {
-    return "<tr><td>{engineer.name}</td><td>Admin</td><td></td></tr>"
-  }
-
-  if engineer.role >= access.admin_role {
-    return """
-      <tr>
-        <td>{engineer.name}</td>
-        <td>Admin</td>
-        <td>
-          <form method="post" action="/engineers/{engineer.id}/remove">
-            <label>Your password <input name="password" type="password" autocomplete="current-password" required></label>
-            <button>Remove</button>
-          </form>
-        </td>
-      </tr>
-      """
-  }
-
+  is_admin = engineer.role >= access.admin_role
+  status = if is_admin { "Admin" } else if engineer.invited { "Invited" } else { "Joined" }
+  button: Html = if engineer.id == viewer.id { "" } else { remove_button(engineer.id, is_admin) }
   """
     <tr>
       <td>{engineer.name}</td>
-      <td>{if engineer.invited { "Invited" } else { "Joined" }}</td>
-      <td><form method="post" action="/engineers/{engineer.id}/remove"><button>Remove</button></form></td>
+      <td>{status}</td>
+      <td>{button}</td>
     </tr>
+    """
+}
+
+fn remove_button(id: Str, is_admin: Bool) -> Html {
+  confirmation: Html = if is_admin { layout.password_field() } else { "" }
+  """
+    <form method="post" action="/engineers/{id}/remove">{confirmation}<button>Remove</button></form>
     """
 }
 
@@ -112,12 +103,17 @@ fn invite(admin: Admin, request: Request, invitation: Invitation) -> Response {
   turns.write(:account(admin.id), request, caller, tx => {
     add_invitee(admin, edit tx, invitation.name)
   }) catch e {
-    if e.client_code() == "taken" and members_sql.by_name(invitation.name)?.invited == true {
-      fail error.conflict("That name has already been invited. Remove that invitee first.")
-    }
-
+    if e.client_code() == "taken" { fail name_taken(invitation.name) }
     fail e
   }
+}
+
+fn name_taken(name: Str) -> error.Error {
+  if members_sql.by_name(name)?.invited == true {
+    return error.conflict("That name has already been invited. Remove that invitee first.")
+  }
+
+  error.conflict("An engineer already has that name.", code: "taken")
 }
 
 fn add_invitee(admin: Admin, edit tx: Tx, name: Str) -> Response {

@@ -54,10 +54,19 @@ pub fn service_page(name: Str, heading: Str, body: Html, status: u16 = 200) -> R
   )
 }
 
+// Asks for the password that an engineer already has.
+pub fn password_field(label: Str = "Your password", name: Str = "password") -> Html {
+  """
+    <label>{label} <input name="{name}" type="password" autocomplete="current-password" required></label>
+    """
+}
+
+pub fn alert(problem: Str) -> Html { "<p role='alert'>{problem}</p>" }
+
 pub const sign_in_form: Html = """
   <form method="post" action="/sign-in">
     <label>Name <input name="name" autocomplete="username" required></label>
-    <label>Password <input name="password" type="password" autocomplete="current-password" required></label>
+    {password_field("Password")}
     <button>Sign in</button>
   </form>
   """
@@ -65,11 +74,11 @@ pub const sign_in_form: Html = """
 pub fn error_page(failure: error.Error) -> Response {
   if failure.status == 401 {
     is_wrong = failure.client_code() == "bad_password"
-    note: Html = if is_wrong { "<p role='alert'>That name or password is wrong.</p>" } else { "" }
+    note: Html = if is_wrong { alert("That name or password is wrong.") } else { "" }
     return public_page(401, "Sign in", "{note}{sign_in_form}")
   }
 
-  public_page(failure.status, "That didn't work", "<p role='alert'>{explain(failure)}</p>")
+  public_page(failure.status, "That didn't work", alert(explain(failure)))
 }
 
 // Some of the library's refusals have only a code for a message, or one that's meant for a
@@ -79,7 +88,6 @@ fn explain(failure: error.Error) -> Text {
     (403, "bad_password") => "That isn't your current password."
     (403, "bad_code") => "That invitation code is wrong, has expired or has been used."
     (400, "bad_name") => "A name has 1 to 64 bytes, with no slashes or invisible characters."
-    (409, "taken") => "An engineer already has that name."
     (429, _) => "There have been too many tries, so wait a minute. If you're signed in and they weren't yours, sign out everywhere on your Account page first."
     else => failure.public_message()
   }

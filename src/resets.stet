@@ -92,7 +92,7 @@ fn form_page(
     name,
     "Force a reset",
     """
-      {problems.map(alert)}
+      {problems.map(layout.alert)}
       {describe_record(latest)}
       <p>A reset replaces it even with a version that isn't newer.
       The service's next announcement has to be newer than the version that you give here.</p>
@@ -112,8 +112,6 @@ fn form_page(
     status,
   )
 }
-
-fn alert(problem: Str) -> Html { "<p role='alert'>{problem}</p>" }
 
 fn describe_record(latest: EntrySummary?) -> Html {
   entry = latest else return "<p>No version is on record.</p>"

@@ -49,7 +49,7 @@ fn list_keys(engineer: Engineer, name: Str) -> Response {
       <h2>Issue a key</h2>
       <form method="post" action="/services/{name}/keys">
         <label>Label <input name="label" maxlength="200" required></label>
-        <label>Your password <input name="password" type="password" autocomplete="current-password" required></label>
+        {layout.password_field()}
         <button>Issue</button>
       </form>
       """,
@@ -76,7 +76,7 @@ fn fence_cell(service_name: Str, key: api_keys_sql.Key, fenced_by: Int?) -> Html
     <b>Fenced by entry {number}</b>
     <form method="post" action="/services/{service_name}/keys/{key.id}/lift">
       <input type="hidden" name="fenced_by" value="{number}">
-      <label>Your password <input name="password" type="password" autocomplete="current-password" required></label>
+      {layout.password_field()}
       <button>Lift the fence</button>
     </form>
     """

@@ -25,9 +25,7 @@ pub fn button(edit tx: Tx, engineer: Engineer, service: Service, entry_number: I
   confirmation: Html = if to_lift.is_empty() {
     ""
   } else {
-    """
-      <label>Your password, to lift {to_lift.size.with_noun("fence", "fences")} <input name="password" type="password" autocomplete="current-password" required></label>
-      """
+    layout.password_field("Your password, to lift {to_lift.size.with_noun("fence", "fences")}")
   }
 
   """
