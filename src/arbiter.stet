@@ -210,12 +210,23 @@ pub spec fn names(keys: [Key], id: Str) -> Bool {
   any key in keys { key.id == id }
 }
 
+// Returns why an entry can't be undone, or none if it can. It decides both whether the entry has an
+// Undo button, and what pressing that does.
+pub fn reason_not_to_undo(number: Int, is_last: Bool, is_reset: Bool) -> Literal? {
+  claim (result is none) == (is_last and is_reset and number >= 2)
+
+  if not is_last { return "is no longer the last, so it can't be undone" }
+  if not is_reset { return "isn't a reset, so it can't be undone" }
+  if number < 2 { return "is the first, so there's nothing to go back to" }
+  none
+}
+
 // Returns the reset that undoes the entry with this number. `newest` is the end of the history,
 // newest first, with at least two entries if it has that many.
 pub fn undo_of(number: Int, newest: [EntrySummary], engineer_name: Str) -> Reset {
   // Only the last entry can be undone, and it can be if it's a reset that has one before it.
   claim succeeds
-    == (newest.size >= 2 and number >= 1 and newest[0].number == number and newest[0].is_reset)
+    == (newest.size >= 2 and number >= 2 and newest[0].number == number and newest[0].is_reset)
 
   claim if succeeds {
     result.content.version == newest[1].version
@@ -232,17 +243,11 @@ pub fn undo_of(number: Int, newest: [EntrySummary], engineer_name: Str) -> Reset
 
   undone = newest.first() else fail no_such_entry(number)
   if not (1 <= number <= undone.number) { fail no_such_entry(number) }
-  if number != undone.number {
-    fail error.conflict("Entry {number} is no longer the last, so it can't be undone.")
+  if reason_not_to_undo(number, is_last: number == undone.number, undone.is_reset) is some(reason) {
+    fail error.conflict("Entry {number} {reason}.")
   }
 
-  if not undone.is_reset {
-    fail error.conflict("Entry {number} isn't a reset, so it can't be undone.")
-  }
-
-  earlier = newest.get(1)
-    else fail error.conflict("Entry {number} is the first, so there's nothing to go back to.")
-
+  earlier = newest.get(1) else fail no_such_entry(number - 1)
   endpoints = earlier.endpoints.value.map(saved => {
     Endpoint.of(saved) else panic("an entry's endpoints were checked before it was saved")
   })

@@ -31,11 +31,8 @@ fn history_page(edit tx: Tx, engineer: Engineer, name: Str, paging: Paging) -> R
   entries = tx.page<DatedEntry>(access.history_of(engineer, service), "number desc", paging.page())
   var rows = List<Html>()
   for i, dated in entries.items {
-    entry = dated.entry
     is_last = i == 0 and paging.page().after is none
-    can_undo = is_last and entry.number > 1 and entry.reset_by is not none
-    button: Html = if can_undo { undo.button(edit tx, engineer, service, entry.number) } else { "" }
-    rows.push(entry_row(dated, button))
+    rows.push(entry_row(dated, undo.button(edit tx, engineer, service, dated.entry, is_last)))
   }
 
   layout.service_page(

@@ -9,7 +9,7 @@ import server/members
 import server/row
 import server/verbs { Verbs }
 import ./access { Engineer, LiveKey, Service }
-import ./arbiter { EntrySummary, Fence, Key }
+import ./arbiter { Entry, EntrySummary, Fence, Key }
 import ./history
 import ./layout
 import ./turns
@@ -18,7 +18,18 @@ pub fn add_routes(edit router: http.Router<Text>) {
   router.with(members.slow, group => group.write("POST /services/:name/undo", submit_form))
 }
 
-pub fn button(edit tx: Tx, engineer: Engineer, service: Service, entry_number: Int) -> Html {
+// Returns nothing if the entry can't be undone.
+pub fn button(
+  edit tx: Tx,
+  engineer: Engineer,
+  service: Service,
+  entry: Entry,
+  is_last: Bool,
+) -> Html {
+  entry_number = entry.number
+  is_reset = entry.reset_by is not none
+  if arbiter.reason_not_to_undo(entry_number, is_last, is_reset) is not none { return "" }
+
   keys = access.live_keys(edit tx, engineer, service)
   once_fenced = keys_named_by(edit tx, engineer, service, entry_number - 1)
   to_lift = fenced_by(keys, entry_number)
