@@ -1,5 +1,5 @@
-// Compares the server with a plain model, which is written from SPEC.md and NOTES.md and calls none
-// of the server's code.
+// Compares the server with a plain model, which is written from SPEC.md, README.md and NOTES.md,
+// and calls none of the server's code.
 import concurrency_check { Timing }
 import json
 import keys { KeyChecks }
